@@ -16,6 +16,9 @@ const ethertype_size = 2
 const tag_marker: u16 = 0x8100
 const vlan_bits: u16 = 0x0fff
 
+// Whether it's a broadcast or multicast address, and not one station's.
+pub fn is_group(address: Address) -> Bool { (address & (1 << 40)) != 0 }
+
 // A frame that borrows its bytes, so that adding or stripping a tag copies nothing. The body is
 // the EtherType and the payload.
 pub data Frame { addresses: [u8], tag: u16?, body: [u8] }
@@ -45,6 +48,16 @@ pub fn Frame.vlan_id(self) -> u16? {
   id = (try @tag) & vlan_bits
   if id == 0 { none } else { id }
 }
+
+// Whether the tag is followed by another, which would be the only one once this was stripped.
+pub fn Frame.has_nested_tag(self) -> Bool { @ethertype() == tag_marker }
+
+// The same frame with a tag for `vlan`. It keeps the priority that it had.
+pub fn Frame.tagged(self, vlan: Vlan) -> Frame {
+  Frame { ..self, tag: ((@tag else 0) & ~vlan_bits) | u16(vlan) }
+}
+
+pub fn Frame.untagged(self) -> Frame { Frame { ..self, tag: none } }
 
 // The number of bytes that the frame takes on a cable.
 pub fn Frame.size(self) -> Int {

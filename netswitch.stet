@@ -3,13 +3,76 @@
 pub module
 
 import ./frames
+import ./segments { Segments }
 
 pub type Address = frames.Address
 pub type Vlan = frames.Vlan
 pub type Frame = frames.Frame
+pub type Port = segments.Port
+pub type Membership = segments.Membership
 
 // The address that reaches every station in a virtual network.
 pub const broadcast: Address = 0xffff_ffff_ffff
+
+// A port for a station, which belongs to one network and sends its frames without tags.
+pub fn access(vlan: Vlan) -> Membership { Membership { untagged: vlan } }
+
+// A port for a cable that several networks share. Frames on it are tagged, apart from those of the
+// `native` network, if it has one.
+pub fn trunk(take vlans: List<Vlan>, native: Vlan? = none) -> Membership {
+  Membership { untagged: native, tagged: vlans }
+}
+
+// What the switch did with a frame.
+pub type Outcome =
+  | flooded  // It left by every other port of its network.
+  | dropped(Reason)
+
+pub type Reason =
+  | too_short     // It ends inside its header.
+  | group_source  // Its source is a broadcast or multicast address.
+  | nested_tag    // It has two tags, and the second could take it into another network.
+  | wrong_vlan    // Its network isn't one of its port's, or it has no tag and the port needs one.
+
+pub type Switch { segments: Segments }
+
+// Makes a switch with one port for each item of `ports`, numbered from 0.
+pub fn Switch.new(ports: [Membership]) -> Switch {
+  require ports.size <= segments.max_ports
+
+  Switch { segments: Segments(ports) }
+}
+
+pub fn Switch.port_count(self) -> Size { @segments.port_count() }
+
+// Handles a frame that entered by `port`. It calls `send` for each port that the frame leaves by,
+// lowest first, with the frame as it should appear on that cable. If `send` fails, so does this,
+// and the remaining ports get nothing.
+pub fn Switch.receive<E>(
+  edit self,
+  port: Port,
+  bytes: [u8],
+  send: fn(Port, Frame) fails E,
+) -> Outcome fails E {
+  require port < @port_count()
+  claim never allocates
+
+  incoming = frames.parse(bytes) else return :dropped(:too_short)
+  if frames.is_group(incoming.source()) { return :dropped(:group_source) }
+  if incoming.has_nested_tag() { return :dropped(:nested_tag) }
+  vlan = @segments.classify(port, incoming.vlan_id()) else return :dropped(:wrong_vlan)
+
+  @segments.each_member(vlan, exit => {
+    if exit != port { send(exit, @outgoing(incoming, vlan, exit)) }
+  })
+
+  :flooded
+}
+
+// The frame as it should appear on the cable of `exit`.
+inline fn Switch.outgoing(self, incoming: Frame, vlan: Vlan, exit: Port) -> Frame {
+  if @segments.untagged_on(exit) == vlan { incoming.untagged() } else { incoming.tagged(vlan) }
+}
 
 // Builds a frame, with a tag if it's given a `vlan`. The default EtherType is the one that IEEE 802
 // sets aside for experiments.

@@ -1,9 +1,89 @@
 import codec
 
 const ann: Address = 0x02_00_00_00_00_0a
+const bob: Address = 0x02_00_00_00_00_0b
+
+data Handled { outcome: Outcome, sent: List<(Port, List<u8>)> = [] }
+
+fn Switch.handle(edit self, port: Port, bytes: [u8]) -> Handled {
+  var sent = List<(Port, List<u8>)>()
+  outcome = @receive(port, bytes, (exit, outgoing) => sent.push((exit, outgoing.bytes())))
+  Handled { outcome, sent }
+}
+
+fn Handled.ports(self) -> List<Port> { @sent.map(((port, _)) => port) }
+
+fn dropped(reason: Reason) -> Handled { Handled { outcome: :dropped(reason) } }
+
+// Ports 0 to 2 are in network 10, port 3 is in network 20, and ports 4 and 5 carry both.
+fn office() -> Switch {
+  Switch([access(10), access(10), access(10), access(20), trunk([10, 20]), trunk([10], native: 20)])
+}
+
+// A broadcast from Ann, with any 16 bits as its tag.
+fn with_tag(tag: u16) -> List<u8> {
+  frame(broadcast, ann, concat([tag.be_bytes(), u16(0x88b5).be_bytes(), "hi"]), ethertype: 0x8100)
+}
 
 test "frames are built as 802.1Q lays them out" {
   expect codec.hex(frame(broadcast, ann, "hi")) == "ffffffffffff02000000000a88b56869"
   expect codec.hex(frame(broadcast, ann, "hi", vlan: 4094, ethertype: 0x0800))
     == "ffffffffffff02000000000a81000ffe08006869"
+}
+
+test "a flood reaches the other ports of its network, and is tagged on trunks" {
+  var switch = office()
+  plain = frame(bob, ann, "hi")
+  tagged = frame(bob, ann, "hi", vlan: 10)
+  expect switch.handle(1, plain)
+    == Handled { outcome: :flooded, sent: [(0, plain), (2, plain), (4, tagged), (5, tagged)] }
+}
+
+test "a tag is stripped for an access port, and for a trunk's native network" {
+  var switch = office()
+  plain = frame(bob, ann, "hi")
+  expect switch.handle(4, frame(bob, ann, "hi", vlan: 20)).sent == [(3, plain), (5, plain)]
+}
+
+test "an untagged frame on a trunk belongs to its native network, or to none" {
+  var switch = office()
+  expect switch.handle(5, frame(bob, ann, "hi")).ports() == [3, 4]
+  expect switch.handle(4, frame(bob, ann, "hi")) == dropped(:wrong_vlan)
+}
+
+test "a station can't tag its way into another network" {
+  var switch = office()
+  expect switch.handle(0, with_tag(each(20, 30, 4095))) == dropped(:wrong_vlan)
+  expect switch.handle(0, with_tag(10)).ports() == [1, 2, 4, 5]
+}
+
+test "a second tag can't carry a frame into another network on the next switch" {
+  var switch = office()
+
+  // Port 5 would strip the tag for 20, and the next switch would then read the one for 10.
+  hidden = concat([u16(10).be_bytes(), u16(0x88b5).be_bytes(), "hi"])
+  expect switch.handle(3, frame(bob, ann, hidden, vlan: 20, ethertype: 0x8100))
+    == dropped(:nested_tag)
+}
+
+test "a frame keeps its priority wherever it has a tag" {
+  var switch = office()
+  expect switch.handle(3, with_tag(0xb000)).sent
+    == [(4, with_tag(0xb000 + 20)), (5, frame(broadcast, ann, "hi"))]
+}
+
+test "a malformed frame is dropped" {
+  var switch = office()
+  expect switch.handle(0, frame(bob, ann, "")[..13]) == dropped(:too_short)
+  expect switch.handle(0, frame(bob, each(broadcast, 0x01_00_5e_00_00_01), "hi"))
+    == dropped(:group_source)
+}
+
+data CableFull { port: Port }
+
+test "a failure in send reaches the caller" {
+  var switch = office()
+  expect switch.receive(0, frame(bob, ann, "hi"), (port, _) => fail CableFull {
+    port,
+  }) fails CableFull { port: 1 }
 }
