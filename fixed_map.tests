@@ -1,0 +1,42 @@
+import random
+
+// Keys whose searches all start near the end of the table, so that they collide and wrap around.
+fn crowded_ids(map: FixedMap<Int>, count: Int) -> List<Id> {
+  var ids = List<Id>(), id: Id = 1
+  while ids.size < count {
+    if map.distance(map.start(id), 1) < 5 { ids.push(id) }
+    id += 1
+  }
+
+  ids
+}
+
+test "it agrees with a Map while colliding keys come and go" (seed: u32) {
+  capacity = each(0, 1, 3, 8)
+  var rng = random.new(seed), map = FixedMap<Int>.new(capacity, 0), model = Map<Id, Int>()
+  ids = crowded_ids(map, 12)
+  for step in 0..60 {
+    id = ids[rng.below(ids.size)]
+    if model.swap_remove(id) is not none {
+      map.remove(id)
+    } else if model.size < capacity {
+      map.add(id, step)
+      model[id] = step
+    }
+
+    expect map.size == model.size and map.is_full() == (model.size == capacity)
+    for other in ids { expect map.get(other) == model.get(other) }
+  }
+}
+
+test "keys that are numbered in steps don't pile up" {
+  step = u64(1) << each(0, 1, 8, 16, 24, 32, 48)
+  var map = FixedMap<Int>.new(4096, 0), extra_probes = 0
+  for n in 1..=4096 {
+    id = 0x02_00_00_00_00_00 + u64(n) * step
+    map.add(id, n)
+    extra_probes += map.distance(map.start(id), map.probe(id))
+  }
+
+  expect extra_probes < 4096 / 2
+}
