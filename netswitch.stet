@@ -4,6 +4,7 @@ pub module
 
 import ./frames
 import ./segments { Segments }
+import ./stations { Stations }
 
 pub type Address = frames.Address
 pub type Vlan = frames.Vlan
@@ -23,9 +24,15 @@ pub fn trunk(take vlans: List<Vlan>, native: Vlan? = none) -> Membership {
   Membership { untagged: native, tagged: vlans }
 }
 
+pub data Settings {
+  // The most stations that the table holds. Its memory is all taken at the start.
+  capacity: Size = 1024,
+}
+
 // What the switch did with a frame.
 pub type Outcome =
-  | flooded  // It left by every other port of its network.
+  | forwarded(Port)  // It left by its station's port alone.
+  | flooded          // It left by every other port of its network.
   | dropped(Reason)
 
 pub type Reason =
@@ -33,17 +40,25 @@ pub type Reason =
   | group_source  // Its source is a broadcast or multicast address.
   | nested_tag    // It has two tags, and the second could take it into another network.
   | wrong_vlan    // Its network isn't one of its port's, or it has no tag and the port needs one.
+  | same_port     // Its station is on the port that it entered, and so has already seen it.
 
-pub type Switch { segments: Segments }
+pub type Switch { segments: Segments, stations: Stations }
 
 // Makes a switch with one port for each item of `ports`, numbered from 0.
-pub fn Switch.new(ports: [Membership]) -> Switch {
+pub fn Switch.new(ports: [Membership], settings: Settings = Settings {}) -> Switch {
   require ports.size <= segments.max_ports
 
-  Switch { segments: Segments(ports) }
+  Switch { segments: Segments(ports), stations: Stations(settings.capacity) }
 }
 
 pub fn Switch.port_count(self) -> Size { @segments.port_count() }
+
+pub fn Switch.station_count(self) -> Size { @stations.count() }
+
+// The port where a station was last heard, if it's in the table.
+pub fn Switch.locate(self, vlan: Vlan, address: Address) -> Port? {
+  @stations.locate(vlan, address)
+}
 
 // Handles a frame that entered by `port`. It calls `send` for each port that the frame leaves by,
 // lowest first, with the frame as it should appear on that cable. If `send` fails, so does this,
@@ -61,6 +76,24 @@ pub fn Switch.receive<E>(
   if frames.is_group(incoming.source()) { return :dropped(:group_source) }
   if incoming.has_nested_tag() { return :dropped(:nested_tag) }
   vlan = @segments.classify(port, incoming.vlan_id()) else return :dropped(:wrong_vlan)
+
+  @stations.learn(vlan, incoming.source(), port)
+  @forward(port, vlan, incoming, send)
+}
+
+inline fn Switch.forward<E>(
+  self,
+  port: Port,
+  vlan: Vlan,
+  incoming: Frame,
+  send: fn(Port, Frame) fails E,
+) -> Outcome fails E {
+  // A group address is never learned, so it's flooded as an unknown station's is.
+  if @stations.locate(vlan, incoming.destination()) is some(exit) {
+    if exit == port { return :dropped(:same_port) }
+    send(exit, @outgoing(incoming, vlan, exit))
+    return :forwarded(exit)
+  }
 
   @segments.each_member(vlan, exit => {
     if exit != port { send(exit, @outgoing(incoming, vlan, exit)) }

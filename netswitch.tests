@@ -2,6 +2,7 @@ import codec
 
 const ann: Address = 0x02_00_00_00_00_0a
 const bob: Address = 0x02_00_00_00_00_0b
+const cat: Address = 0x02_00_00_00_00_0c
 
 data Handled { outcome: Outcome, sent: List<(Port, List<u8>)> = [] }
 
@@ -16,8 +17,14 @@ fn Handled.ports(self) -> List<Port> { @sent.map(((port, _)) => port) }
 fn dropped(reason: Reason) -> Handled { Handled { outcome: :dropped(reason) } }
 
 // Ports 0 to 2 are in network 10, port 3 is in network 20, and ports 4 and 5 carry both.
-fn office() -> Switch {
-  Switch([access(10), access(10), access(10), access(20), trunk([10, 20]), trunk([10], native: 20)])
+fn office(settings: Settings = Settings {}) -> Switch {
+  ports = [access(10), access(10), access(10), access(20), trunk([10, 20]), trunk([10], native: 20)]
+  Switch(ports, settings)
+}
+
+// Has a station broadcast a frame, which shows the switch where it is.
+fn Switch.hear(edit self, station: Address, port: Port) {
+  expect @handle(port, frame(broadcast, station, "hi")).outcome == :flooded
 }
 
 // A broadcast from Ann, with any 16 bits as its tag.
@@ -86,4 +93,52 @@ test "a failure in send reaches the caller" {
   expect switch.receive(0, frame(bob, ann, "hi"), (port, _) => fail CableFull {
     port,
   }) fails CableFull { port: 1 }
+}
+
+test "a frame for a known station leaves by its port alone" {
+  var switch = office()
+  switch.hear(bob, 2)
+  expect switch.handle(0, frame(bob, ann, "hi"))
+    == Handled { outcome: :forwarded(2), sent: [(2, frame(bob, ann, "hi"))] }
+  expect switch.handle(4, frame(ann, cat, "hi", vlan: 10)).sent == [(0, frame(ann, cat, "hi"))]
+  expect switch.handle(0, frame(cat, ann, "hi")).sent == [(4, frame(cat, ann, "hi", vlan: 10))]
+}
+
+test "a frame for a station on its own port goes nowhere" {
+  var switch = office()
+  switch.hear(bob, 0)
+  expect switch.handle(0, frame(each(ann, bob), ann, "hi")) == dropped(:same_port)
+}
+
+test "each network learns on its own" {
+  var switch = office()
+  switch.hear(bob, 3)
+  expect switch.handle(0, frame(bob, ann, "hi")).ports() == [1, 2, 4, 5]
+  switch.hear(bob, 1)
+  expect switch.locate(10, bob) == 1 and switch.locate(20, bob) == 3
+}
+
+test "a frame that's refused teaches nothing" {
+  var switch = office()
+  _ = switch.handle(0, each(frame(bob, ann, "hi", vlan: 20), frame(bob, broadcast, "hi")))
+  expect switch.station_count() == 0
+}
+
+test "a full table floods for new stations, and still follows the ones that it has" {
+  var switch = office(Settings { capacity: 1 })
+  switch.hear(ann, 0)
+  switch.hear(bob, 1)
+  expect switch.handle(2, frame(bob, ann, "hi")).ports() == [0, 1, 4, 5]
+  expect switch.handle(1, frame(ann, bob, "hi")).ports() == [2]
+  expect switch.station_count() == 1
+}
+
+test "the lowest and highest addresses, networks and ports work" {
+  ports = List.filled(segments.max_ports, trunk([1, 4094]))
+  var switch = Switch(ports)
+  highest: Address = 0xfe_ff_ff_ff_ff_ff
+  vlan: Vlan = each(1, 4094)
+  expect switch.handle(65_535, frame(0, highest, "", vlan)).sent.size == 65_535
+  expect switch.handle(0, frame(highest, 0, "", vlan)).outcome == :forwarded(65_535)
+  expect switch.locate(vlan, 0) == 0
 }
