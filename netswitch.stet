@@ -24,9 +24,13 @@ pub fn trunk(take vlans: List<Vlan>, native: Vlan? = none) -> Membership {
   Membership { untagged: native, tagged: vlans }
 }
 
+pub type Period = Duration where it > 0s
+
 pub data Settings {
   // The most stations that the table holds. Its memory is all taken at the start.
   capacity: Size = 1024,
+  // A station is forgotten once it has been silent for this long.
+  max_age: Period = 5m,
 }
 
 // What the switch did with a frame.
@@ -42,13 +46,20 @@ pub type Reason =
   | wrong_vlan    // Its network isn't one of its port's, or it has no tag and the port needs one.
   | same_port     // Its station is on the port that it entered, and so has already seen it.
 
-pub type Switch { segments: Segments, stations: Stations }
+// It never reads a clock. `now` is the latest time that it was given, counted from the start of
+// the simulation, and what its methods report is as of that time.
+pub type Switch {
+  settings: Settings,
+  segments: Segments,
+  stations: Stations,
+  pub readonly now: Duration = 0s,
+}
 
 // Makes a switch with one port for each item of `ports`, numbered from 0.
 pub fn Switch.new(ports: [Membership], settings: Settings = Settings {}) -> Switch {
   require ports.size <= segments.max_ports
 
-  Switch { segments: Segments(ports), stations: Stations(settings.capacity) }
+  Switch { settings, segments: Segments(ports), stations: Stations(settings.capacity) }
 }
 
 pub fn Switch.port_count(self) -> Size { @segments.port_count() }
@@ -60,24 +71,35 @@ pub fn Switch.locate(self, vlan: Vlan, address: Address) -> Port? {
   @stations.locate(vlan, address)
 }
 
-// Handles a frame that entered by `port`. It calls `send` for each port that the frame leaves by,
-// lowest first, with the frame as it should appear on that cable. If `send` fails, so does this,
-// and the remaining ports get nothing.
+// Lets time pass without a frame. `receive` does this too, so it's only needed before a query.
+pub inline fn Switch.advance_to(edit self, now: Duration) {
+  require now >= @now
+  claim never allocates
+
+  @now = now
+  @stations.forget_silent(now - @settings.max_age)
+}
+
+// Handles a frame that entered by `port` at the time `now`. It calls `send` for each port that the
+// frame leaves by, lowest first, with the frame as it should appear on that cable. If `send` fails,
+// so does this, and the remaining ports get nothing.
 pub fn Switch.receive<E>(
   edit self,
   port: Port,
   bytes: [u8],
+  now: Duration,
   send: fn(Port, Frame) fails E,
 ) -> Outcome fails E {
-  require port < @port_count()
+  require port < @port_count(), now >= @now
   claim never allocates
 
+  @advance_to(now)
   incoming = frames.parse(bytes) else return :dropped(:too_short)
   if frames.is_group(incoming.source()) { return :dropped(:group_source) }
   if incoming.has_nested_tag() { return :dropped(:nested_tag) }
   vlan = @segments.classify(port, incoming.vlan_id()) else return :dropped(:wrong_vlan)
 
-  @stations.learn(vlan, incoming.source(), port)
+  @stations.learn(vlan, incoming.source(), port, now)
   @forward(port, vlan, incoming, send)
 }
 

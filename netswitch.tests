@@ -8,7 +8,7 @@ data Handled { outcome: Outcome, sent: List<(Port, List<u8>)> = [] }
 
 fn Switch.handle(edit self, port: Port, bytes: [u8]) -> Handled {
   var sent = List<(Port, List<u8>)>()
-  outcome = @receive(port, bytes, (exit, outgoing) => sent.push((exit, outgoing.bytes())))
+  outcome = @receive(port, bytes, @now, (exit, outgoing) => sent.push((exit, outgoing.bytes())))
   Handled { outcome, sent }
 }
 
@@ -90,7 +90,7 @@ data CableFull { port: Port }
 
 test "a failure in send reaches the caller" {
   var switch = office()
-  expect switch.receive(0, frame(bob, ann, "hi"), (port, _) => fail CableFull {
+  expect switch.receive(0, frame(bob, ann, "hi"), 0s, (port, _) => fail CableFull {
     port,
   }) fails CableFull { port: 1 }
 }
@@ -141,4 +141,44 @@ test "the lowest and highest addresses, networks and ports work" {
   expect switch.handle(65_535, frame(0, highest, "", vlan)).sent.size == 65_535
   expect switch.handle(0, frame(highest, 0, "", vlan)).outcome == :forwarded(65_535)
   expect switch.locate(vlan, 0) == 0
+}
+
+test "a station is forgotten as soon as it has been silent for max_age" {
+  var switch = office()
+  switch.hear(bob, 1)
+  expect switch.receive(0, frame(bob, ann, "hi"), 5m - 1us, (_, _) => {}) == :forwarded(1)
+  expect switch.receive(0, frame(bob, ann, "hi"), 5m, (_, _) => {}) == :flooded
+  expect switch.station_count() == 1
+}
+
+test "a station that keeps talking is kept, and the silent one behind it isn't" {
+  var switch = office()
+  switch.hear(ann, 0)
+  switch.advance_to(1m)
+  switch.hear(bob, 1)
+  switch.advance_to(4m)
+  switch.hear(ann, 0)
+  switch.advance_to(6m)
+  expect switch.locate(10, ann) == 0 and switch.locate(10, bob) is none
+  switch.advance_to(9m)
+  expect switch.station_count() == 0
+}
+
+test "a silent station gives up its place in a full table" {
+  var switch = office(Settings { capacity: 1 })
+  switch.hear(ann, 0)
+  switch.advance_to(5m)
+  switch.hear(bob, 1)
+  expect switch.locate(10, bob) == 1
+}
+
+const end_of_time = (1 << 60) * 1us
+
+test "ageing is exact at the end of time" {
+  var switch = office(Settings { max_age: end_of_time })
+  switch.hear(ann, 0)
+  switch.advance_to(1us)
+  switch.hear(bob, 1)
+  switch.advance_to(end_of_time)
+  expect switch.locate(10, ann) is none and switch.locate(10, bob) == 1
 }

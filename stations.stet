@@ -1,30 +1,55 @@
 // Where each station was last heard. The same address in two networks is two stations.
 
+import ./agenda { Agenda, Reminder }
 import ./fixed_map { FixedMap, Id }
 import ./frames { Address, Vlan }
 import ./segments { Port }
 
-pub type Stations { ports: FixedMap<u16> }
+data Station { heard_at: Duration, port: u16 }
+
+// The agenda has one reminder for each station. A frame only writes the time in its station's
+// entry, and the reminder catches up when it falls due. So a busy station costs the agenda little,
+// and the table is never searched for silent ones.
+pub type Stations { entries: FixedMap<Station>, agenda: Agenda }
 
 fn station_id(vlan: Vlan, address: Address) -> Id { (u64(vlan) << 48) | address }
 
 pub fn Stations.new(capacity: Size) -> Stations {
-  Stations { ports: FixedMap<u16>.new(capacity, 0) }
+  blank = Station { heard_at: 0s, port: 0 }
+  Stations { entries: FixedMap<Station>.new(capacity, blank), agenda: Agenda(capacity) }
 }
 
-pub fn Stations.count(self) -> Size { @ports.size }
+pub fn Stations.count(self) -> Size { @entries.size }
 
 pub inline fn Stations.locate(self, vlan: Vlan, address: Address) -> Port? {
-  Port(try @ports.get(station_id(vlan, address)))
+  Port((try @entries.get(station_id(vlan, address))).port)
 }
 
 // Records that a station was heard on a port. A full table takes no new stations, so that a stream
 // of made-up addresses can't push out real ones, but it still follows those that move.
-pub inline fn Stations.learn(edit self, vlan: Vlan, address: Address, port: Port) {
+pub inline fn Stations.learn(edit self, vlan: Vlan, address: Address, port: Port, now: Duration) {
   id = station_id(vlan, address)
-  if edit @ports.get(id) is some(known_port) {
-    known_port = u16(port)
-  } else if not @ports.is_full() {
-    @ports.add(id, u16(port))
+  if edit @entries.get(id) is some(station) {
+    station = Station { heard_at: now, port: u16(port) }
+  } else if not @entries.is_full() {
+    @entries.add(id, Station { heard_at: now, port: u16(port) })
+    @agenda.add_newest(Reminder { id, heard_at: now })
+  }
+}
+
+// Forgets each station that hasn't been heard after `cutoff`.
+pub inline fn Stations.forget_silent(edit self, cutoff: Duration) {
+  while @agenda.oldest() is some(reminder) and reminder.heard_at <= cutoff {
+    @review_oldest(reminder.id, cutoff)
+  }
+}
+
+fn Stations.review_oldest(edit self, id: Id, cutoff: Duration) {
+  station = @entries.get(id) else panic("each reminder has a station")
+  if station.heard_at > cutoff {
+    @agenda.postpone_oldest(station.heard_at)
+  } else {
+    @entries.remove(id)
+    @agenda.remove_oldest()
   }
 }
