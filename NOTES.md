@@ -4,6 +4,8 @@
 - **Which port is the offending one?** A bouncing address is seen on two or more, and SPEC.md
   doesn't say. Suspending whichever saw it last would cut off the real station half of the time, so
   the port where the address had settled is spared, and a port that takes it away is suspended.
+  An impostor who takes an address while its owner is silent, and keeps using it for the settle
+  time, looks just like a station that has moved, and is then the one that's spared.
 - **How much bouncing is too much, and how long is a suspension?** SPEC.md gives no numbers, so
   they're settings, as are the table's size and the age at which a station is forgotten.
 

@@ -40,6 +40,20 @@ pub fn Agenda.postpone_oldest(edit self, heard_at: Duration) {
   sift_down(edit @heap[..@size], 0)
 }
 
+// Removes the reminders of the stations for which `keep` returns false.
+pub fn Agenda.retain(edit self, keep: fn(Id) -> Bool) {
+  var kept: Size = 0
+  for at in 0..@size {
+    if keep(@heap[at].id) {
+      @heap[kept] = @heap[at]
+      kept += 1
+    }
+  }
+
+  @size = kept
+  for at in reverse 0..kept / 2 { sift_down(edit @heap[..kept], at) }
+}
+
 fn sift_down(edit heap: [Reminder], from: Size) {
   var at = from
   while 2 * at + 1 < heap.size {

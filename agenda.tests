@@ -5,7 +5,10 @@ test "the oldest reminder always comes first" (seed: u32) {
   for step in 1..=120 {
     now += rng.below(3) * 1s
     choice = rng.below(4)
-    if choice < 2 and model.size < 20 {
+    if step % 40 == 0 {
+      agenda.retain(id => id % 3 != 0)
+      model.retain(reminder => reminder.id % 3 != 0)
+    } else if choice < 2 and model.size < 20 {
       reminder = Reminder { id: u64(step), heard_at: now }
       agenda.add_newest(reminder)
       model.push(reminder)

@@ -4,6 +4,7 @@ pub module
 
 import ./frames
 import ./segments { Segments }
+import ./station { MoveLimit }
 import ./stations { Stations }
 
 pub type Address = frames.Address
@@ -31,6 +32,14 @@ pub data Settings {
   capacity: Size = 1024,
   // A station is forgotten once it has been silent for this long.
   max_age: Period = 5m,
+  // A station may move this many times in a row. After that, a port that takes its address away
+  // from where it last settled is suspended.
+  max_moves: u16 = 5,
+  // Staying on a port for this long starts the count of moves again. A station that's still being
+  // heard there by then has settled.
+  settle_time: Period = 1s,
+  // How long a suspended port stays out of use.
+  suspension_time: Period = 1m,
 }
 
 // What the switch did with a frame.
@@ -38,8 +47,10 @@ pub type Outcome =
   | forwarded(Port)  // It left by its station's port alone.
   | flooded          // It left by every other port of its network.
   | dropped(Reason)
+  | bounced  // Its source address keeps jumping, so it was dropped, and its port is now suspended.
 
 pub type Reason =
+  | suspended     // Its port was already suspended.
   | too_short     // It ends inside its header.
   | group_source  // Its source is a broadcast or multicast address.
   | nested_tag    // It has two tags, and the second could take it into another network.
@@ -52,6 +63,7 @@ pub type Switch {
   settings: Settings,
   segments: Segments,
   stations: Stations,
+  suspended_at: List<Duration?>,
   pub readonly now: Duration = 0s,
 }
 
@@ -59,7 +71,12 @@ pub type Switch {
 pub fn Switch.new(ports: [Membership], settings: Settings = Settings {}) -> Switch {
   require ports.size <= segments.max_ports
 
-  Switch { settings, segments: Segments(ports), stations: Stations(settings.capacity) }
+  Switch {
+    settings,
+    segments: Segments(ports),
+    stations: Stations(settings.capacity),
+    suspended_at: List<Duration?>.filled(ports.size, none),
+  }
 }
 
 pub fn Switch.port_count(self) -> Size { @segments.port_count() }
@@ -69,6 +86,26 @@ pub fn Switch.station_count(self) -> Size { @stations.count() }
 // The port where a station was last heard, if it's in the table.
 pub fn Switch.locate(self, vlan: Vlan, address: Address) -> Port? {
   @stations.locate(vlan, address)
+}
+
+// A suspended port carries nothing in or out.
+pub fn Switch.is_suspended(self, port: Port) -> Bool {
+  require port < @port_count()
+
+  @suspended_at[port] is some(since) and @now - since < @settings.suspension_time
+}
+
+// Ends a port's suspension early, if it has one.
+pub fn Switch.resume(edit self, port: Port) {
+  require port < @port_count()
+
+  @suspended_at[port] = none
+}
+
+// The port's stations are forgotten, so frames for them are flooded in case there's another way.
+fn Switch.suspend(edit self, port: Port) {
+  @suspended_at[port] = @now
+  @stations.forget_port(port)
 }
 
 // Lets time pass without a frame. `receive` does this too, so it's only needed before a query.
@@ -94,12 +131,18 @@ pub fn Switch.receive<E>(
   claim never allocates
 
   @advance_to(now)
+  if @is_suspended(port) { return :dropped(:suspended) }
   incoming = frames.parse(bytes) else return :dropped(:too_short)
   if frames.is_group(incoming.source()) { return :dropped(:group_source) }
   if incoming.has_nested_tag() { return :dropped(:nested_tag) }
   vlan = @segments.classify(port, incoming.vlan_id()) else return :dropped(:wrong_vlan)
 
-  @stations.learn(vlan, incoming.source(), port, now)
+  limit = MoveLimit { max_moves: @settings.max_moves, settle_time: @settings.settle_time }
+  if not @stations.learn(vlan, incoming.source(), port, now, limit) {
+    @suspend(port)
+    return :bounced
+  }
+
   @forward(port, vlan, incoming, send)
 }
 
@@ -118,7 +161,7 @@ inline fn Switch.forward<E>(
   }
 
   @segments.each_member(vlan, exit => {
-    if exit != port { send(exit, @outgoing(incoming, vlan, exit)) }
+    if exit != port and not @is_suspended(exit) { send(exit, @outgoing(incoming, vlan, exit)) }
   })
 
   :flooded

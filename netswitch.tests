@@ -182,3 +182,48 @@ test "ageing is exact at the end of time" {
   switch.advance_to(end_of_time)
   expect switch.locate(10, ann) is none and switch.locate(10, bob) == 1
 }
+
+// Port 1 claims Ann's address while she's on port 0, until the switch has had enough.
+fn Switch.bounce_ann(edit self) {
+  for port in [0, 1, 0, 1, 0, 1, 0] { @hear(ann, port) }
+  expect @handle(1, frame(broadcast, ann, "hi")) == Handled { outcome: :bounced }
+}
+
+test "a bouncing address gets the offending port suspended, in both directions" {
+  var switch = office()
+  switch.bounce_ann()
+  expect switch.is_suspended(1) and not switch.is_suspended(0) and switch.locate(10, ann) == 0
+  expect switch.handle(1, frame(ann, bob, "hi")) == dropped(:suspended)
+  expect switch.handle(0, frame(broadcast, ann, "hi")).ports() == [2, 4, 5]
+}
+
+test "the stations on a suspended port are forgotten, and give up their places" {
+  var switch = office(Settings { capacity: 2 })
+  switch.hear(bob, 1)
+  switch.bounce_ann()
+  expect switch.handle(2, frame(bob, cat, "hi")).ports() == [0, 4, 5]
+  expect switch.locate(10, cat) == 2
+}
+
+test "a suspension ends after suspension_time, however much the port sends" {
+  var switch = office()
+  switch.bounce_ann()
+  expect switch.receive(1, frame(ann, bob, "hi"), 1m - 1us, (_, _) => {}) == :dropped(:suspended)
+  expect switch.receive(1, frame(ann, bob, "hi"), 1m, (_, _) => {}) == :forwarded(0)
+}
+
+test "a port can be resumed early, and suspended again" {
+  var switch = office()
+  switch.bounce_ann()
+  switch.resume(1)
+  expect not switch.is_suspended(1)
+  switch.bounce_ann()
+}
+
+test "one address in two networks isn't bouncing" {
+  var switch = office()
+  for _ in 0..20 {
+    switch.hear(ann, 0)
+    switch.hear(ann, 3)
+  }
+}
