@@ -1,0 +1,188 @@
+// Compares the switch with a plain version, which searches lists and works on raw bytes. It shares
+// only the types of its settings and its answers with the real one.
+
+import netswitch { Membership, Outcome, Settings, Switch, Vlan }
+import random
+
+data Heard { port: Int, at: Duration }
+
+// `moves` has the times of the moves that count against it.
+data Known {
+  vlan: Int,
+  address: List<u8>,
+  first: Heard,
+  last: Heard,
+  home: Int,
+  moves: List<Duration>,
+}
+
+data Handled { outcome: Outcome, sent: List<(Int, List<u8>)> = [] }
+
+data Plain {
+  ports: List<Membership>,
+  settings: Settings,
+  known: List<Known> = [],
+  suspensions: List<Heard> = [],
+}
+
+fn Plain.carries(self, port: Int, vlan: Int) -> Bool {
+  @ports[port].tagged.any(id => id == vlan) or (@ports[port].untagged is some(id) and id == vlan)
+}
+
+fn Plain.is_suspended(self, port: Int) -> Bool { @suspensions.any(each => each.port == port) }
+
+fn Plain.find(self, vlan: Int, address: [u8]) -> Int? {
+  @known.find_where(each => each.vlan == vlan and each.address == address)
+}
+
+// Returns false if the port is to be suspended.
+fn Plain.learn(edit self, vlan: Int, address: [u8], heard: Heard) -> Bool {
+  at = @find(vlan, address) else {
+    if @known.size < @settings.capacity {
+      @known.push(Known { vlan, address, first: heard, last: heard, home: heard.port, moves: [] })
+    }
+
+    return true
+  }
+
+  edit known = @known[at]
+  if heard.port != known.last.port {
+    if known.moves.all(move => move + @settings.settle_time <= heard.at) { known.moves.clear() }
+    if heard.port != known.home and known.moves.size >= @settings.max_moves {
+      known.moves.clear()
+      return false
+    }
+
+    known.moves.push(heard.at)
+    known.first = heard
+  }
+
+  known.last = heard
+  if known.first.at + @settings.settle_time <= heard.at { known.home = heard.port }
+  true
+}
+
+fn Plain.receive(edit self, port: Int, bytes: [u8], now: Duration) -> Handled {
+  @known.retain(each => now < each.last.at + @settings.max_age)
+  @suspensions.retain(each => now < each.at + @settings.suspension_time)
+  if @is_suspended(port) { return Handled { outcome: :dropped(:suspended) } }
+
+  has_tag = bytes.be16(12) == 0x8100
+  if bytes.size < (if has_tag { 18 } else { 14 }) {
+    return Handled { outcome: :dropped(:too_short) }
+  }
+
+  tag = if has_tag { Int(bytes[14]) * 256 + bytes[15] } else { 0 }
+  body = if has_tag { bytes[16..] } else { bytes[12..] }
+  if bytes[6] % 2 == 1 { return Handled { outcome: :dropped(:group_source) } }
+  if body.be16(0) == 0x8100 { return Handled { outcome: :dropped(:nested_tag) } }
+
+  vlan = if tag % 4096 != 0 { tag % 4096 } else { @ports[port].untagged else -1 }
+  if not @carries(port, vlan) { return Handled { outcome: :dropped(:wrong_vlan) } }
+  if not @learn(vlan, bytes[6..12], Heard { port, at: now }) {
+    @suspensions.push(Heard { port, at: now })
+    @known.retain(each => each.last.port != port)
+    return Handled { outcome: :bounced }
+  }
+
+  target = @find(vlan, bytes[..6]).map(at => @known[at].last.port)
+  if target == port { return Handled { outcome: :dropped(:same_port) } }
+
+  var sent = List<(Int, List<u8>)>()
+  for exit, membership in @ports {
+    if exit == port or not @carries(exit, vlan) or @is_suspended(exit) { continue }
+    if target is some(only) and exit != only { continue }
+    new_tag = u32(0x8100_0000 + tag / 4096 * 4096 + vlan).be_bytes()
+    is_untagged = membership.untagged is some(id) and id == vlan
+    sent.push((exit, concat([bytes[..12], new_tag[..if is_untagged { 0 } else { 4 }], body])))
+  }
+
+  Handled { outcome: if target is some(exit) { :forwarded(exit) } else { :flooded }, sent }
+}
+
+// Gives both the same frame, and returns what they did with it.
+fn compare(
+  edit switch: Switch,
+  edit plain: Plain,
+  port: Int,
+  bytes: [u8],
+  now: Duration,
+) -> Outcome {
+  var sent = List<(Int, List<u8>)>()
+  outcome = switch.receive(port, bytes, now, (exit, frame) => sent.push((exit, frame.bytes())))
+  expect Handled { outcome, sent } == plain.receive(port, bytes, now)
+  expect switch.station_count() == plain.known.size
+  for each in 0..plain.ports.size { expect switch.is_suspended(each) == plain.is_suspended(each) }
+  outcome
+}
+
+const vlans: List<Vlan> = [1, 2, 4094]
+
+fn random_port(edit rng: random.Rng) -> Membership {
+  Membership {
+    untagged: if rng.below(4) == 0 { none } else { vlans[rng.below(2)] },
+    tagged: vlans.filter(_ => rng.below(2) == 0),
+  }
+}
+
+// Mostly sound frames among a few stations, so that they often meet.
+fn random_frame(edit rng: random.Rng, stations: Int) -> List<u8> {
+  var bytes = List<u8>()
+  for _ in 0..2 {
+    bytes.extend([if rng.below(20) == 0 { u8(3) } else { 2 }, 0, 0, 0, 0, u8(rng.below(stations))])
+  }
+
+  for _ in 0..[0, 0, 0, 0, 0, 1, 1, 1, 1, 2][rng.below(10)] {
+    bytes.put_be16(0x8100)
+    bytes.put_be16(u16(rng.below(16) * 4096 + [0, 1, 1, 2, 2, 3, 4094, 4095][rng.below(8)]))
+  }
+
+  bytes.extend([8, 0, u8(rng.below(256))])
+  if rng.below(20) == 0 { bytes.truncate(rng.below(bytes.size)) }
+  bytes
+}
+
+// Runs a random switch on random traffic, and returns the outcomes.
+fn random_run(seed: u32) -> List<Outcome> {
+  var rng = random.new(seed)
+  ports = List.filled_by(2 + rng.below(5), _ => random_port(edit rng))
+  settings = Settings {
+    capacity: [0, 1, 2, 4, 8, 16][rng.below(6)],
+    max_age: (1 + rng.below(40)) * 1s,
+    max_moves: u16(rng.below(6)),
+    settle_time: (1 + rng.below(6)) * 1s,
+    suspension_time: (1 + rng.below(6)) * 1s,
+  }
+
+  var switch = Switch(ports, settings), plain = Plain { ports, settings }, now = 0s
+  stations = 1 + rng.below(12)
+  List.filled_by(200, _ => {
+    now += [0s, 0s, 0s, 0s, 0s, 1s, 1s, 4s][rng.below(8)]
+    port = rng.below(ports.size)
+    if rng.below(30) == 0 {
+      switch.resume(port)
+      plain.suspensions.retain(each => each.port != port)
+    }
+
+    bytes = random_frame(edit rng, stations)
+    compare(edit switch, edit plain, port, bytes, now)
+  })
+}
+
+test "the switch agrees with the plain version on random traffic" (seed: u32) {
+  expect random_run(seed).size == 200
+}
+
+test "the random traffic reaches every outcome" {
+  outcomes = List.filled_by(20, seed => random_run(u32(seed))).flatten()
+  expect outcomes.has(:forwarded(1)) and outcomes.has(:flooded) and outcomes.has(:bounced)
+  for reason in netswitch.Reason.all { expect outcomes.has(:dropped(reason)) }
+}
+
+test "the switch agrees with the plain version on any bytes" (frames: List<(Bool, List<u8>)>) {
+  ports = [netswitch.access(1), netswitch.trunk([1, 2]), netswitch.trunk([1], native: 2)]
+  var switch = Switch(ports), plain = Plain { ports, settings: Settings {} }
+  for (on_trunk, bytes) in frames {
+    _ = compare(edit switch, edit plain, if on_trunk { 2 } else { 0 }, bytes, 0s)
+  }
+}
