@@ -1,0 +1,128 @@
+// Cables several switches together, and checks what the stations see, without looking at how any
+// switch decides.
+
+import netswitch { Address, Membership, Port, Settings, Switch, Vlan, access, broadcast, trunk }
+import random
+
+data Socket { switch: Int, port: Port }
+data Host { socket: Socket, vlan: Vlan }
+data Network { switches: List<Switch>, cables: Map<Socket, Socket>, hosts: List<Host> }
+
+// What came out at a host.
+data Arrival { host: Int, bytes: List<u8> }
+
+fn address_of(host: Int) -> Address { 0x02_00_00_00_00_00 + u64(host) }
+
+// A random tree of switches with hosts in three networks. Each extra cable closes a loop.
+fn random_network(edit rng: random.Rng, capacity: Size, extra_cables: Int) -> Network {
+  count = 1 + rng.below(4)
+  var ports = List.filled(count, List<Membership>()), cables = Map<Socket, Socket>()
+  for cable in 1..count + extra_cables {
+    ends = if cable < count {
+      [cable, rng.below(cable)]
+    } else {
+      [rng.below(count), rng.below(count)]
+    }
+
+    membership = if rng.below(2) == 0 { trunk([1, 2, 3]) } else { trunk([2, 3], native: 1) }
+    a = plug(edit ports, ends[0], membership)
+    b = plug(edit ports, ends[1], membership)
+    cables[a] = b
+    cables[b] = a
+  }
+
+  hosts = List.filled_by(9, _ => {
+    vlan: Vlan = 1 + rng.below(3)
+    switch = rng.below(count)
+    Host { socket: plug(edit ports, switch, access(vlan)), vlan }
+  })
+
+  Network { switches: ports.map(each => Switch(each, Settings { capacity })), cables, hosts }
+}
+
+fn plug(edit ports: [List<Membership>], switch: Int, membership: Membership) -> Socket {
+  ports[switch].push(membership)
+  Socket { switch, port: ports[switch].size - 1 }
+}
+
+// Sends a frame from a host, and runs the network until it's quiet.
+fn Network.send(edit self, host: Int, bytes: [u8], now: Duration) -> List<Arrival> {
+  var in_flight = Deque<(Socket, List<u8>)>(), arrivals = List<Arrival>(), hops = 0
+  in_flight.push_back((@hosts[host].socket, copy bytes))
+  while in_flight.pop_front() is some((socket, incoming)) {
+    hops += 1
+    expect hops < 2000
+
+    _ = @switches[socket.switch].receive(socket.port, incoming, now, (port, outgoing) => {
+      expect port != socket.port
+      exit = Socket { ..socket, port }
+      if @cables.get(exit) is some(far_end) { in_flight.push_back((far_end, outgoing.bytes())) }
+      if @hosts.find_where(each => each.socket == exit) is some(receiver) {
+        arrivals.push(Arrival { host: receiver, bytes: outgoing.bytes() })
+      }
+    })
+  }
+
+  arrivals
+}
+
+test "a frame reaches its station once, unchanged, whatever the tables' size" (seed: u32) {
+  var rng = random.new(seed), now = 0s
+  var network = random_network(edit rng, capacity: each(0, 2, 9), extra_cables: 0)
+  for _ in 0..30 {
+    now += rng.below(60) * 1s
+    (from, to) = (rng.below(9), rng.below(9))
+    bytes = netswitch.frame(address_of(to), address_of(from), "hello")
+    arrivals = network.send(from, bytes, now)
+
+    vlan = network.hosts[from].vlan
+    is_reachable = to != from and network.hosts[to].vlan == vlan
+    expect arrivals.count(each => each.host == to) == Int(is_reachable)
+    for each in arrivals {
+      expect each.host != from and network.hosts[each.host].vlan == vlan and each.bytes == bytes
+    }
+  }
+}
+
+test "once a station is known, nobody else sees its frames" (seed: u32) {
+  var rng = random.new(seed)
+  var network = random_network(edit rng, capacity: 9, extra_cables: 0)
+  for host in 0..9 {
+    _ = network.send(host, netswitch.frame(broadcast, address_of(host), ""), 0s)
+  }
+
+  for from, sender in copy network.hosts {
+    for to in 0..9 {
+      if to == from or network.hosts[to].vlan != sender.vlan { continue }
+      arrivals = network.send(from, netswitch.frame(address_of(to), address_of(from), ""), 0s)
+      expect arrivals.map(each => each.host) == [to]
+    }
+  }
+}
+
+test "no stack of tags gets a frame into another network" (seed: u32) {
+  var rng = random.new(seed)
+  var network = random_network(edit rng, capacity: 9, extra_cables: 0)
+  for _ in 0..30 {
+    from = rng.below(9)
+    var bytes = concat([broadcast.be_bytes()[2..], address_of(from).be_bytes()[2..]])
+    for _ in 0..rng.below(4) { bytes.put_be32(u32(0x8100_0000 + rng.below(4))) }
+    bytes.put_be16(0x0800)
+    for each in network.send(from, bytes, 0s) {
+      expect network.hosts[each.host].vlan == network.hosts[from].vlan
+    }
+  }
+}
+
+test "a storm in a loop of cables dies out, and no station's port is suspended" (seed: u32) {
+  var rng = random.new(seed)
+  var network = random_network(edit rng, capacity: 9, extra_cables: each(1, 2))
+  for host in 0..9 {
+    _ = network.send(host, netswitch.frame(broadcast, address_of(host), ""), 0s)
+  }
+
+  expect network.cables.any((end, _) => network.switches[end.switch].is_suspended(end.port))
+  for host in network.hosts {
+    expect not network.switches[host.socket.switch].is_suspended(host.socket.port)
+  }
+}
