@@ -28,18 +28,20 @@ pub inline fn FixedMap.get(self, id: Id) -> edit V? {
 
 // Adds a key that the map doesn't have.
 pub fn FixedMap.add(edit self, id: Id, value: V) {
-  require not @is_full(), @get(id) is none
+  require not @is_full()
 
-  @slots[@probe(id)] = Slot { id, value }
+  edit slot = @slots[@probe(id)]
+  if slot.id == id { panic("a key is only added once") }
+  slot = Slot { id, value }
   @size += 1
 }
 
 // Removes a key that the map has. Later keys move back into the gap, and no marker is left, so
 // lookups stay short however many keys have come and gone.
 pub fn FixedMap.remove(edit self, id: Id) {
-  require @get(id) is not none
-
   var gap = @probe(id)
+  if @slots[gap].id != id { panic("a key is only removed once") }
+
   var at = @next(gap)
   while @slots[at].id != 0 {
     // A key can only move back as far as the slot where its search starts.
