@@ -37,7 +37,10 @@ pub inline fn parse(bytes: [u8]) -> Frame? {
 
 pub fn Frame.destination(self) -> Address { @addresses.load_be64(0) >> 16 }
 
-pub fn Frame.source(self) -> Address { @addresses.load_be64(4) & 0xffff_ffff_ffff }
+// Two small loads are faster than one large one when the caller has only just written the header.
+pub fn Frame.source(self) -> Address {
+  (u64(@addresses.load_be16(6)) << 32) | u64(@addresses.load_be32(8))
+}
 
 pub fn Frame.ethertype(self) -> u16 { @body.load_be16(0) }
 
