@@ -26,6 +26,11 @@ pub data Frame { addresses: [u8], tag: u16?, body: [u8] }
 
 // Returns none if the bytes end before the EtherType does.
 pub inline fn parse(bytes: [u8]) -> Frame? {
+  spec has_tag = bytes.size >= 14 and bytes[12] == 0x81 and bytes[13] == 0
+
+  claim never panics
+  claim (result is none) == (bytes.size < if has_tag { 18 } else { 14 })
+
   if bytes.size < addresses_size + ethertype_size { return none }
   addresses = bytes[..addresses_size]
   rest = bytes[addresses_size..]

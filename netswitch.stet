@@ -128,7 +128,19 @@ pub fn Switch.receive<E>(
   send: fn(Port, Frame) fails E,
 ) -> Outcome fails E {
   require port < @port_count(), now >= @now
-  claim never allocates
+
+  // A frame never leaves by the port that it entered.
+  claim before Switch.transmit(_, exit) { exit != port }
+
+  // It only leaves as part of the network that it entered.
+  claim before Switch.transmit(_, _, vlan) { (old self).is_network_of(port, bytes, vlan) }
+
+  // The outcome tells the truth about what left.
+  claim if succeeds and result is :forwarded(exit) {
+    Switch.transmit.calls.size == 1 and Switch.transmit(exit: exit) called
+  }
+
+  claim if succeeds and result is :dropped(_) | :bounced { Switch.transmit never called }
 
   @advance_to(now)
   if @is_suspended(port) { return :dropped(:suspended) }
@@ -153,23 +165,61 @@ inline fn Switch.forward<E>(
   incoming: Frame,
   send: fn(Port, Frame) fails E,
 ) -> Outcome fails E {
+  spec location = @locate(vlan, incoming.destination())
+
+  // A known station's frame leaves by that station's port or by none, and any other is flooded.
+  claim before Switch.transmit(_, exit) { location is none or location == exit }
+  claim if location is not none { Switch.transmit.calls.size <= 1 }
+  claim if succeeds {
+    result == match location {
+      none => :flooded
+      some(exit) => if exit == port { :dropped(:same_port) } else { :forwarded(exit) }
+    }
+  }
+
   // A group address is never learned, so it's flooded as an unknown station's is.
   if @stations.locate(vlan, incoming.destination()) is some(exit) {
     if exit == port { return :dropped(:same_port) }
-    send(exit, @outgoing(incoming, vlan, exit))
+    @transmit(exit, vlan, incoming, send)
     return :forwarded(exit)
   }
 
   @segments.each_member(vlan, exit => {
-    if exit != port and not @is_suspended(exit) { send(exit, @outgoing(incoming, vlan, exit)) }
+    if exit != port and not @is_suspended(exit) { @transmit(exit, vlan, incoming, send) }
   })
 
   :flooded
 }
 
-// The frame as it should appear on the cable of `exit`.
-inline fn Switch.outgoing(self, incoming: Frame, vlan: Vlan, exit: Port) -> Frame {
-  if @segments.untagged_on(exit) == vlan { incoming.untagged() } else { incoming.tagged(vlan) }
+// The claims about where frames go are about calls of this, so nothing else may call `send`.
+inline fn Switch.transmit<E>(
+  self,
+  exit: Port,
+  vlan: Vlan,
+  incoming: Frame,
+  send: fn(Port, Frame) fails E,
+) fails E {
+  // A bug in the table would stop here, and not leak a frame.
+  if not @segments.has(vlan, exit) or @is_suspended(exit) {
+    panic("a frame only leaves by a working port of its own network")
+  }
+
+  send(
+    exit,
+    if @segments.untagged_on(exit) == vlan { incoming.untagged() } else { incoming.tagged(vlan) },
+  )
+}
+
+// Whether these bytes belong to `vlan` when they enter by `port`, read straight from 802.1Q.
+spec fn Switch.is_network_of(self, port: Port, bytes: [u8], vlan: Vlan) -> Bool {
+  if bytes.size < 14 or port >= @port_count() { return false }
+  has_tag = bytes.size >= 18 and bytes[12] == 0x81 and bytes[13] == 0
+  id = if has_tag { Int(bytes[14]) % 16 * 256 + bytes[15] } else { 0 }
+  if id == 0 {
+    @segments.untagged_on(port) == vlan
+  } else {
+    id == vlan and @segments.has(vlan, port)
+  }
 }
 
 // Builds a frame, with a tag if it's given a `vlan`. The default EtherType is the one that IEEE 802

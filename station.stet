@@ -22,6 +22,18 @@ pub fn Station.port(self) -> Port { @current }
 // Records a frame from this station. Returns false if that would be one move too many, and then
 // the station stays where it was, and `port` is the offender.
 pub inline fn Station.hear(edit self, port: Port, now: Duration, limit: MoveLimit) -> Bool {
+  // A station is where it was last heard, unless that frame was refused.
+  claim if result {
+    @current == port and @heard_at == now
+  } else {
+    @current == old @current and @heard_at == old @heard_at
+  }
+
+  // A port is never blamed for a station that's on it, or that's at home there.
+  claim if not result {
+    port != @current and port != @home and old @moves >= limit.max_moves
+  }
+
   if port != @current and not @move_to(port, now, limit) { return false }
   @heard_at = now
   true
