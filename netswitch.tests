@@ -38,6 +38,18 @@ test "frames are built as 802.1Q lays them out" {
     == "ffffffffffff02000000000a81000ffe08006869"
 }
 
+test "a frame that's built can be read" (
+  to: Address,
+  from: Address,
+  payload: List<u8>,
+  vlan: Vlan?,
+) {
+  bytes = frame(to, from, payload, vlan)
+  parts = parse(bytes) else panic("it's a whole frame")
+  expect parts.destination() == to and parts.source() == from and parts.payload() == payload
+  expect parts.vlan_id() == vlan.map(id => u16(id))
+}
+
 test "a flood reaches the other ports of its network, and is tagged on trunks" {
   var switch = office()
   plain = frame(bob, ann, "hi")
