@@ -18,3 +18,23 @@
    suspended port carries nothing in or out.
 6. A frame arrives as it was sent, apart from its tag.
 7. Handling a frame never allocates, and no frame, however malformed, crashes the switch.
+
+## Other rules
+- The same address in two networks is two stations.
+- A full table takes no new stations and pushes none out. An address that isn't in the table can't
+  be seen to bounce.
+- A frame that's dropped teaches nothing, unless it's dropped because its station is on its own port.
+- A frame whose source is a broadcast or multicast address is dropped. The address 0 is a station's
+  like any other.
+- Every broadcast or multicast is flooded, including those for bridge protocols such as spanning
+  tree, so that switches on either side can still see a loop.
+- A port accepts a tag for any of its networks, even the one that it sends untagged. A tag for
+  network 0 only gives a priority, and the frame counts as untagged.
+- A frame keeps its priority wherever it leaves with a tag. One that came without a tag gets 0.
+- A network that's both in a trunk's list and its native one leaves untagged.
+- A frame with two tags is dropped, since stripping the first would put it in the second's network.
+  Only 0x8100 marks a tag, so 0x88a8 is an ordinary EtherType.
+- A frame can be any size from its header up, and isn't padded.
+- The frame that gets a port suspended is dropped. Its station stays where it was, and its count of
+  moves starts again.
+- A suspension covers all of a trunk's networks, and the port's stations are forgotten.
