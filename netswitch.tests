@@ -239,3 +239,61 @@ test "one address in two networks isn't bouncing" {
     switch.hear(ann, 3)
   }
 }
+
+test "frames for bridge protocols are flooded like any other multicast" {
+  var switch = office()
+  bytes = frame(0x01_80_c2_00_00_00 + u64(each(0..=0x2f)), ann, "hi")
+  handled = switch.handle(0, bytes)
+  expect handled.outcome == :flooded and handled.ports() == [1, 2, 4, 5]
+  expect handled.sent[0] == (1, bytes)
+}
+
+test "only 0x8100 marks a tag, whether it comes first or after one" {
+  var switch = office()
+  ethertype: u16 = each(0x88a8, 0x9100, 0x8101, 0x0081)
+
+  // If the EtherType were taken for a tag, this would name network 20.
+  payload = concat([u16(20).be_bytes(), u16(0x88b5).be_bytes(), "hi"])
+  plain = frame(bob, ann, payload, ethertype: ethertype)
+  tagged = frame(bob, ann, payload, vlan: 10, ethertype: ethertype)
+  expect switch.handle(0, each(plain, tagged)).sent
+    == [(1, plain), (2, plain), (4, tagged), (5, tagged)]
+}
+
+test "a frame of any size arrives whole, and isn't padded" {
+  var switch = office()
+  payload = List.filled_by(each(0, 1, 1500, 9000, 70_000), at => u8.wrap(at))
+  sent = switch.handle(3, frame(bob, ann, payload)).sent
+  expect sent == [(4, frame(bob, ann, payload, vlan: 20)), (5, frame(bob, ann, payload))]
+  expect sent[1].1.size == 14 + payload.size
+}
+
+test "one address is a different station in each of the 4,094 networks" {
+  vlans = List.filled_by(4094, at => Vlan(at + 1))
+  var switch = Switch(vlans.map(vlan => access(vlan)), Settings { capacity: 4094 })
+  for port in 0..4094 { switch.hear(ann, port) }
+  for port, vlan in vlans { expect switch.locate(vlan, ann) == port }
+}
+
+test "addresses that differ in one bit are different stations" {
+  var switch = office()
+  other = ann ^ (u64(1) << each(0..48))
+  switch.hear(ann, 0)
+  expect switch.locate(10, other) is none
+  expect switch.handle(1, frame(other, cat, "hi")).outcome == :flooded
+}
+
+test "a frame leaves by the right port of the largest switch" {
+  var switch = Switch(List.filled_by(segments.max_ports, port => access(1 + port % 4093)))
+  port: Port = each(255, 4096, 32_768, 65_535)
+  others = List
+    .filled_by(segments.max_ports, other => Port(other))
+    .filter(other => other != port and other % 4093 == port % 4093)
+  expect switch.handle(port, frame(broadcast, ann, "hi")).ports() == others
+  expect switch.handle(others[0], frame(ann, bob, "hi")).ports() == [port]
+}
+
+test "the default settings are those that README.md gives" {
+  expect Settings {}
+    == Settings { capacity: 1024, max_age: 5m, max_moves: 5, settle_time: 1s, suspension_time: 1m }
+}
