@@ -10,34 +10,106 @@ pub type Port = Int where 0 <= it < max_ports
 // The networks that one port belongs to. A network that's in both fields leaves untagged.
 pub data Membership { untagged: Vlan? = none, tagged: List<Vlan> = [] }
 
+pub spec fn Membership.carries(self, vlan: Vlan) -> Bool { @untagged == vlan or @tagged.has(vlan) }
+
 // `members` has a row for each network up to the highest that's in use, with a bit for each port.
-pub type Segments { untagged: List<Vlan?>, members: List<u64>, row_size: Size }
+pub type Segments {
+  untagged: List<Vlan?>,
+  members: List<u64>,
+  row_size: Size,
+  pub readonly ports: ProofOnly<List<Membership>>,  // What it was built from.
+} where untagged.size <= max_ports and row_size == (untagged.size + 63) / 64
+  claim @untagged.size == @ports.size
+  claim every port, membership in @ports { @untagged[port] == membership.untagged }
+  claim has_whole_rows(@members, @row_size) and marks_exactly(@members, @row_size, @ports)
+
+// Whether the bits that are set are just those of these ports' networks.
+spec fn marks_exactly(members: [u64], row_size: Int, ports: [Membership]) -> Bool {
+  every vlan in 1..=4094 {
+    every port in 0..64 * row_size {
+      is_marked(members, row_size, vlan, port) == (port < ports.size and ports[port].carries(vlan))
+    }
+  }
+}
+
+spec fn is_marked(members: [u64], row_size: Int, vlan: Int, port: Int) -> Bool {
+  at = vlan * row_size + port / 64
+  0 <= at < members.size and has_bit(members[at], port % 64)
+}
+
+spec fn has_whole_rows(members: [u64], row_size: Int) -> Bool {
+  every vlan in 1..=4094 {
+    members.size <= vlan * row_size or (vlan + 1) * row_size <= members.size
+  }
+}
 
 pub fn Segments.new(ports: [Membership]) -> Segments {
   require ports.size <= max_ports
+  claim never panics
+  claim result.ports == ports
 
   row_size = ports.size.ceil_div(64)
   var members = List<u64>()
   for port, membership in ports {
-    for vlan in membership.tagged { add_member(edit members, row_size, vlan, port) }
+    invariant has_whole_rows(members, row_size) and marks_exactly(members, row_size, ports[..port])
+
+    spec before = members
+    for done, vlan in membership.tagged {
+      invariant has_whole_rows(members, row_size)
+      invariant every id in 1..=4094 {
+        every other in 0..64 * row_size {
+          is_marked(members, row_size, id, other)
+            == (is_marked(before, row_size, id, other)
+              or other == port and membership.tagged[..done].has(id))
+        }
+      }
+
+      add_member(edit members, row_size, vlan, port)
+    }
+
     if membership.untagged is some(vlan) { add_member(edit members, row_size, vlan, port) }
   }
 
-  Segments { untagged: ports.map(membership => membership.untagged), members, row_size }
+  Segments {
+    untagged: ports.map(membership => membership.untagged),
+    members,
+    row_size,
+    ports: proof_only(ports),
+  }
 }
 
 fn add_member(edit members: List<u64>, row_size: Size, vlan: Vlan, port: Port) {
+  require port < 64 * row_size, row_size <= max_ports / 64
+  claim never panics
+  claim if has_whole_rows(old members, row_size) { has_whole_rows(members, row_size) }
+  claim every id in 1..=4094 {
+    every other in 0..64 * row_size {
+      is_marked(members, row_size, id, other)
+        == (is_marked(old members, row_size, id, other) or id == vlan and other == port)
+    }
+  }
+
   members.grow_to((vlan + 1) * row_size, 0)
   members[vlan * row_size + port / 64] |= u64(1) << (port % 64)
 }
 
-pub fn Segments.port_count(self) -> Size { @untagged.size }
+pub fn Segments.port_count(self) -> Size {
+  claim result == @ports.size
+
+  @untagged.size
+}
 
 // The network whose frames have no tag on this port's cable.
-pub fn Segments.untagged_on(self, port: Port) -> Vlan? { @untagged[port] }
+pub fn Segments.untagged_on(self, port: Port) -> Vlan? {
+  require port < @port_count()
+  claim result == @ports[port].untagged
+
+  @untagged[port]
+}
 
 pub fn Segments.has(self, vlan: Vlan, port: Port) -> Bool {
   require port < @port_count()
+  claim result == @ports[port].carries(vlan)
 
   @members.get(vlan * @row_size + port / 64) is some(word) and ((word >> (port % 64)) & 1) == 1
 }
@@ -45,6 +117,16 @@ pub fn Segments.has(self, vlan: Vlan, port: Port) -> Bool {
 // The network that a frame belongs to, given the port that it entered and the id in its tag.
 // Returns none if that isn't one of the port's networks.
 pub inline fn Segments.classify(self, port: Port, vlan_id: u16?) -> Vlan? {
+  require port < @port_count()
+  claim match vlan_id {
+    none => result == @ports[port].untagged
+    some(id) => if 1 <= id <= 4094 and @ports[port].carries(id) {
+      result == Int(id)
+    } else {
+      result is none
+    }
+  }
+
   id = vlan_id else return @untagged[port]
   vlan = try Vlan.of(id)
   if @has(vlan, port) { vlan } else { none }
@@ -52,11 +134,59 @@ pub inline fn Segments.classify(self, port: Port, vlan_id: u16?) -> Vlan? {
 
 // Visits a network's ports, lowest first. It has to be a network that some port belongs to.
 pub inline fn Segments.each_member<E>(self, vlan: Vlan, visit: fn(Port) fails E) fails E {
+  claim before visit_port(port) { port < @ports.size and @ports[port].carries(vlan) }
+  claim before visit_port(port) {
+    every visit_port(earlier) returned _ { earlier < port }
+  }
+
+  claim if succeeds {
+    every port, each in @ports {
+      if each.carries(vlan) { visit_port(port) returned _ }
+    }
+  }
+
   for column in 0..@row_size {
+    invariant every visit_port(earlier) returned _ { earlier < column * 64 }
+    invariant every port, each in @ports {
+      if port < column * 64 and each.carries(vlan) { visit_port(port) returned _ }
+    }
+
     var word = @members[vlan * @row_size + column]
+    spec var next = column * 64
     while word != 0 {
-      visit(column * 64 + word.trailing_zeros())
+      invariant column * 64 <= next <= column * 64 + 64
+      invariant every bit in 0..64 {
+        has_bit(word, bit)
+          == (column * 64 + bit >= next and is_marked(@members, @row_size, vlan, column * 64 + bit))
+      }
+
+      invariant every visit_port(earlier) returned _ { earlier < next }
+      invariant every port, each in @ports {
+        if port < next and each.carries(vlan) { visit_port(port) returned _ }
+      }
+
+      decreases word
+
+      proof lowest_bit(word)
+      visit_port(column * 64 + word.trailing_zeros(), visit)
+      spec next = column * 64 + word.trailing_zeros() + 1
       word &= word - 1
     }
   }
 }
+
+// `trailing_zeros` finds the lowest bit that's set, and `word & (word - 1)` clears it.
+proof fn lowest_bit(word: u64) {
+  require word != 0
+  claim word.trailing_zeros() < 64 and has_bit(word, word.trailing_zeros())
+  claim every bit in 0..64 {
+    if has_bit(word, bit) { bit >= word.trailing_zeros() }
+  }
+
+  claim every bit in 0..64 {
+    has_bit(word & (word - 1), bit) == (has_bit(word, bit) and bit != word.trailing_zeros())
+  }
+}
+
+// A claim can't name the calls of `visit`, so it names the calls of this.
+inline fn visit_port<E>(port: Port, visit: fn(Port) fails E) fails E { visit(port) }
