@@ -1,10 +1,15 @@
 import random
 
+// How far a slot is from the one where a key's search starts.
+fn FixedMap.steps_to(self, at: Size, id: Id) -> Size {
+  distance(start(id, @slots.size), at, @slots.size)
+}
+
 // Keys whose searches all start near the end of the table, so that they collide and wrap around.
 fn crowded_ids(map: FixedMap<Int>, count: Int) -> List<Id> {
   var ids = List<Id>(), id: Id = 1
   while ids.size < count {
-    if map.distance(map.start(id), 1) < 5 { ids.push(id) }
+    if map.steps_to(1 % map.slots.size, id) < 5 { ids.push(id) }
     id += 1
   }
 
@@ -35,7 +40,7 @@ test "keys that are numbered in steps don't pile up" {
   for n in 1..=4096 {
     id = 0x02_00_00_00_00_00 + u64(n) * step
     map.add(id, n)
-    extra_probes += map.distance(map.start(id), map.probe(id))
+    extra_probes += map.steps_to(map.probe(id), id)
   }
 
   expect extra_probes < 4096 / 2
