@@ -7,19 +7,50 @@ import ./fixed_map { Id }
 pub data Reminder { id: Id, heard_at: Duration }
 
 pub type Agenda { heap: List<Reminder>, size: Size } where size <= heap.size
+  claim is_heap_from(@heap[..@size], 0)
+
+pub spec fn Agenda.reminders(self) -> [Reminder] { @heap[..@size] }
+
+pub spec fn Agenda.capacity(self) -> Int { @heap.size }
+
+// Whether each reminder from this position on is at least as old as its children.
+spec fn is_heap_from(heap: [Reminder], from: Int) -> Bool {
+  every at in 1..heap.size {
+    (at - 1) / 2 < from or heap[(at - 1) / 2].heard_at <= heap[at].heard_at
+  }
+}
 
 pub fn Agenda.new(capacity: Size) -> Agenda {
+  claim result.reminders() == [] and result.capacity() == capacity
+
   Agenda { heap: List.filled(capacity, Reminder { id: 1, heard_at: 0s }), size: 0 }
 }
 
 pub inline fn Agenda.oldest(self) -> Reminder? {
+  claim result == @reminders().first()
+  claim if result is some(oldest) {
+    every other in @reminders() { oldest.heard_at <= other.heard_at }
+  }
+
+  prove every at in 0..@size { @heap[0].heard_at <= @heap[at].heard_at } by {
+    top_is_oldest(@reminders(), at)
+  }
+
   if @size == 0 { none } else { @heap[0] }
+}
+
+proof fn top_is_oldest(heap: [Reminder], at: Int) {
+  require is_heap_from(heap, 0), 0 <= at < heap.size
+  claim heap[0].heard_at <= heap[at].heard_at
+
+  if at > 0 { top_is_oldest(heap, (at - 1) / 2) }
 }
 
 // Time only moves forward, so a new reminder already belongs at the bottom of the heap.
 pub fn Agenda.add_newest(edit self, reminder: Reminder) {
   require @size < @heap.size
   require @size == 0 or @heap[(@size - 1) / 2].heard_at <= reminder.heard_at
+  claim @reminders() == (old self).reminders() + [reminder] and @capacity() == (old self).capacity()
 
   @heap[@size] = reminder
   @size += 1
@@ -27,6 +58,9 @@ pub fn Agenda.add_newest(edit self, reminder: Reminder) {
 
 pub fn Agenda.remove_oldest(edit self) {
   require @size > 0
+  claim never panics
+  claim is_permutation(@reminders(), (old self).reminders()[1..])
+  claim @capacity() == (old self).capacity()
 
   @size -= 1
   @heap[0] = @heap[@size]
@@ -35,28 +69,83 @@ pub fn Agenda.remove_oldest(edit self) {
 
 pub fn Agenda.postpone_oldest(edit self, heard_at: Duration) {
   require @size > 0
+  spec before = (old self).reminders()
+  claim never panics
+  claim is_permutation(
+    @reminders(),
+    before.with_item_at(0, Reminder { id: before[0].id, heard_at }),
+  )
+  claim @capacity() == (old self).capacity()
 
   @heap[0].heard_at = heard_at
   sift_down(edit @heap[..@size], 0)
 }
 
-// Removes the reminders of the stations for which `keep` returns false.
-pub fn Agenda.retain(edit self, keep: fn(Id) -> Bool) {
-  var kept: Size = 0
-  for at in 0..@size {
-    if keep(@heap[at].id) {
-      @heap[kept] = @heap[at]
-      kept += 1
+// Removes the reminders of the stations for which `keep` returns false, and returns how many.
+pub fn Agenda.retain(edit self, keep: pure fn(Id) -> Bool) -> Size {
+  claim result == old @size - @size
+  claim is_permutation(@reminders() + @just_removed(result), (old self).reminders())
+  claim every reminder in @reminders() { keep(reminder.id) }
+  claim every reminder in @just_removed(result) { not keep(reminder.id) }
+  claim @capacity() == (old self).capacity()
+
+  size = @size
+  var kept = size
+  for at in reverse 0..size {
+    invariant at <= kept <= size and @size == size and @heap.size == old @heap.size
+    invariant is_permutation(@heap[..size], (old self).reminders())
+    invariant every done in at..size { keep(@heap[done].id) == (done < kept) }
+
+    if not keep(@heap[at].id) {
+      kept -= 1
+      @heap.swap(at, kept)
     }
   }
 
   @size = kept
-  for at in reverse 0..kept / 2 { sift_down(edit @heap[..kept], at) }
+  make_heap(edit @heap[..kept])
+  size - kept
+}
+
+// The reminders that `retain` removed. They're only there until the agenda next changes.
+pub fn Agenda.just_removed(self, count: Size) -> [Reminder] {
+  require @size + count <= @heap.size
+
+  @heap[@size..@size + count]
+}
+
+fn make_heap(edit heap: [Reminder]) {
+  claim never panics
+  claim is_heap_from(heap, 0) and is_permutation(heap, old heap)
+
+  for at in reverse 0..heap.size / 2 {
+    invariant is_heap_from(heap, at) and is_permutation(heap, old heap)
+
+    sift_down(edit heap, at)
+  }
 }
 
 fn sift_down(edit heap: [Reminder], from: Size) {
+  proved require is_heap_from(heap, from + 1)
+  claim never panics
+  claim terminates
+  claim is_heap_from(heap, from) and is_permutation(heap, old heap)
+
   var at = from
   while 2 * at + 1 < heap.size {
+    invariant at == from or (at - 1) / 2 >= from and from < at < heap.size
+    invariant is_permutation(heap, old heap)
+
+    // Only the reminder at `at` may be newer than a child, and its parent isn't.
+    invariant every below in 1..heap.size {
+      parent = (below - 1) / 2
+      if parent == at {
+        at == from or heap[(at - 1) / 2].heard_at <= heap[below].heard_at
+      } else {
+        parent < from or heap[parent].heard_at <= heap[below].heard_at
+      }
+    }
+
     var child = 2 * at + 1
     if child + 1 < heap.size {
       child += Int(heap[child + 1].heard_at < heap[child].heard_at)

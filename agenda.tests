@@ -6,7 +6,10 @@ test "the oldest reminder always comes first" (seed: u32) {
     now += rng.below(3) * 1s
     choice = rng.below(4)
     if step % 40 == 0 {
-      agenda.retain(id => id % 3 != 0)
+      count = agenda.retain(id => id % 3 != 0)
+      removed = agenda.just_removed(count)
+      expect removed.sorted_by(each => each.id)
+        == model.filter(each => each.id % 3 == 0).sorted_by(each => each.id)
       model.retain(reminder => reminder.id % 3 != 0)
     } else if choice < 2 and model.size < 20 {
       reminder = Reminder { id: u64(step), heard_at: now }

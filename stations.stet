@@ -47,11 +47,8 @@ pub inline fn Stations.learn(
 
 // Forgets the stations on one port, in every network. It looks at each station in the table.
 pub fn Stations.forget_port(edit self, port: Port) {
-  @agenda.retain(id => {
-    stays = entry_for(@entries, id).port() != port
-    if not stays { @entries.remove(id) }
-    stays
-  })
+  count = @agenda.retain(id => @entries.get(id)?.port() != port)
+  for reminder in @agenda.just_removed(count) { @entries.remove(reminder.id) }
 }
 
 // Forgets each station that hasn't been heard after `cutoff`.
