@@ -7,13 +7,35 @@ pub data MoveLimit { max_moves: u16, settle_time: Duration }
 // The fields are narrow so that a station and its key take 32 bytes, which is half a cache line.
 pub type Station {
   pub readonly heard_at: Duration,
-  arrived_at: Duration,  // When it was first heard on `current` after being elsewhere.
-  moves: u32,            // How often it has moved since it last stayed put for the settle time.
+  pub readonly arrived_at: Duration,  // When it was first heard on `current` after being elsewhere.
+  pub readonly moves: u32,            // Its moves since it last stayed put for the settle time.
   current: u16,
   home: u16,  // Where it last settled, or else where it was first heard.
 }
+  // Only a move home is let past the limit, so the count can't overflow.
+  claim @moves <= 0xffff + Int(@current == @home)
+
+// The port that's spared: the last one where it was still being heard after the settle time.
+pub spec fn Station.own_port(self, limit: MoveLimit) -> Port {
+  if @heard_at - @arrived_at >= limit.settle_time { @current } else { @home }
+}
+
+// The moves that count against it at this time.
+pub spec fn Station.recent_moves(self, now: Duration, limit: MoveLimit) -> Int {
+  if now - @arrived_at >= limit.settle_time { 0 } else { @moves }
+}
+
+// Whether a frame with this station's address would make an offender of the port that it entered.
+pub spec fn Station.blames(self, port: Port, now: Duration, limit: MoveLimit) -> Bool {
+  port != @current and port != @own_port(limit) and @recent_moves(now, limit) >= limit.max_moves
+}
 
 pub fn Station.new(port: Port, now: Duration) -> Station {
+  claim result.port() == port
+    and result.heard_at == now
+    and result.home == port
+    and result.moves == 0
+
   Station { heard_at: now, arrived_at: now, moves: 0, current: u16(port), home: u16(port) }
 }
 
@@ -22,6 +44,9 @@ pub fn Station.port(self) -> Port { @current }
 // Records a frame from this station. Returns false if that would be one move too many, and then
 // the station stays where it was, and `port` is the offender.
 pub inline fn Station.hear(edit self, port: Port, now: Duration, limit: MoveLimit) -> Bool {
+  claim never panics
+  claim result == not (old self).blames(port, now, limit)
+
   // A station is where it was last heard, unless that frame was refused.
   claim if result {
     @current == port and @heard_at == now
@@ -34,12 +59,32 @@ pub inline fn Station.hear(edit self, port: Port, now: Duration, limit: MoveLimi
     port != @current and port != @home and old @moves >= limit.max_moves
   }
 
+  // Its own port only changes when it has been heard on another for the whole settle time.
+  claim if now >= old @heard_at {
+    @own_port(limit)
+      == if @heard_at - @arrived_at >= limit.settle_time {
+        @current
+      } else {
+        (old self).own_port(limit)
+      }
+  }
+
+  // Each move is counted, and starts the settle time again.
+  claim if result and port != old @current {
+    @moves == (old self).recent_moves(now, limit) + 1 and @arrived_at == now
+  }
+
+  claim if port == old @current { @moves == old @moves and @arrived_at == old @arrived_at }
+  claim if not result { @moves == 0 and @arrived_at == old @arrived_at }
+
   if port != @current and not @move_to(port, now, limit) { return false }
   @heard_at = now
   true
 }
 
 fn Station.move_to(edit self, port: Port, now: Duration, limit: MoveLimit) -> Bool {
+  require port != @current
+
   if now - @arrived_at >= limit.settle_time { @moves = 0 }
 
   // Time alone doesn't make a port its home. If it did, a cable that echoed a quiet station's last
