@@ -83,6 +83,7 @@ pub fn Agenda.postpone_oldest(edit self, heard_at: Duration) {
 
 // Removes the reminders of the stations for which `keep` returns false, and returns how many.
 pub fn Agenda.retain(edit self, keep: pure fn(Id) -> Bool) -> Size {
+  claim never panics
   claim result == old @size - @size
   claim is_permutation(@reminders() + @just_removed(result), (old self).reminders())
   claim every reminder in @reminders() { keep(reminder.id) }

@@ -92,6 +92,8 @@ pub proof fn get_finds_value<V: Plain>(map: FixedMap<V>, id: Id) {
 // Adds a key that the map doesn't have.
 pub fn FixedMap.add(edit self, id: Id, value: V) {
   require not @is_full()
+  proved require @value_of(id) is none
+  claim never panics
   claim @size == old @size + 1 and @capacity == old @capacity
   claim identical(@value_of(id), some(value))
   claim every other: Id {
@@ -108,6 +110,8 @@ pub fn FixedMap.add(edit self, id: Id, value: V) {
 // Removes a key that the map has. Later keys move back into the gap, and no marker is left, so
 // lookups stay short however many keys have come and gone.
 pub fn FixedMap.remove(edit self, id: Id) {
+  proved require @value_of(id) is not none
+  claim never panics
   claim terminates
   claim @size == old @size - 1 and @capacity == old @capacity
   claim @value_of(id) is none

@@ -66,6 +66,7 @@ pub type Switch {
   suspended_at: List<Duration?>,
   pub readonly now: Duration = 0s,
 }
+  claim @stations.latest <= @now
 
 // Makes a switch with one port for each item of `ports`, numbered from 0.
 pub fn Switch.new(ports: [Membership], settings: Settings = Settings {}) -> Switch {

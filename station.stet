@@ -82,6 +82,13 @@ pub inline fn Station.hear(edit self, port: Port, now: Duration, limit: MoveLimi
   true
 }
 
+// `hear` as a value, since a claim can't make a call that edits.
+pub spec fn Station.after_hearing(self, port: Port, now: Duration, limit: MoveLimit) -> Station {
+  var station = self
+  _ = station.hear(port, now, limit)
+  station
+}
+
 fn Station.move_to(edit self, port: Port, now: Duration, limit: MoveLimit) -> Bool {
   require port != @current
 

@@ -9,18 +9,62 @@ import ./station { MoveLimit, Station }
 // The agenda has one reminder for each station. A frame only writes the time in its station's
 // entry, and the reminder catches up when it falls due. So a busy station costs the agenda little,
 // and the table is never searched for silent ones.
-pub type Stations { entries: FixedMap<Station>, agenda: Agenda }
+pub type Stations {
+  entries: FixedMap<Station>,
+  agenda: Agenda,
+  pub readonly latest: ProofOnly<Duration>,  // When a station was last heard.
+}
+  claim @agenda.capacity() == @entries.capacity
+  claim are_reminders_of(@agenda.reminders(), @entries)
+  claim every id: Id {
+    if @entries.value_of(id) is some(station) { station.heard_at <= @latest }
+  }
 
-fn station_id(vlan: Vlan, address: Address) -> Id { (u64(vlan) << 48) | address }
+// Whether each station has one reminder, which isn't later than when it was last heard.
+spec fn are_reminders_of(reminders: [Reminder], entries: FixedMap<Station>) -> Bool {
+  reminders.size == entries.size
+    and (every id: Id {
+      reminders.count(each => each.id == id) == Int(entries.value_of(id) is not none)
+    })
+    and every reminder in reminders {
+      entries.value_of(reminder.id) is some(station) and reminder.heard_at <= station.heard_at
+    }
+}
+
+// What the table knows about a station.
+pub spec fn Stations.find(self, vlan: Vlan, address: Address) -> Station? {
+  @entries.value_of(station_id(vlan, address))
+}
+
+pub spec fn Stations.capacity(self) -> Int { @entries.capacity }
+
+fn station_id(vlan: Vlan, address: Address) -> Id {
+  // Both can be read back from it, so no two stations share an entry.
+  claim result / (1 << 48) == vlan and result % (1 << 48) == address
+
+  (u64(vlan) << 48) | address
+}
 
 pub fn Stations.new(capacity: Size) -> Stations {
+  claim result.count() == 0 and result.capacity() == capacity and result.latest == 0s
+  claim every vlan: Vlan {
+    every address: Address { result.find(vlan, address) is none }
+  }
+
   blank = Station(0, 0s)
-  Stations { entries: FixedMap<Station>.new(capacity, blank), agenda: Agenda(capacity) }
+  Stations {
+    entries: FixedMap<Station>.new(capacity, blank),
+    agenda: Agenda(capacity),
+    latest: proof_only(0s),
+  }
 }
 
 pub fn Stations.count(self) -> Size { @entries.size }
 
 pub inline fn Stations.locate(self, vlan: Vlan, address: Address) -> Port? {
+  claim never panics
+  claim result == @find(vlan, address)?.port()
+
   (try @entries.get(station_id(vlan, address))).port()
 }
 
@@ -35,6 +79,27 @@ pub inline fn Stations.learn(
   now: Duration,
   limit: MoveLimit,
 ) -> Bool {
+  spec before = (old self).find(vlan, address)
+  spec has_room = (old self).count() < (old self).capacity()
+
+  proved require now >= @latest
+  claim never panics
+  claim @latest == now and @capacity() == (old self).capacity()
+  claim @count() == (old self).count() + Int(before is none and has_room)
+  claim result == not (before is some(station) and station.blames(port, now, limit))
+  claim @find(vlan, address) == match before {
+    some(station) => some(station.after_hearing(port, now, limit))
+    none => if has_room { some(Station(port, now)) } else { none }
+  }
+
+  claim every other_vlan: Vlan {
+    every other: Address {
+      (other_vlan == vlan and other == address)
+        or @find(other_vlan, other) == (old self).find(other_vlan, other)
+    }
+  }
+
+  @latest = proof_only(now)
   id = station_id(vlan, address)
   if edit @entries.get(id) is some(known) { return known.hear(port, now, limit) }
   if not @entries.is_full() {
@@ -47,18 +112,94 @@ pub inline fn Stations.learn(
 
 // Forgets the stations on one port, in every network. It looks at each station in the table.
 pub fn Stations.forget_port(edit self, port: Port) {
+  claim never panics
+  claim @latest == old @latest and @capacity() == (old self).capacity()
+  claim every vlan: Vlan {
+    every address: Address {
+      before = (old self).find(vlan, address)
+      @find(vlan, address) == if before?.port() == port { none } else { before }
+    }
+  }
+
   count = @agenda.retain(id => @entries.get(id)?.port() != port)
-  for reminder in @agenda.just_removed(count) { @entries.remove(reminder.id) }
+  removed = @agenda.just_removed(count)
+  prove every id: Id {
+    @agenda.reminders().count(each => each.id == id) + removed.count(each => each.id == id)
+      == Int(@entries.value_of(id) is not none)
+  }
+
+  prove every each in removed { @entries.value_of(each.id)?.port() == port }
+  prove every each in @agenda.reminders() {
+    @entries.value_of(each.id) is some(station)
+      and station.port() != port
+      and each.heard_at <= station.heard_at
+  }
+
+  for done, reminder in removed {
+    invariant @entries.size == old @entries.size - done
+      and @entries.capacity == old @entries.capacity
+    invariant every id: Id {
+      @entries.value_of(id)
+        == if removed[..done].count(each => each.id == id) > 0 {
+          none
+        } else {
+          (old @entries).value_of(id)
+        }
+    }
+
+    @entries.remove(reminder.id)
+  }
 }
 
 // Forgets each station that hasn't been heard after `cutoff`.
 pub inline fn Stations.forget_silent(edit self, cutoff: Duration) {
+  claim never panics
+  claim terminates
+  claim @latest == old @latest and @capacity() == (old self).capacity()
+  claim every vlan: Vlan {
+    every address: Address {
+      before = (old self).find(vlan, address)
+      @find(vlan, address) == if is_silent(before, cutoff) { none } else { before }
+    }
+  }
+
   while @agenda.oldest() is some(reminder) and reminder.heard_at <= cutoff {
+    invariant @latest == old @latest and @capacity() == (old self).capacity()
+    invariant only_lost_silent(old @entries, @entries, cutoff)
+    decreases @due_count(cutoff)
+
     @review_oldest(reminder.id, cutoff)
   }
 }
 
+spec fn is_silent(station: Station?, cutoff: Duration) -> Bool {
+  station is some(known) and known.heard_at <= cutoff
+}
+
+spec fn only_lost_silent(
+  before: FixedMap<Station>,
+  after: FixedMap<Station>,
+  cutoff: Duration,
+) -> Bool {
+  every id: Id {
+    after.value_of(id) == before.value_of(id)
+      or after.value_of(id) is none and is_silent(before.value_of(id), cutoff)
+  }
+}
+
+spec fn Stations.due_count(self, cutoff: Duration) -> Int {
+  @agenda.reminders().count(each => each.heard_at <= cutoff)
+}
+
 fn Stations.review_oldest(edit self, id: Id, cutoff: Duration) {
+  proved require @agenda.reminders().first() is some(oldest)
+    and oldest.id == id
+    and oldest.heard_at <= cutoff
+  claim never panics
+  claim @latest == old @latest and @capacity() == (old self).capacity()
+  claim only_lost_silent(old @entries, @entries, cutoff)
+  claim @due_count(cutoff) < (old self).due_count(cutoff)
+
   heard_at = entry_for(@entries, id).heard_at
   if heard_at > cutoff {
     @agenda.postpone_oldest(heard_at)
