@@ -2,10 +2,13 @@
 
 pub module
 
+part rules
+
 import ./frames
 import ./segments { Segments }
-import ./station { MoveLimit }
+import ./station { MoveLimit, Station }
 import ./stations { Stations }
+import ./wire
 
 pub type Address = frames.Address
 pub type Vlan = frames.Vlan
@@ -66,11 +69,32 @@ pub type Switch {
   suspended_at: List<Duration?>,
   pub readonly now: Duration = 0s,
 }
-  claim @stations.latest <= @now
+  claim 0s <= @stations.latest <= @now and @stations.capacity() == @settings.capacity
+  claim @suspended_at.size == @ports().size
+  // Each station in the table was heard lately, on a working port of its own network.
+  claim every vlan: Vlan {
+    every address: Address {
+      if @stations.find(vlan, address) is some(known) {
+        @is_member(known.port(), vlan)
+          and not @is_suspended_at(known.port(), @now)
+          and @now - known.heard_at < @settings.max_age
+          and known.heard_at >= 0s
+          and not frames.is_group(address)
+      }
+    }
+  }
+  claim every pub method {
+    @ports() == (old self).ports() and @settings == old @settings
+  }
 
 // Makes a switch with one port for each item of `ports`, numbered from 0.
 pub fn Switch.new(ports: [Membership], settings: Settings = Settings {}) -> Switch {
   require ports.size <= segments.max_ports
+  claim result.ports() == ports and result.settings == settings and result.now == 0s
+  claim every port in 0..ports.size { not result.is_suspended(port) }
+  claim every vlan: Vlan {
+    every address: Address { result.locate(vlan, address) is none }
+  }
 
   Switch {
     settings,
@@ -86,12 +110,15 @@ pub fn Switch.station_count(self) -> Size { @stations.count() }
 
 // The port where a station was last heard, if it's in the table.
 pub fn Switch.locate(self, vlan: Vlan, address: Address) -> Port? {
+  claim result == @recall(vlan, address, @now)?.port()
+
   @stations.locate(vlan, address)
 }
 
 // A suspended port carries nothing in or out.
 pub fn Switch.is_suspended(self, port: Port) -> Bool {
   require port < @port_count()
+  claim result == @is_suspended_at(port, @now)
 
   @suspended_at[port] is some(since) and @now - since < @settings.suspension_time
 }
@@ -99,6 +126,8 @@ pub fn Switch.is_suspended(self, port: Port) -> Bool {
 // Ends a port's suspension early, if it has one.
 pub fn Switch.resume(edit self, port: Port) {
   require port < @port_count()
+  claim @suspended_at == (old @suspended_at).with_item_at(port, none)
+  claim identical(@stations, old @stations) and @now == old @now
 
   @suspended_at[port] = none
 }
@@ -113,6 +142,12 @@ fn Switch.suspend(edit self, port: Port) {
 pub inline fn Switch.advance_to(edit self, now: Duration) {
   require now >= @now
   claim never allocates
+  claim @now == now and @suspended_at == old @suspended_at
+  claim every vlan: Vlan {
+    every address: Address {
+      @stations.find(vlan, address) == (old self).recall(vlan, address, now)
+    }
+  }
 
   @now = now
   @stations.forget_silent(now - @settings.max_age)
@@ -128,13 +163,16 @@ pub fn Switch.receive<E>(
   now: Duration,
   send: fn(Port, Frame) fails E,
 ) -> Outcome fails E {
+  spec bounces = (old self).bounces(port, bytes, now)
+
   require port < @port_count(), now >= @now
+  claim @now == now
 
   // A frame never leaves by the port that it entered.
   claim before Switch.transmit(_, exit) { exit != port }
 
   // It only leaves as part of the network that it entered.
-  claim before Switch.transmit(_, _, vlan) { (old self).is_network_of(port, bytes, vlan) }
+  claim before Switch.transmit(_, _, vlan) { (old self).network_of(port, bytes) == vlan }
 
   // The outcome tells the truth about what left.
   claim if succeeds and result is :forwarded(exit) {
@@ -142,6 +180,56 @@ pub fn Switch.receive<E>(
   }
 
   claim if succeeds and result is :dropped(_) | :bounced { Switch.transmit never called }
+
+  // A frame is only dropped for the reason that's given.
+  claim if succeeds {
+    if (old self).refusal(port, bytes, now) is some(reason) {
+      result == :dropped(reason)
+    } else if bounces {
+      result == :bounced
+    } else {
+      @network_of(port, bytes) is some(vlan)
+        and result == match @locate(vlan, wire.destination(bytes)) {
+          none => :flooded
+          some(exit) => if exit == port { :dropped(:same_port) } else { :forwarded(exit) }
+        }
+    }
+  }
+
+  // Its sender is now known to be on this port, unless it's new and the table is full. Nothing else
+  // is learned, and a station is only forgotten if it's silent or its port has been suspended.
+  claim every vlan: Vlan {
+    every address: Address {
+      before = (old self).recall(vlan, address, now)
+      after = @recall(vlan, address, now)
+      if not (old self).is_from(port, bytes, now, vlan, address) {
+        after == if bounces and before?.port() == port { none } else { before }
+      } else if bounces {
+        after?.port() == before?.port() and after?.heard_at == before?.heard_at
+      } else if after is some(known) {
+        known.port() == port and known.heard_at == now
+      } else {
+        before is none and @is_full()
+      }
+    }
+  }
+
+  // The bounce rule sees each of a station's frames, with the switch's settings.
+  claim every vlan: Vlan {
+    every address: Address {
+      if (old self).is_from(port, bytes, now, vlan, address)
+          and @recall(vlan, address, now) is some(after) {
+        after == match (old self).recall(vlan, address, now) {
+          none => Station(port, now)
+          some(before) => before.after_hearing(port, now, @move_limit())
+        }
+      }
+    }
+  }
+
+  // Only an offending port is suspended, and its time starts now.
+  claim @suspended_at
+    == if bounces { (old @suspended_at).with_item_at(port, now) } else { old @suspended_at }
 
   @advance_to(now)
   if @is_suspended(port) { return :dropped(:suspended) }
@@ -209,18 +297,6 @@ inline fn Switch.transmit<E>(
     exit,
     if @segments.untagged_on(exit) == vlan { incoming.untagged() } else { incoming.tagged(vlan) },
   )
-}
-
-// Whether these bytes belong to `vlan` when they enter by `port`, read straight from 802.1Q.
-spec fn Switch.is_network_of(self, port: Port, bytes: [u8], vlan: Vlan) -> Bool {
-  if bytes.size < 14 or port >= @port_count() { return false }
-  has_tag = bytes.size >= 18 and bytes[12] == 0x81 and bytes[13] == 0
-  id = if has_tag { Int(bytes[14]) % 16 * 256 + bytes[15] } else { 0 }
-  if id == 0 {
-    @segments.untagged_on(port) == vlan
-  } else {
-    id == vlan and @segments.has(vlan, port)
-  }
 }
 
 // Builds a frame, with a tag if it's given a `vlan`. The default EtherType is the one that IEEE 802

@@ -1,0 +1,67 @@
+// The terms that the switch's claims are written in. They look at raw bytes and at the memberships
+// that the switch was given, and none of this is ever built. Those that take `now` say how things
+// will stand at that time, if no frame comes first.
+
+part of netswitch
+
+// The memberships that the switch was made with.
+pub spec fn Switch.ports(self) -> [Membership] { @segments.ports }
+
+pub spec fn Switch.is_member(self, port: Port, vlan: Vlan) -> Bool {
+  port < @ports().size and @ports()[port].carries(vlan)
+}
+
+// The network that these bytes belong to on a port's cable, if it's one of that port's.
+pub spec fn Switch.network_of(self, port: Port, bytes: [u8]) -> Vlan? {
+  if port >= @ports().size or not wire.is_whole(bytes) { return none }
+  id = wire.vlan_id(bytes)
+  if id == 0 { return @ports()[port].untagged }
+  if id <= 4094 and @is_member(port, id) { id } else { none }
+}
+
+pub spec fn Switch.is_suspended_at(self, port: Port, now: Duration) -> Bool {
+  @suspended_at.get(port) is some(some(since)) and now - since < @settings.suspension_time
+}
+
+// What the switch knows about a station, unless that has been silent for too long.
+internal spec fn Switch.recall(self, vlan: Vlan, address: Address, now: Duration) -> Station? {
+  known = try @stations.find(vlan, address)
+  if now - known.heard_at < @settings.max_age { known } else { none }
+}
+
+pub spec fn Switch.is_full(self) -> Bool { @stations.count() == @settings.capacity }
+
+// Why a frame is turned away before the switch learns from it.
+pub spec fn Switch.refusal(self, port: Port, bytes: [u8], now: Duration) -> Reason? {
+  if @is_suspended_at(port, now) { return :suspended }
+  if not wire.is_whole(bytes) { return :too_short }
+  if bytes[6] % 2 == 1 { return :group_source }
+  if wire.body(bytes)[0] == 0x81 and wire.body(bytes)[1] == 0 { return :nested_tag }
+  if @network_of(port, bytes) is none { :wrong_vlan } else { none }
+}
+
+// Whether a frame isn't turned away, and has this network and source address.
+pub spec fn Switch.is_from(
+  self,
+  port: Port,
+  bytes: [u8],
+  now: Duration,
+  vlan: Vlan,
+  address: Address,
+) -> Bool {
+  @refusal(port, bytes, now) is none
+    and @network_of(port, bytes) == vlan
+    and wire.source(bytes) == address
+}
+
+// Whether a frame gets its port suspended.
+pub spec fn Switch.bounces(self, port: Port, bytes: [u8], now: Duration) -> Bool {
+  @refusal(port, bytes, now) is none
+    and @network_of(port, bytes) is some(vlan)
+    and @recall(vlan, wire.source(bytes), now) is some(known)
+    and known.blames(port, now, @move_limit())
+}
+
+internal spec fn Switch.move_limit(self) -> MoveLimit {
+  MoveLimit { max_moves: @settings.max_moves, settle_time: @settings.settle_time }
+}
