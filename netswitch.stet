@@ -110,6 +110,7 @@ pub fn Switch.station_count(self) -> Size { @stations.count() }
 
 // The port where a station was last heard, if it's in the table.
 pub fn Switch.locate(self, vlan: Vlan, address: Address) -> Port? {
+  claim never panics
   claim result == @recall(vlan, address, @now)?.port()
 
   @stations.locate(vlan, address)
@@ -118,6 +119,7 @@ pub fn Switch.locate(self, vlan: Vlan, address: Address) -> Port? {
 // A suspended port carries nothing in or out.
 pub fn Switch.is_suspended(self, port: Port) -> Bool {
   require port < @port_count()
+  claim never panics
   claim result == @is_suspended_at(port, @now)
 
   @suspended_at[port] is some(since) and @now - since < @settings.suspension_time
@@ -126,6 +128,7 @@ pub fn Switch.is_suspended(self, port: Port) -> Bool {
 // Ends a port's suspension early, if it has one.
 pub fn Switch.resume(edit self, port: Port) {
   require port < @port_count()
+  claim never panics
   claim @suspended_at == (old @suspended_at).with_item_at(port, none)
   claim identical(@stations, old @stations) and @now == old @now
 
@@ -142,6 +145,7 @@ fn Switch.suspend(edit self, port: Port) {
 pub inline fn Switch.advance_to(edit self, now: Duration) {
   require now >= @now
   claim never allocates
+  claim never panics
   claim @now == now and @suspended_at == old @suspended_at
   claim every vlan: Vlan {
     every address: Address {
@@ -256,13 +260,39 @@ inline fn Switch.forward<E>(
 ) -> Outcome fails E {
   spec location = @locate(vlan, incoming.destination())
 
+  proved require @is_member(port, vlan)
+  claim before Switch.transmit(_, exit, network) { exit != port and network == vlan }
+
   // A known station's frame leaves by that station's port or by none, and any other is flooded.
   claim before Switch.transmit(_, exit) { location is none or location == exit }
   claim if location is not none { Switch.transmit.calls.size <= 1 }
+  claim if location == port { Switch.transmit never called }
+  claim if succeeds and location is some(exit) and exit != port {
+    Switch.transmit.calls.size == 1 and Switch.transmit(exit: exit) called
+  }
+
   claim if succeeds {
     result == match location {
       none => :flooded
       some(exit) => if exit == port { :dropped(:same_port) } else { :forwarded(exit) }
+    }
+  }
+
+  // A flood skips no working port of the network but its own, so it misses none.
+  claim if succeeds {
+    every exit: Port {
+      not segments.visit_port(exit) returned _
+        or exit == port
+        or @is_suspended_at(exit, @now)
+        or Switch.transmit(exit: exit) returned _
+    }
+  }
+
+  claim if succeeds and location is none {
+    every exit in 0..@port_count() {
+      if exit != port and @is_member(exit, vlan) and not @is_suspended_at(exit, @now) {
+        Switch.transmit(exit: exit) returned _
+      }
     }
   }
 
@@ -280,7 +310,7 @@ inline fn Switch.forward<E>(
   :flooded
 }
 
-// The claims about where frames go are about calls of this, so nothing else may call `send`.
+// The claims here about where frames go are about calls of this. Those in proved.stet see `send`.
 inline fn Switch.transmit<E>(
   self,
   exit: Port,
@@ -288,11 +318,6 @@ inline fn Switch.transmit<E>(
   incoming: Frame,
   send: fn(Port, Frame) fails E,
 ) fails E {
-  // A bug in the table would stop here, and not leak a frame.
-  if not @segments.has(vlan, exit) or @is_suspended(exit) {
-    panic("a frame only leaves by a working port of its own network")
-  }
-
   send(
     exit,
     if @segments.untagged_on(exit) == vlan { incoming.untagged() } else { incoming.tagged(vlan) },

@@ -1,12 +1,102 @@
 // This file is only here for its proofs.
 
-import ./netswitch { Port, Switch }
+import ./netswitch { Outcome, Port, Switch }
+import ./segments
 import ./station { MoveLimit, Station }
+import ./wire
 
 pub data NoRoom {}
 
+// Stands for any caller's cables. It may refuse a frame, and then `send` fails.
+pub port Cables {
+  carry(exit: Port, bytes: [u8]) -> Bool
+}
+
+// A claim on `receive` can't name the calls of `send`. So the rules about what leaves are stated
+// here, of the port and the bytes that a caller really gets.
+pub fn relay(edit switch: Switch, port: Port, bytes: [u8], now: Duration) -> Outcome {
+  spec vlan = (old switch).network_of(port, bytes)
+
+  require port < switch.port_count(), now >= switch.now
+
+  // No frame crashes the switch, or keeps it busy forever.
+  claim never panics
+  claim terminates
+
+  // These two only tie the cables to the flood's loop, for the proofs of the claims below.
+  claim before Cables.carry(_, _) {
+    every Cables.carry(earlier, _) returned _ { segments.visit_port(earlier) returned _ }
+  }
+
+  claim if succeeds {
+    every exit: Port {
+      not Switch.transmit(exit: exit) returned _ or Cables.carry(exit) called
+    }
+  }
+
+  // A frame never leaves by the port that it entered, or twice by any other. The lowest comes
+  // first.
+  claim before Cables.carry(exit, _) { exit != port }
+  claim before Cables.carry(exit, _) {
+    every Cables.carry(earlier, _) returned _ { earlier < exit }
+  }
+
+  // It only leaves by a port of its own network. A port with the same membership at the far end of
+  // the cable puts it in that network too.
+  claim before Cables.carry(exit, sent) {
+    vlan is not none and (old switch).network_of(exit, sent) == vlan
+  }
+
+  // It arrives as it was sent, apart from its tag.
+  claim before Cables.carry(_, sent) { wire.is_same_frame(sent, bytes) }
+
+  // It has a tag unless its network is that port's untagged one, and a tag keeps its priority.
+  claim before Cables.carry(exit, sent) {
+    wire.has_tag(sent) == ((old switch).ports().get(exit)?.untagged != vlan)
+  }
+
+  claim before Cables.carry(_, sent) {
+    if wire.has_tag(sent) { wire.priority(sent) == wire.priority(bytes) }
+  }
+
+  // A suspended port carries nothing in or out.
+  claim before Cables.carry(exit, _) {
+    not (old switch).is_suspended_at(port, now) and not (old switch).is_suspended_at(exit, now)
+  }
+
+  // A frame for a known station only leaves by the port where that station was last heard.
+  claim before Cables.carry(exit, _) {
+    if wire.is_whole(bytes)
+        and vlan is some(id)
+        and (old switch).recall(id, wire.destination(bytes), now) is some(known) {
+      exit == known.port()
+    }
+  }
+
+  // It leaves by just the ports that its outcome says, and `receive` claims which outcome it gets.
+  claim if succeeds and result is :dropped(_) | :bounced { Cables.carry never called }
+  claim if succeeds and result is :forwarded(exit) {
+    Cables.carry.calls.size == 1 and Cables.carry(exit) called
+  }
+
+  claim if succeeds and result is :flooded and vlan is some(id) {
+    every exit in 0..switch.port_count() {
+      if exit != port and switch.is_member(exit, id) and not switch.is_suspended_at(exit, now) {
+        Cables.carry(exit) called
+      }
+    }
+  }
+
+  // It only fails if a cable refuses the frame, and then it sends no more.
+  claim fails == Cables.carry returned false
+  claim before Cables.carry(_, _) { not Cables.carry returned false }
+
+  switch.receive(port, bytes, now, (exit, outgoing) => {
+    if not Cables.carry(exit, outgoing.bytes()) { fail NoRoom {} }
+  })
+}
+
 // The claim can't go on `receive` itself, where it would also forbid a caller's `send` to allocate.
-// This `send` can fail, so that the claims of `receive` are proved for one that does too.
 pub fn receive_into(
   edit switch: Switch,
   port: Port,

@@ -134,6 +134,7 @@ pub inline fn Segments.classify(self, port: Port, vlan_id: u16?) -> Vlan? {
 
 // Visits a network's ports, lowest first. It has to be a network that some port belongs to.
 pub inline fn Segments.each_member<E>(self, vlan: Vlan, visit: fn(Port) fails E) fails E {
+  proved require @ports.any(port => port.carries(vlan))
   claim before visit_port(port) { port < @ports.size and @ports[port].carries(vlan) }
   claim before visit_port(port) {
     every visit_port(earlier) returned _ { earlier < port }

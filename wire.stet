@@ -41,9 +41,7 @@ pub spec fn vlan_id(bytes: [u8]) -> Int {
 
 // The tag's priority and its "drop eligible" bit, or 0 if there's no tag.
 pub spec fn priority(bytes: [u8]) -> Int {
-  require is_whole(bytes)
-
-  if has_tag(bytes) { Int(bytes[14]) / 16 } else { 0 }
+  if has_tag(bytes) and is_whole(bytes) { Int(bytes[14]) / 16 } else { 0 }
 }
 
 // The EtherType and the payload.
@@ -51,4 +49,9 @@ pub spec fn body(bytes: [u8]) -> [u8] {
   require is_whole(bytes)
 
   bytes[header_size(bytes) - 2..]
+}
+
+// Whether two frames have the same addresses, EtherType and payload.
+pub spec fn is_same_frame(a: [u8], b: [u8]) -> Bool {
+  is_whole(a) and is_whole(b) and a[..12] == b[..12] and body(a) == body(b)
 }
