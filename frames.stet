@@ -19,7 +19,11 @@ const tag_marker: u16 = 0x8100
 const vlan_bits: u16 = 0x0fff
 
 // Whether it's a broadcast or multicast address, and not one station's.
-pub fn is_group(address: Address) -> Bool { (address & (1 << 40)) != 0 }
+pub fn is_group(address: Address) -> Bool {
+  claim result == (address / (1 << 40) % 2 == 1)  // The lowest bit of its first byte.
+
+  (address & (1 << 40)) != 0
+}
 
 // A frame that borrows its bytes, so that adding or stripping a tag copies nothing. The body is
 // the EtherType and the payload.

@@ -20,11 +20,18 @@ pub type Membership = segments.Membership
 pub const broadcast: Address = 0xffff_ffff_ffff
 
 // A port for a station, which belongs to one network and sends its frames without tags.
-pub fn access(vlan: Vlan) -> Membership { Membership { untagged: vlan } }
+pub fn access(vlan: Vlan) -> Membership {
+  claim result.untagged == vlan and every id: Vlan { result.carries(id) == (id == vlan) }
+
+  Membership { untagged: vlan }
+}
 
 // A port for a cable that several networks share. Frames on it are tagged, apart from those of the
 // `native` network, if it has one.
 pub fn trunk(take vlans: List<Vlan>, native: Vlan? = none) -> Membership {
+  claim result.untagged == native
+  claim every id: Vlan { result.carries(id) == (native == id or vlans.has(id)) }
+
   Membership { untagged: native, tagged: vlans }
 }
 
@@ -104,7 +111,11 @@ pub fn Switch.new(ports: [Membership], settings: Settings = Settings {}) -> Swit
   }
 }
 
-pub fn Switch.port_count(self) -> Size { @segments.port_count() }
+pub fn Switch.port_count(self) -> Size {
+  claim result == @ports().size
+
+  @segments.port_count()
+}
 
 pub fn Switch.station_count(self) -> Size { @stations.count() }
 

@@ -16,6 +16,8 @@ pub port Cables {
 // here, of the port and the bytes that a caller really gets.
 pub fn relay(edit switch: Switch, port: Port, bytes: [u8], now: Duration) -> Outcome {
   spec vlan = (old switch).network_of(port, bytes)
+  spec is_sound =
+    (old switch).refusal(port, bytes, now) is none and not (old switch).bounces(port, bytes, now)
 
   require port < switch.port_count(), now >= switch.now
 
@@ -70,6 +72,24 @@ pub fn relay(edit switch: Switch, port: Port, bytes: [u8], now: Duration) -> Out
         and vlan is some(id)
         and (old switch).recall(id, wire.destination(bytes), now) is some(known) {
       exit == known.port()
+    }
+  }
+
+  // A sound frame reaches its station's port. If the station isn't known, as when the table was too
+  // full to take it, the frame reaches every other working port of its network.
+  claim if succeeds
+      and is_sound
+      and vlan is some(id)
+      and wire.destination(bytes) != wire.source(bytes) {
+    known = (old switch).recall(id, wire.destination(bytes), now)
+    every exit in 0..switch.port_count() {
+      is_wanted = if known is some(station) {
+        exit == station.port()
+      } else {
+        (old switch).is_member(exit, id) and not (old switch).is_suspended_at(exit, now)
+      }
+
+      if is_wanted and exit != port { Cables.carry(exit) called }
     }
   }
 

@@ -29,7 +29,7 @@ internal spec fn Switch.recall(self, vlan: Vlan, address: Address, now: Duration
   if now - known.heard_at < @settings.max_age { known } else { none }
 }
 
-pub spec fn Switch.is_full(self) -> Bool { @stations.count() == @settings.capacity }
+pub spec fn Switch.is_full(self) -> Bool { @station_count() == @settings.capacity }
 
 // Why a frame is turned away before the switch learns from it.
 pub spec fn Switch.refusal(self, port: Port, bytes: [u8], now: Duration) -> Reason? {

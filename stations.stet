@@ -15,6 +15,7 @@ pub type Stations {
   pub readonly latest: ProofOnly<Duration>,  // When a station was last heard.
 }
   claim @agenda.capacity() == @entries.capacity
+  claim every id: Id { @entries.value_of(id) is none or 1 <= id / (1 << 48) <= 4094 }
   claim are_reminders_of(@agenda.reminders(), @entries)
   claim every id: Id {
     if @entries.value_of(id) is some(station) { station.heard_at <= @latest }
