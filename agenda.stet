@@ -32,18 +32,7 @@ pub inline fn Agenda.oldest(self) -> Reminder? {
     every other in @reminders() { oldest.heard_at <= other.heard_at }
   }
 
-  prove every at in 0..@size { @heap[0].heard_at <= @heap[at].heard_at } by {
-    top_is_oldest(@reminders(), at)
-  }
-
   if @size == 0 { none } else { @heap[0] }
-}
-
-proof fn top_is_oldest(heap: [Reminder], at: Int) {
-  require is_heap_from(heap, 0), 0 <= at < heap.size
-  claim heap[0].heard_at <= heap[at].heard_at
-
-  if at > 0 { top_is_oldest(heap, (at - 1) / 2) }
 }
 
 // Time only moves forward, so a new reminder already belongs at the bottom of the heap.
@@ -120,6 +109,7 @@ fn make_heap(edit heap: [Reminder]) {
   claim is_heap_from(heap, 0) and is_permutation(heap, old heap)
 
   for at in reverse 0..heap.size / 2 {
+    // It's put in order from the bottom up.
     invariant is_heap_from(heap, at) and is_permutation(heap, old heap)
 
     sift_down(edit heap, at)
@@ -134,9 +124,6 @@ fn sift_down(edit heap: [Reminder], from: Size) {
 
   var at = from
   while 2 * at + 1 < heap.size {
-    invariant at == from or (at - 1) / 2 >= from and from < at < heap.size
-    invariant is_permutation(heap, old heap)
-
     // Only the reminder at `at` may be newer than a child, and its parent isn't.
     invariant every below in 1..heap.size {
       parent = (below - 1) / 2

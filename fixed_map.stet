@@ -63,11 +63,7 @@ pub fn FixedMap.new(capacity: Size, blank: V) -> FixedMap<V> {
   claim every id: Id { result.value_of(id) is none }
 
   var slot_count = 1
-  while slot_count < capacity * slots_per_key {
-    invariant slot_count.is_power_of_two()
-
-    slot_count *= 2
-  }
+  while slot_count < capacity * slots_per_key { slot_count *= 2 }
 
   FixedMap {
     slots: List.filled(slot_count, Slot { id: 0, value: blank }),

@@ -55,7 +55,6 @@ pub fn Segments.new(ports: [Membership]) -> Segments {
 
     spec before = members
     for done, vlan in membership.tagged {
-      invariant has_whole_rows(members, row_size)
       invariant every id in 1..=4094 {
         every other in 0..64 * row_size {
           is_marked(members, row_size, id, other)
@@ -147,6 +146,7 @@ pub inline fn Segments.each_member<E>(self, vlan: Vlan, visit: fn(Port) fails E)
   }
 
   for column in 0..@row_size {
+    // The ports that have been visited are just the members before this word.
     invariant every visit_port(earlier) returned _ { earlier < column * 64 }
     invariant every port, each in @ports {
       if port < column * 64 and each.carries(vlan) { visit_port(port) returned _ }
@@ -156,11 +156,14 @@ pub inline fn Segments.each_member<E>(self, vlan: Vlan, visit: fn(Port) fails E)
     spec var next = column * 64
     while word != 0 {
       invariant column * 64 <= next <= column * 64 + 64
+
+      // `word` has the members that are still to come.
       invariant every bit in 0..64 {
         has_bit(word, bit)
           == (column * 64 + bit >= next and is_marked(@members, @row_size, vlan, column * 64 + bit))
       }
 
+      // Inside a word, they're just the members before `next`.
       invariant every visit_port(earlier) returned _ { earlier < next }
       invariant every port, each in @ports {
         if port < next and each.carries(vlan) { visit_port(port) returned _ }

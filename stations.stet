@@ -165,7 +165,6 @@ pub inline fn Stations.forget_silent(edit self, cutoff: Duration) {
   }
 
   while @agenda.oldest() is some(reminder) and reminder.heard_at <= cutoff {
-    invariant @latest == old @latest and @capacity() == (old self).capacity()
     invariant only_lost_silent(old @entries, @entries, cutoff)
     decreases @due_count(cutoff)
 
