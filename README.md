@@ -63,23 +63,59 @@ one x86-64 core, a frame took about 16 ns with 1,024 stations, 30 ns with 65,536
 million. A flood took 7 ns for each port. Suspending a port visits every station in the table.
 
 ## What's proved
-- A frame never leaves by the port that it entered.
-- A frame for a station that the table finds leaves by at most one port, which is the table's. That
-  the table has the right port is only tested.
-- A frame is only sent on as part of the network that its tag or its port gives it. The record of
-  each port's networks, and the tag that's written, are only tested.
-- Nothing leaves when a frame is reported as dropped or bounced.
-- The bounce rule never blames the port that it has recorded as a station's home, or one before
-  `max_moves` moves have been counted. Choosing the home and counting the moves are only tested.
-- Reading a header never panics, and only refuses bytes that end inside it.
-- Handling a frame never allocates or frees memory, unless your `send` does.
+These hold for any ports, settings and bytes, after any earlier frames. A *sound* frame is one that
+has a whole header, one station's source address, at most one tag and one of its port's networks,
+and whose port isn't suspended or about to be.
 
-## What's checked on every frame
-A frame only leaves by a port that belongs to its network and isn't suspended. The switch would
-panic before it sent one by any other.
+**What leaves.** These are about the port and the bytes that `send` gets (`relay` in proved.stet).
+- A frame never leaves by the port that it entered, or twice by another. The lowest port is first.
+- It only leaves by a port of its own network, and with the tag, or the lack of one, that means
+  that network on that port.
+- Its addresses, EtherType and payload are unchanged. So is its priority, if it leaves with a tag.
+- A suspended port carries nothing in or out.
+- A frame for a known station leaves by no port but that station's.
+- A sound frame that isn't addressed to its own sender does leave by its station's port, unless it
+  entered there. If its destination isn't known, it leaves by every other working port of its
+  network.
+- The outcome says truly what left, and a frame is only dropped for the reason that's given.
+- If `send` fails, so does `receive`, and nothing more is sent. It fails for no other reason.
+
+**The table** (`receive` and `advance_to` in netswitch.stet).
+- After a sound frame, its sender is known to be on that frame's port, unless it's new and the table
+  is full. Then it stays unknown, so frames for it are flooded.
+- No frame adds or moves any other station, such as the same address in another network.
+- A station is forgotten when it has been silent for `max_age` or its port is suspended, and at no
+  other time. Its place is then free.
+
+**Bouncing** (`receive`, `hear` in station.stet, and `fight` in proved.stet).
+- A port is suspended exactly when it tries to take a station that isn't at home there, and that has
+  already moved `max_moves` times in a row. That lasts for `suspension_time`, or until `resume`.
+- A station's home only changes once it has been heard on another port for the whole settle time.
+- If a station at home and one intruder take turns to use its address, faster than the settle time,
+  the intruder's port is blamed within `max_moves + 2` frames, and never the station's.
+
+**Safety.** No frame makes `receive` panic or loop forever. It never allocates or frees memory,
+unless your `send` does.
+
+### Where the proofs stop
+- The terms that the claims use are defined in wire.stet and rules.stet. A mistake in those would be
+  in the proofs too, so the tests' plain version of the switch shares nothing with them.
+- The claims about `send` are proved for one that passes each frame's bytes to cables that may
+  refuse it. Yours may still panic, or never return.
+- They're about one switch. A frame stays in its network on the next one if both ends of the cable
+  have the same membership. Nothing can tell if you cable `access(10)` to `access(20)`.
+- A home is the switch's best guess at a station's real port. NOTES.md says when it's wrong.
+- Making a switch can panic or run out of memory, if its `capacity` is huge.
+
+## What's checked at run time
+That you give a switch at most 65,536 ports, name only ports that it has, never turn time back, and
+give `write_to` enough room. Each of those is a panic.
 
 ## What's only tested
-Learning, ageing, a full table, flooding to every port that should get it, tags, suspension, and
-that the rest of the switch doesn't panic. The tests compare it with a plain version on random
-traffic, check what stations receive in random networks of switches with and without loops, and run
-a table of a million stations.
+- Whole networks: what stations receive in random networks of switches, and that a storm in a loop
+  of cables dies out without a station's port being suspended.
+- Building a frame with `frame`, and reading one's `ethertype` and `payload`.
+- That keys spread out over the table, so that lookups stay short.
+
+The tests also compare the switch with a plain version on random traffic, and run a table of a
+million stations.
