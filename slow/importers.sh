@@ -1,0 +1,58 @@
+#!/bin/sh
+# Proves the package as other projects have to, with no saved searches. A proof that only just
+# passes here can fail there, so run this from the project's top after changing a proof.
+set -eu
+
+package=$PWD
+work=$(mktemp -d)
+trap 'rm -rf "$work"' EXIT
+export STET_CACHE="$work/cache"
+
+# Releases the program on standard input, in a project of its own.
+release() {
+  echo "== $1"
+  stet new "$work/$1" tool empty > /dev/null
+  cd "$work/$1"
+  stet add "$package" local/netswitch > /dev/null
+  cat > src/main.stet
+  stet release
+}
+
+# Its `send` calls another switch's `receive`.
+release cabled <<'END'
+import local/netswitch { Switch, access, broadcast, frame, trunk }
+
+fn main() {
+  var left = Switch([access(10), trunk([10])]), right = Switch([access(10), trunk([10])])
+  _ = left.receive(0, frame(broadcast, 2, "hi"), 0s, (_, outgoing) => {
+    _ = right.receive(1, outgoing.bytes(), 0s, (port, _) => Console.print("port {port}"))
+  })
+}
+END
+
+# Its `send` can fail, and it relies on our claims to rule out panics and allocation.
+release strict <<'END'
+must not panic
+
+import local/netswitch { Port, Switch, access, broadcast, frame, trunk }
+
+data NoRoom {}
+
+fn deliver(edit switch: Switch, port: Port, bytes: [u8], edit buffer: [u8]) {
+  claim never allocates
+
+  if port >= switch.port_count() { return }
+  _ = switch.receive(port, bytes, switch.now, (_, outgoing) => {
+    if outgoing.size() > buffer.size { fail NoRoom {} }
+    outgoing.write_to(edit buffer)
+  })
+}
+
+fn main() {
+  var switch = Switch([access(10), trunk([10])]), buffer = [u8(0); 64]
+  deliver(edit switch, 0, frame(broadcast, 2, "hi"), edit buffer)
+}
+END
+
+echo "== every claim, including those that neither program needs"
+stet prove deps
