@@ -51,8 +51,15 @@ pub fn Agenda.remove_oldest(edit self) {
   claim is_permutation(@reminders(), (old self).reminders()[1..])
   claim @capacity() == (old self).capacity()
 
+  spec before = (old self).reminders()
   @size -= 1
   @heap[0] = @heap[@size]
+
+  // The last reminder has moved to the front. Without these steps the search is so long that it
+  // fails in a project that imports this one, so keep them when pruning.
+  prove @size == 0 or @heap[..@size] == [before[@size]] + before[1..@size]
+  prove @size == 0 or before[1..] == before[1..@size] + [before[@size]]
+  prove is_permutation(@heap[..@size], before[1..])
   sift_down(edit @heap[..@size], 0)
 }
 

@@ -148,6 +148,9 @@ pub fn Switch.resume(edit self, port: Port) {
 
 // The port's stations are forgotten, so frames for them are flooded in case there's another way.
 fn Switch.suspend(edit self, port: Port) {
+  require port < @port_count()
+  claim never panics
+
   @suspended_at[port] = @now
   @stations.forget_port(port)
 }
