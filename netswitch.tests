@@ -217,6 +217,17 @@ test "the stations on a suspended port are forgotten, and give up their places" 
   expect switch.locate(10, cat) == 2
 }
 
+test "a station's own port is still spared after a port that had its address is suspended" {
+  var switch = office()
+
+  // Ports 1 and 2 are in a loop, and echo what Bob sends. Port 1 is caught echoing Ann.
+  switch.hear(bob, 0)
+  switch.hear(bob, 1)
+  switch.bounce_ann()
+  for port in [2, 0, 2, 0, 2, 0, 2, 0] { _ = switch.handle(port, frame(broadcast, bob, "hi")) }
+  expect not switch.is_suspended(0) and switch.is_suspended(2) and switch.locate(10, bob) == 0
+}
+
 test "a suspension ends after suspension_time, however much the port sends" {
   var switch = office()
   switch.bounce_ann()
