@@ -245,6 +245,21 @@ pub fn Switch.receive<E>(
     }
   }
 
+  // Whatever happens on this port, a station that's at home on another one keeps that home, unless
+  // it has now been on this one for the whole settle time.
+  claim every vlan: Vlan {
+    every address: Address {
+      if (old self).recall(vlan, address, now) is some(before)
+          and before.own_port(@move_limit()) != port {
+        @recall(vlan, address, now) is some(after)
+          and (after.own_port(@move_limit()) == before.own_port(@move_limit())
+            or after.own_port(@move_limit()) == port
+              and before.port() == port
+              and now - before.arrived_at >= @settings.settle_time)
+      }
+    }
+  }
+
   // Only an offending port is suspended, and its time starts now.
   claim @suspended_at
     == if bounces { (old @suspended_at).with_item_at(port, now) } else { old @suspended_at }

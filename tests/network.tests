@@ -126,3 +126,32 @@ test "a storm in a loop of cables dies out, and no station's port is suspended" 
     expect not network.switches[host.socket.switch].is_suspended(host.socket.port)
   }
 }
+
+test "no station's port is suspended when they all talk during a storm" (seed: u32) {
+  var rng = random.new(seed), now = 0s, in_flight = List<(Socket, List<u8>)>()
+  var network = random_network(edit rng, capacity: 9, extra_cables: each(2, 4, 6))
+
+  // Each cable takes 1 ms, so that the echoes of many frames are on their way at once.
+  while now < 10ms or not in_flight.is_empty() {
+    now += 1ms
+    expect now < 1s
+
+    for at, host in network.hosts {
+      if now <= 10ms and rng.below(3) == 0 {
+        in_flight.push((host.socket, netswitch.frame(broadcast, address_of(at), "")))
+      }
+    }
+
+    for (socket, incoming) in replace(edit in_flight, []) {
+      _ = network.switches[socket.switch].receive(socket.port, incoming, now, (port, outgoing) => {
+        if network.cables.get(Socket { ..socket, port }) is some(far_end) {
+          in_flight.push((far_end, outgoing.bytes()))
+        }
+      })
+    }
+  }
+
+  for host in network.hosts {
+    expect not network.switches[host.socket.switch].is_suspended(host.socket.port)
+  }
+}
