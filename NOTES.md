@@ -37,4 +37,6 @@
 - A frame can be any size from its header up, and isn't padded.
 - The frame that gets a port suspended is dropped. Its station stays where it was, and its count of
   moves starts again.
-- A suspension covers all of a trunk's networks, and the port's stations are forgotten.
+- A suspension covers all of a trunk's networks, and the port's stations are forgotten. One that was
+  last heard there but has its home elsewhere keeps that home, and its place in the table. It counts
+  as unknown until it's heard again, and that counts as a move.

@@ -85,12 +85,15 @@ and whose port isn't suspended or about to be.
   is full. Then it stays unknown, so frames for it are flooded.
 - No frame adds or moves any other station, such as the same address in another network.
 - A station is forgotten when it has been silent for `max_age` or its port is suspended, and at no
-  other time. Its place is then free.
+  other time. Its place is then free. But if the suspended port wasn't its home, it keeps its place
+  and its home, and only where it is now is forgotten.
 
 **Bouncing** (`receive`, `hear` in station.stet, and `fight` in proved.stet).
 - A port is suspended exactly when it tries to take a station that isn't at home there, and that has
   already moved `max_moves` times in a row. That lasts for `suspension_time`, or until `resume`.
-- A station's home only changes once it has been heard on another port for the whole settle time.
+- A station's home only changes when it's heard on another port, and again there the settle time or
+  more later, without being heard elsewhere in between. Suspending another port never costs it that
+  home.
 - If a station at home and one intruder take turns to use its address, faster than the settle time,
   the intruder's port is blamed within `max_moves + 2` frames, and never the station's.
 

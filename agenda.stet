@@ -35,6 +35,12 @@ pub inline fn Agenda.oldest(self) -> Reminder? {
   if @size == 0 { none } else { @heap[0] }
 }
 
+pub fn Agenda.unordered(self) -> [Reminder] {
+  claim result == @reminders()
+
+  @heap[..@size]
+}
+
 // Time only moves forward, so a new reminder already belongs at the bottom of the heap.
 pub fn Agenda.add_newest(edit self, reminder: Reminder) {
   require @size < @heap.size
@@ -99,8 +105,16 @@ pub fn Agenda.retain(edit self, keep: pure fn(Id) -> Bool) -> Size {
     }
   }
 
+  spec (stay, go) = (@heap[..kept], @heap[kept..size])
+  prove stay + go == @heap[..size]
+  prove is_permutation(stay + go, (old self).reminders())
   @size = kept
   make_heap(edit @heap[..kept])
+
+  // Only the part that stays was reordered. Keep these steps too, for importers' sake.
+  prove @heap[kept..size] == go and is_permutation(@heap[..kept], stay)
+  prove is_permutation(@heap[..kept] + go, stay + go)
+  proof permutation_transitive(@heap[..kept] + go, stay + go, (old self).reminders())
   size - kept
 }
 

@@ -78,12 +78,13 @@ pub type Switch {
 }
   claim 0s <= @stations.latest <= @now and @stations.capacity() == @settings.capacity
   claim @suspended_at.size == @ports().size
-  // Each station in the table was heard lately, on a working port of its own network.
+  // Each station in the table was heard lately, and can only be on a working port of its network.
   claim every vlan: Vlan {
     every address: Address {
       if @stations.find(vlan, address) is some(known) {
-        @is_member(known.port(), vlan)
-          and not @is_suspended_at(known.port(), @now)
+        (if known.port() is some(port) {
+          @is_member(port, vlan) and not @is_suspended_at(port, @now)
+        })
           and @now - known.heard_at < @settings.max_age
           and known.heard_at >= 0s
           and not frames.is_group(address)
@@ -119,7 +120,8 @@ pub fn Switch.port_count(self) -> Size {
 
 pub fn Switch.station_count(self) -> Size { @stations.count() }
 
-// The port where a station was last heard, if it's in the table.
+// The port where a station was last heard, if it's in the table and that port hasn't been suspended
+// since.
 pub fn Switch.locate(self, vlan: Vlan, address: Address) -> Port? {
   claim never panics
   claim result == @recall(vlan, address, @now)?.port()
@@ -146,13 +148,13 @@ pub fn Switch.resume(edit self, port: Port) {
   @suspended_at[port] = none
 }
 
-// The port's stations are forgotten, so frames for them are flooded in case there's another way.
-fn Switch.suspend(edit self, port: Port) {
+// Frames for the port's stations are flooded from now on, in case there's another way to them.
+fn Switch.suspend(edit self, port: Port, limit: MoveLimit) {
   require port < @port_count()
   claim never panics
 
   @suspended_at[port] = @now
-  @stations.forget_port(port)
+  @stations.forget_port(port, limit)
 }
 
 // Lets time pass without a frame. `receive` does this too, so it's only needed before a query.
@@ -221,7 +223,7 @@ pub fn Switch.receive<E>(
       before = (old self).recall(vlan, address, now)
       after = @recall(vlan, address, now)
       if not (old self).is_from(port, bytes, now, vlan, address) {
-        after == if bounces and before?.port() == port { none } else { before }
+        after == if bounces { before?.after_losing(port, @move_limit()) } else { before }
       } else if bounces {
         after?.port() == before?.port() and after?.heard_at == before?.heard_at
       } else if after is some(known) {
@@ -273,7 +275,7 @@ pub fn Switch.receive<E>(
 
   limit = MoveLimit { max_moves: @settings.max_moves, settle_time: @settings.settle_time }
   if not @stations.learn(vlan, incoming.source(), port, now, limit) {
-    @suspend(port)
+    @suspend(port, limit)
     return :bounced
   }
 

@@ -228,6 +228,24 @@ test "a station's own port is still spared after a port that had its address is 
   expect not switch.is_suspended(0) and switch.is_suspended(2) and switch.locate(10, bob) == 0
 }
 
+test "a station that had strayed to a suspended port is flooded to, until it's heard or ages out" {
+  var switch = office()
+  switch.hear(bob, 2)
+  switch.hear(bob, 1)
+  switch.bounce_ann()
+  expect switch.handle(0, frame(bob, ann, "hi")).ports() == [2, 4, 5]
+  switch.advance_to(1m)
+  expect switch.handle(0, frame(bob, ann, "hi")).ports() == [1, 2, 4, 5]
+
+  var later = copy switch
+  later.advance_to(5m)
+  expect switch.station_count() == 2 and later.station_count() == 1
+
+  port: Port = each(1, 2)
+  switch.hear(bob, port)
+  expect switch.locate(10, bob) == port
+}
+
 test "a suspension ends after suspension_time, however much the port sends" {
   var switch = office()
   switch.bounce_ann()

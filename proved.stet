@@ -70,8 +70,8 @@ pub fn relay(edit switch: Switch, port: Port, bytes: [u8], now: Duration) -> Out
   claim before Cables.carry(exit, _) {
     if wire.is_whole(bytes)
         and vlan is some(id)
-        and (old switch).recall(id, wire.destination(bytes), now) is some(known) {
-      exit == known.port()
+        and (old switch).recall(id, wire.destination(bytes), now)?.port() is some(known) {
+      exit == known
     }
   }
 
@@ -81,10 +81,10 @@ pub fn relay(edit switch: Switch, port: Port, bytes: [u8], now: Duration) -> Out
       and is_sound
       and vlan is some(id)
       and wire.destination(bytes) != wire.source(bytes) {
-    known = (old switch).recall(id, wire.destination(bytes), now)
+    known = (old switch).recall(id, wire.destination(bytes), now)?.port()
     every exit in 0..switch.port_count() {
-      is_wanted = if known is some(station) {
-        exit == station.port()
+      is_wanted = if known is not none {
+        known == exit
       } else {
         (old switch).is_member(exit, id) and not (old switch).is_suspended_at(exit, now)
       }
@@ -143,11 +143,12 @@ pub fn fight(edit station: Station, intruder: Port, gaps: [Duration], limit: Mov
   claim result is none or result == intruder
   claim if gaps.size >= Int(limit.max_moves) + 2 { result == intruder }
 
-  own = station.port()
+  own = station.port() else panic("it starts on its own port")
   for turn, gap in gaps {
     invariant station.own_port(limit) == own
       and station.port() == if turn % 2 == 0 { own } else { intruder }
-    invariant turn == 0 or station.moves >= turn and station.arrived_at == station.heard_at
+    invariant turn == 0
+      or station.moves >= min(turn, 0xffff) and station.arrived_at == station.heard_at
     invariant turn <= Int(limit.max_moves) + Int(turn % 2 == 0)
 
     port = if turn % 2 == 0 { intruder } else { own }

@@ -145,6 +145,8 @@ pub inline fn Segments.each_member<E>(self, vlan: Vlan, visit: fn(Port) fails E)
     }
   }
 
+  // Without this, an importer's search doesn't always find that the row is in range.
+  proof has_row(self, vlan)
   for column in 0..@row_size {
     // The ports that have been visited are just the members before this word.
     invariant every visit_port(earlier) returned _ { earlier < column * 64 }
@@ -177,6 +179,14 @@ pub inline fn Segments.each_member<E>(self, vlan: Vlan, visit: fn(Port) fails E)
       word &= word - 1
     }
   }
+}
+
+proof fn has_row(segments: Segments, vlan: Vlan) {
+  require segments.ports.any(port => port.carries(vlan))
+  claim vlan * segments.row_size + segments.row_size <= segments.members.size
+
+  port = segments.ports.find_where(each => each.carries(vlan)) else 0
+  prove is_marked(segments.members, segments.row_size, vlan, port)
 }
 
 // `trailing_zeros` finds the lowest bit that's set, and `word & (word - 1)` clears it.

@@ -8,16 +8,14 @@ pub data MoveLimit { max_moves: u16, settle_time: Duration }
 pub type Station {
   pub readonly heard_at: Duration,
   pub readonly arrived_at: Duration,  // When it was first heard on `current` after being elsewhere.
-  pub readonly moves: u32,            // Its moves since it last stayed put for the settle time.
-  current: u16,
+  pub readonly moves: u16,  // Its moves since it last stayed put for the settle time.
+  current: u16?,  // Where it was last heard, unless that port has since been suspended.
   home: u16,  // Where it last settled, or else where it was first heard.
 }
-  // Only a move home is let past the limit, so the count can't overflow.
-  claim @moves <= 0xffff + Int(@current == @home)
 
 // The port that's spared: the last one where it was still being heard after the settle time.
 pub spec fn Station.own_port(self, limit: MoveLimit) -> Port {
-  if @heard_at - @arrived_at >= limit.settle_time { @current } else { @home }
+  if @heard_at - @arrived_at >= limit.settle_time { @port() else @home } else { @home }
 }
 
 // The moves that count against it at this time.
@@ -27,7 +25,7 @@ pub spec fn Station.recent_moves(self, now: Duration, limit: MoveLimit) -> Int {
 
 // Whether a frame with this station's address would make an offender of the port that it entered.
 pub spec fn Station.blames(self, port: Port, now: Duration, limit: MoveLimit) -> Bool {
-  port != @current and port != @own_port(limit) and @recent_moves(now, limit) >= limit.max_moves
+  @port() != port and port != @own_port(limit) and @recent_moves(now, limit) >= limit.max_moves
 }
 
 pub fn Station.new(port: Port, now: Duration) -> Station {
@@ -39,7 +37,7 @@ pub fn Station.new(port: Port, now: Duration) -> Station {
   Station { heard_at: now, arrived_at: now, moves: 0, current: u16(port), home: u16(port) }
 }
 
-pub fn Station.port(self) -> Port { @current }
+pub fn Station.port(self) -> Port? { Port(try @current) }
 
 // Records a frame from this station. Returns false if that would be one move too many, and then
 // the station stays where it was, and `port` is the offender.
@@ -49,35 +47,35 @@ pub inline fn Station.hear(edit self, port: Port, now: Duration, limit: MoveLimi
 
   // A station is where it was last heard, unless that frame was refused.
   claim if result {
-    @current == port and @heard_at == now
+    @port() == port and @heard_at == now
   } else {
     @current == old @current and @heard_at == old @heard_at
   }
 
   // A port is never blamed for a station that's on it, or that's at home there.
   claim if not result {
-    port != @current and port != @home and old @moves >= limit.max_moves
+    @port() != port and port != @home and old @moves >= limit.max_moves
   }
 
   // Its own port only changes when it has been heard on another for the whole settle time.
   claim if now >= old @heard_at {
     @own_port(limit)
-      == if @heard_at - @arrived_at >= limit.settle_time {
-        @current
+      == if @heard_at - @arrived_at >= limit.settle_time and @port() is some(settled) {
+        settled
       } else {
         (old self).own_port(limit)
       }
   }
 
   // Each move is counted, and starts the settle time again.
-  claim if result and port != old @current {
-    @moves == (old self).recent_moves(now, limit) + 1 and @arrived_at == now
+  claim if result and (old self).port() != port {
+    @moves == min((old self).recent_moves(now, limit) + 1, 0xffff) and @arrived_at == now
   }
 
-  claim if port == old @current { @moves == old @moves and @arrived_at == old @arrived_at }
+  claim if (old self).port() == port { @moves == old @moves and @arrived_at == old @arrived_at }
   claim if not result { @moves == 0 and @arrived_at == old @arrived_at }
 
-  if port != @current and not @move_to(port, now, limit) { return false }
+  if @port() != port and not @move_to(port, now, limit) { return false }
   @heard_at = now
   true
 }
@@ -89,21 +87,40 @@ pub spec fn Station.after_hearing(self, port: Port, now: Duration, limit: MoveLi
   station
 }
 
+// What's left of it once a port has been suspended. If its address had only strayed there, its home
+// has to be remembered, or the next port to echo the address would take that over.
+pub spec fn Station.after_losing(self, port: Port, limit: MoveLimit) -> Station? {
+  if @port() != port { return self }
+  if @own_port(limit) == port { none } else { Station { ..self, current: none } }
+}
+
+// Forgets where it is, if it was last heard on this port and isn't at home there.
+pub fn Station.leave_if_stray(edit self, port: Port, limit: MoveLimit) {
+  claim never panics
+  claim self == ((old self).after_losing(port, limit) else old self)
+
+  if @port() == port and port != @home and not @has_settled(limit) { @current = none }
+}
+
+fn Station.has_settled(self, limit: MoveLimit) -> Bool {
+  @heard_at - @arrived_at >= limit.settle_time
+}
+
 fn Station.move_to(edit self, port: Port, now: Duration, limit: MoveLimit) -> Bool {
-  require port != @current
+  require @port() != port
 
   if now - @arrived_at >= limit.settle_time { @moves = 0 }
 
   // Time alone doesn't make a port its home. If it did, a cable that echoed a quiet station's last
   // frame would become its home, and its real port would get the blame.
-  if @heard_at - @arrived_at >= limit.settle_time { @home = @current }
+  if @has_settled(limit) and @current is some(settled) { @home = settled }
 
   if port != @home and @moves >= limit.max_moves {
     @moves = 0  // The other ports start afresh once the offender is cut off.
     return false
   }
 
-  @moves += 1
+  @moves = @moves.saturating_add(1)  // No limit is higher, so counting on would change nothing.
   @current = u16(port)
   @arrived_at = now
   true

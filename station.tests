@@ -40,3 +40,10 @@ test "after one port is blamed, the next move isn't" {
   expect station.offender([1, 2, 1, 2], 1ms) == 2
   expect station.offender([3], 1ms) is none
 }
+
+test "the highest limit is exact, even if the move that passes it is a move home" {
+  highest = MoveLimit { ..limit, max_moves: 0xffff }
+  var station = Station(0, 0s)
+  for move in 1..=0x1_0000 { expect station.hear(move % 2, 0s, highest) }
+  expect not station.hear(1, 0s, highest)
+}

@@ -111,8 +111,50 @@ pub inline fn Stations.learn(
   true
 }
 
-// Forgets the stations on one port, in every network. It looks at each station in the table.
-pub fn Stations.forget_port(edit self, port: Port) {
+// Forgets that any station is on this port, in every network. One that's at home elsewhere keeps
+// its entry. It looks at each station in the table.
+pub fn Stations.forget_port(edit self, port: Port, limit: MoveLimit) {
+  claim never panics
+  claim @latest == old @latest and @capacity() == (old self).capacity()
+  claim every vlan: Vlan {
+    every address: Address {
+      @find(vlan, address) == (old self).find(vlan, address)?.after_losing(port, limit)
+    }
+  }
+
+  @release_strays(port, limit)
+  @remove_all_on(port)
+}
+
+fn Stations.release_strays(edit self, port: Port, limit: MoveLimit) {
+  claim never panics
+  claim @latest == old @latest and @capacity() == (old self).capacity()
+  claim every id: Id {
+    @entries.value_of(id) == released((old @entries).value_of(id), port, limit)
+  }
+
+  for done, reminder in @agenda.unordered() {
+    invariant @entries.size == old @entries.size and @entries.capacity == old @entries.capacity
+    invariant every id: Id {
+      before = (old @entries).value_of(id)
+      @entries.value_of(id)
+        == if @agenda.reminders()[..done].count(each => each.id == id) > 0 {
+          released(before, port, limit)
+        } else {
+          before
+        }
+    }
+
+    edit known = @entries.get(reminder.id) else panic("each reminder has a station")
+    known.leave_if_stray(port, limit)
+  }
+}
+
+spec fn released(station: Station?, port: Port, limit: MoveLimit) -> Station? {
+  station?.after_losing(port, limit) else station
+}
+
+fn Stations.remove_all_on(edit self, port: Port) {
   claim never panics
   claim @latest == old @latest and @capacity() == (old self).capacity()
   claim every vlan: Vlan {

@@ -14,6 +14,7 @@ data Known {
   last: Heard,
   home: Int,
   moves: List<Duration>,
+  is_cut_off: Bool = false,  // The port of its last frame has since been suspended.
 }
 
 data Handled { outcome: Outcome, sent: List<(Int, List<u8>)> = [] }
@@ -46,7 +47,7 @@ fn Plain.learn(edit self, vlan: Int, address: [u8], heard: Heard) -> Bool {
   }
 
   edit known = @known[at]
-  if heard.port != known.last.port {
+  if known.is_cut_off or heard.port != known.last.port {
     if known.moves.all(move => move + @settings.settle_time <= heard.at) { known.moves.clear() }
     if heard.port != known.home and known.moves.size >= @settings.max_moves {
       known.moves.clear()
@@ -58,6 +59,7 @@ fn Plain.learn(edit self, vlan: Int, address: [u8], heard: Heard) -> Bool {
   }
 
   known.last = heard
+  known.is_cut_off = false
   if known.first.at + @settings.settle_time <= heard.at { known.home = heard.port }
   true
 }
@@ -81,11 +83,20 @@ fn Plain.receive(edit self, port: Int, bytes: [u8], now: Duration) -> Handled {
   if not @carries(port, vlan) { return Handled { outcome: :dropped(:wrong_vlan) } }
   if not @learn(vlan, bytes[6..12], Heard { port, at: now }) {
     @suspensions.push(Heard { port, at: now })
-    @known.retain(each => each.last.port != port)
+    @known.retain(each => each.last.port != port or each.home != port)
+    for edit each in @known {
+      if each.last.port == port { each.is_cut_off = true }
+    }
+
     return Handled { outcome: :bounced }
   }
 
-  target = @find(vlan, bytes[..6]).map(at => @known[at].last.port)
+  target: Int? = if @find(vlan, bytes[..6]) is some(at) and not @known[at].is_cut_off {
+    @known[at].last.port
+  } else {
+    none
+  }
+
   if target == port { return Handled { outcome: :dropped(:same_port) } }
 
   var sent = List<(Int, List<u8>)>()
