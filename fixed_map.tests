@@ -35,7 +35,7 @@ test "it agrees with a Map while colliding keys come and go" (seed: u32) {
 }
 
 test "keys that are numbered in steps don't pile up" {
-  step = u64(1) << each(0, 1, 8, 16, 24, 32, 48)
+  step = each(u64(1), 2, 1 << 8, 1 << 16, 1 << 24, 1 << 32, 1 << 48, 3864, 832_040)
   var map = FixedMap<Int>.new(4096, 0), extra_probes = 0
   for n in 1..=4096 {
     id = 0x02_00_00_00_00_00 + u64(n) * step
