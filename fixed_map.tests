@@ -34,14 +34,33 @@ test "it agrees with a Map while colliding keys come and go" (seed: u32) {
   }
 }
 
-test "keys that are numbered in steps don't pile up" {
-  step = each(u64(1), 2, 1 << 8, 1 << 16, 1 << 24, 1 << 32, 1 << 48, 3864, 832_040)
-  var map = FixedMap<Int>.new(4096, 0), extra_probes = 0
-  for n in 1..=4096 {
-    id = 0x02_00_00_00_00_00 + u64(n) * step
+// Fills a table, and returns how many slots it takes to find all of its keys, beyond one for each.
+fn extra_probes(count: Size, id_of: fn(Int) -> Id) -> Int {
+  var map = FixedMap<Int>.new(count, 0), total = 0
+  for n in 0..count {
+    id = id_of(n)
     map.add(id, n)
-    extra_probes += map.steps_to(map.probe(id), id)
+    total += map.steps_to(map.probe(id), id)
   }
 
-  expect extra_probes < 4096 / 2
+  total
+}
+
+test "keys that are numbered in steps don't pile up" {
+  step = each(u64(1), 2, 1 << 8, 1 << 16, 1 << 24, 1 << 32, 1 << 48, 3864, 832_040)
+  expect extra_probes(4096, n => 0x02_00_00_00_00_00 + u64(n + 1) * step) < 4096 / 2
+}
+
+// Keys that were spread at random would take about 170 extra probes.
+test "addresses don't pile up, whatever their start and step and however many networks" (
+  seed: u32,
+) {
+  var rng = random.new(seed)
+  for _ in 0..4 {
+    first = rng.below(1 << 46)
+    step = 1 + rng.below(1 << rng.below(36))
+    networks = 1 << rng.below(11)
+    probes = extra_probes(1024, n => u64(((1 + n % networks) << 48) + first + n / networks * step))
+    expect probes < 1024 / 2
+  }
 }
