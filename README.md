@@ -59,8 +59,9 @@ first, and it may cut more cables than it had to. NOTES.md has the finer rules.
 
 ## Speed
 bench/main.stet times 60-byte frames between random stations, including their copy to a buffer. On
-one x86-64 core, a frame took about 16 ns with 1,024 stations, 30 ns with 65,536 and 70 ns with a
-million. A flood took 7 ns for each port. Suspending a port visits every station in the table.
+one x86-64 core, a frame took about 23 ns with 1,024 stations, 35 ns with 65,536 and 100 ns with a
+million. A flood took 7 ns for each port. Suspending a port visits every station in the table,
+which took 37 ms for a million.
 
 ## What's proved
 These hold for any ports, settings and bytes, after any earlier frames. A *sound* frame is one that

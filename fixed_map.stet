@@ -191,13 +191,15 @@ inline fn FixedMap.probe(self, id: Id) -> Size {
   at
 }
 
-// Folding the two halves of the product together spreads out addresses that are numbered in a row
-// or in steps, as a simulation's often are.
+// A simulation's addresses are often numbered in steps, and for some steps a single product piles
+// them up. So its halves are folded together, and multiplied again to bring the low bits, where
+// they mix, to the top, where the slot is chosen.
 inline fn start(id: u64, slot_count: Size) -> Size {
   claim slot_count == 0 or result < slot_count
 
   multiplier: u64 = 0x9e37_79b9_7f4a_7c15
-  hash = (id *% multiplier) ^ id.mul_high(multiplier)
+  folded = (id *% multiplier) ^ id.mul_high(multiplier)
+  hash = folded *% multiplier
   Size(hash.mul_high(u64(slot_count)))
 }
 
