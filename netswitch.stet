@@ -118,7 +118,12 @@ pub fn Switch.port_count(self) -> Size {
   @segments.port_count()
 }
 
-pub fn Switch.station_count(self) -> Size { @stations.count() }
+// How many of the table's places are taken.
+pub fn Switch.station_count(self) -> Size {
+  claim result == @stations.count()
+
+  @stations.count()
+}
 
 // The port where a station was last heard, if it's in the table and that port hasn't been suspended
 // since.
