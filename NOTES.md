@@ -4,18 +4,32 @@
 - **Which port is the offending one?** A bouncing address is seen on two or more, and SPEC.md
   doesn't say. Suspending whichever saw it last would cut off the real station half of the time, so
   the port where the address had settled is spared, and a port that takes it away is suspended.
-  An impostor who takes an address while its owner is silent, and keeps using it for the settle
-  time, looks just like a station that has moved, and is then the one that's spared.
+  An impostor who uses an address first, or twice a settle time apart while its owner is silent,
+  looks just like a station that lives there, and is then the one that's spared.
+- **May a trunk be suspended?** Today it may, in all of its networks at once. So by impersonating a
+  station behind the trunk, a guest can get it suspended, and cut off the other networks too. The
+  alternatives are ports that are marked as never to be suspended, which wouldn't stop a loop
+  between two of those, or suspending a port in just the one network.
 - **How much bouncing is too much, and how long is a suspension?** SPEC.md gives no numbers, so
-  they're settings, as are the table's size and the age at which a station is forgotten.
+  they're settings, as are the table's size and the age at which a station is forgotten. Any pause
+  of `settle_time` starts the count again. So if a station sends less than once a second, an
+  impostor who answers each frame takes nearly all of its traffic, and by default is never
+  suspended. A longer `settle_time` catches that, but also a station that really moves that often.
+- **Should a full table still notice bouncing?** Today an address that didn't fit isn't watched, so
+  its broadcast can go round a loop for as long as the table stays full. If a place then comes free,
+  it's learned from an echo, and its real port may be blamed. The alternative is a few spare places
+  that only watch for bouncing, though enough made-up addresses would fill those too.
+- **Does the table have to stay fast for hostile addresses?** The hash has no secret, so addresses
+  that are chosen to collide make a lookup visit the whole table. The alternative is a seed in the
+  settings, which the caller would have to draw at random.
 
 ## Rules that must always hold
 1. A frame never leaves by the port that it entered.
 2. A frame never crosses into another virtual network, on this switch or the next one.
 3. A frame for a known station leaves by at most one port: the one where it was last heard.
 4. A full table causes flooding, and never misdelivery. A silent station gives up its place.
-5. An address that keeps bouncing gets the offending port suspended, and not the station's own. A
-   suspended port carries nothing in or out.
+5. An address in the table that keeps bouncing gets the offending port suspended, and never the one
+   where it's at home. A suspended port carries nothing in or out.
 6. A frame arrives as it was sent, apart from its tag.
 7. Handling a frame never allocates, and no frame, however malformed, crashes the switch.
 

@@ -54,8 +54,10 @@ simulation began. A time that goes backward, or a port that the switch doesn't h
 | `settle_time` | 1s | Staying put for this long starts the count again. A port where the station is still heard by then becomes its home, which starts as the port where it was first heard. |
 | `suspension_time` | 1m | How long a suspended port carries nothing in or out. |
 
-Suspension stops a storm in a loop of cables, but it isn't a spanning tree: stations get duplicates
-first, and it may cut more cables than it had to. NOTES.md has the finer rules.
+Suspension stops a storm in a loop of cables, if the table has room for its sender and a trip round
+the loop takes less than `settle_time`. But it isn't a spanning tree: stations get duplicates first,
+and it often cuts more cables than it had to, which splits the network until the suspensions end.
+NOTES.md has the finer rules.
 
 ## Speed
 bench/main.stet times 60-byte frames between random stations, including their copy to a buffer. On
@@ -92,8 +94,8 @@ and whose port isn't suspended or about to be.
 **Bouncing** (`receive`, `hear` in station.stet, and `fight` in proved.stet).
 - A port is suspended exactly when it tries to take a station that isn't at home there, and that has
   already moved `max_moves` times in a row. That lasts for `suspension_time`, or until `resume`.
-- A station's home only changes when it's heard on another port, and again there the settle time or
-  more later, without being heard elsewhere in between. Suspending another port never costs it that
+- Until a station is forgotten, its home only changes if it's heard on another port twice, at least
+  the settle time apart, and nowhere else in between. Suspending another port never costs it that
   home.
 - If a station at home and one intruder take turns to use its address, faster than the settle time,
   the intruder's port is blamed within `max_moves + 2` frames, and never the station's.
@@ -112,14 +114,15 @@ unless your `send` does.
 - Making a switch can panic or run out of memory, if its `capacity` is huge.
 
 ## What's checked at run time
-That you give a switch at most 65,536 ports, name only ports that it has, never turn time back, and
-give `write_to` enough room. Each of those is a panic.
+That you give a switch at most 65,536 ports, name only ports that it has, never turn time back, keep
+networks, addresses and settings in range, and give `write_to` enough room. Each of those is a panic.
 
 ## What's only tested
 - Whole networks: what stations receive in random networks of switches, and that a storm in a loop
-  of cables dies out without a station's port being suspended.
+  of cables dies out without a station's port being suspended, if the tables have room.
 - Building a frame with `frame`, and reading one's `ethertype` and `payload`.
-- That keys spread out over the table, so that lookups stay short.
+- That addresses which are numbered in steps spread out over the table, so that lookups stay short.
+  Ones that are chosen to collide don't.
 
-The tests also compare the switch with a plain version on random traffic, and run a table of a
-million stations.
+The tests also compare the switch with a plain version on random traffic, run a table of a million
+stations, and release the example above in a project of its own.
