@@ -15,6 +15,11 @@
   of `settle_time` starts the count again. So if a station sends less than once a second, an
   impostor who answers each frame takes nearly all of its traffic, and by default is never
   suspended. A longer `settle_time` catches that, but also a station that really moves that often.
+- **Should a suspension end by itself?** Today it does, even if the loop of cables that caused it is
+  still there. A broadcast that's on its way just then may go only one way round. Its address never
+  bounces, so it circles until another broadcast gets the loop cut. Meanwhile it looks like a
+  station that has moved, so the sender's real port may later be blamed. The alternative is to wait
+  for `resume`, which a caller can have today by setting a very long `suspension_time`.
 - **Should a full table still notice bouncing?** Today an address that didn't fit isn't watched, so
   its broadcast can go round a loop for as long as the table stays full. If a place then comes free,
   it's learned from an echo, and its real port may be blamed. The alternative is a few spare places

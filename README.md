@@ -54,10 +54,10 @@ simulation began. A time that goes backward, or a port that the switch doesn't h
 | `settle_time` | 1s | Staying put for this long starts the count again. A port where the station is still heard by then becomes its home, which starts as the port where it was first heard. |
 | `suspension_time` | 1m | How long a suspended port carries nothing in or out. |
 
-Suspension stops a storm in a loop of cables, if the table has room for its sender and a trip round
-the loop takes less than `settle_time`. But it isn't a spanning tree: stations get duplicates first,
-and it often cuts more cables than it had to, which splits the network until the suspensions end.
-NOTES.md has the finer rules.
+Suspension stops a storm in a loop of cables, if the table has room for its sender and the frame
+goes both ways round, in less than `settle_time` and `max_age`. But it isn't a spanning tree:
+stations get duplicates first, and it often cuts more cables than it had to, which splits the
+network until the suspensions end. NOTES.md has the finer rules, and the storms that aren't stopped.
 
 ## Speed
 bench/main.stet times 60-byte frames between random stations, including their copy to a buffer. On
@@ -119,7 +119,8 @@ networks, addresses and settings in range, and give `write_to` enough room. Each
 
 ## What's only tested
 - Whole networks: what stations receive in random networks of switches, and that a storm in a loop
-  of cables dies out without a station's port being suspended, if the tables have room.
+  of cables dies out without a station's port being suspended, if the tables have room and no
+  suspension ends meanwhile.
 - Building a frame with `frame`, and reading one's `ethertype` and `payload`.
 - That addresses which are numbered in steps spread out over the table, so that lookups stay short.
   Ones that are chosen to collide don't.
