@@ -64,6 +64,8 @@ pub fn Agenda.remove_oldest(edit self) {
   // The last reminder has moved to the front. Without these steps the search is so long that it
   // fails in a project that imports this one, so keep them when pruning.
   prove @size == 0 or @heap[..@size] == [before[@size]] + before[1..@size]
+
+  // It used to come after those same reminders, so only their order has changed.
   prove @size == 0 or before[1..] == before[1..@size] + [before[@size]]
   prove is_permutation(@heap[..@size], before[1..])
   sift_down(edit @heap[..@size], 0)
