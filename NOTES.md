@@ -1,32 +1,10 @@
 # Notes
 
 ## Open questions
-- **Which port is the offending one?** A bouncing address is seen on two or more, and SPEC.md
-  doesn't say. Suspending whichever saw it last would cut off the real station half of the time, so
-  the port where the address had settled is spared, and a port that takes it away is suspended.
-  An impostor who uses an address first, or twice a settle time apart while its owner is silent,
-  looks just like a station that lives there, and is then the one that's spared.
 - **May a trunk be suspended?** Today it may, in all of its networks at once. So by impersonating a
   station behind the trunk, a guest can get it suspended, and cut off the other networks too. The
   alternatives are ports that are marked as never to be suspended, which wouldn't stop a loop
   between two of those, or suspending a port in just the one network.
-- **How much bouncing is too much, and how long is a suspension?** SPEC.md gives no numbers, so
-  they're settings, as are the table's size and the age at which a station is forgotten. Any pause
-  of `settle_time` starts the count again. So if a station sends less than once a second, an
-  impostor who answers each frame takes nearly all of its traffic, and by default is never
-  suspended. A longer `settle_time` catches that, but also a station that really moves that often.
-- **Should a suspension end by itself?** Today it does, even if the loop of cables that caused it is
-  still there. A broadcast that's on its way just then may go only one way round. Its address never
-  bounces, so it circles until another broadcast gets the loop cut. Meanwhile it looks like a
-  station that has moved, so the sender's real port may later be blamed. The alternative is to wait
-  for `resume`, which a caller can have today by setting a very long `suspension_time`.
-- **Should a full table still notice bouncing?** Today an address that didn't fit isn't watched, so
-  its broadcast can go round a loop for as long as the table stays full. If a place then comes free,
-  it's learned from an echo, and its real port may be blamed. The alternative is a few spare places
-  that only watch for bouncing, though enough made-up addresses would fill those too.
-- **Does the table have to stay fast for hostile addresses?** The hash has no secret, so addresses
-  that are chosen to collide make a lookup visit the whole table. The alternative is a seed in the
-  settings, which the caller would have to draw at random.
 
 ## Rules that must always hold
 1. A frame never leaves by the port that it entered.
@@ -40,8 +18,12 @@
 
 ## Other rules
 - The same address in two networks is two stations.
-- A full table takes no new stations and pushes none out. An address that isn't in the table can't
-  be seen to bounce.
+- A full table takes no new stations and pushes none out.
+- An address that doesn't fit in the table isn't watched for bouncing, so its broadcast can go round
+  a loop for as long as the table stays full. If a place then comes free, it's learned from an echo,
+  and its real port may be blamed.
+- The hash has no secret, so addresses that are chosen to collide can make a lookup visit every
+  station.
 - A frame that's dropped teaches nothing, unless it's dropped because its station is on its own port.
 - A frame whose source is a broadcast or multicast address is dropped. The address 0 is a station's
   like any other.
@@ -54,6 +36,15 @@
 - A frame with two tags is dropped, since stripping the first would put it in the second's network.
   Only 0x8100 marks a tag, so 0x88a8 is an ordinary EtherType.
 - A frame can be any size from its header up, and isn't padded.
+- A bouncing address's home port is spared, and a port that takes it away is the offender. That
+  holds even if an impostor has become the home, by using the address first, or twice a settle time
+  apart while its owner was silent.
+- The thresholds are settings, with the defaults that README.md gives. Any pause of `settle_time`
+  starts the count of moves again, so slower bouncing isn't caught. By default, an impostor who
+  answers each frame of a station that sends less than once a second is never suspended.
+- A suspension ends by itself, even if the loop is still there. A broadcast that's on its way just
+  then may go only one way round, and circle until another gets the loop cut. Meanwhile it looks
+  like a station that has moved, so its sender's real port may later be blamed.
 - The frame that gets a port suspended is dropped. Its station stays where it was, and its count of
   moves starts again.
 - A suspension covers all of a trunk's networks, and the port's stations are forgotten. One that was

@@ -57,7 +57,16 @@ simulation began. A time that goes backward, or a port that the switch doesn't h
 Suspension stops a storm in a loop of cables, if the table has room for its sender and the frame
 goes both ways round, in less than `settle_time` and `max_age`. But it isn't a spanning tree:
 stations get duplicates first, and it often cuts more cables than it had to, which splits the
-network until the suspensions end. NOTES.md has the finer rules, and the storms that aren't stopped.
+network until the suspensions end.
+
+## Limits
+- The home port is spared, even if an impostor has become the home.
+- Bouncing that's slower than `settle_time` isn't caught.
+- A suspension ends by itself, even if the loop is still there.
+- An address that doesn't fit in the table isn't watched for bouncing.
+- The hash has no secret, so addresses that are chosen to collide may be slow.
+
+NOTES.md has the finer rules.
 
 ## Speed
 bench/main.stet times 60-byte frames between random stations, including their copy to a buffer. On
