@@ -25,6 +25,8 @@
 - The hash has no secret, so addresses that are chosen to collide can make a lookup visit every
   station.
 - A frame that's dropped teaches nothing, unless it's dropped because its station is on its own port.
+- A frame's own faults come first, on every port: too short, a group source, two tags, a wrong
+  network, in that order. Only a frame with none of those is dropped as suspended.
 - A frame whose source is a broadcast or multicast address is dropped. The address 0 is a station's
   like any other.
 - Every broadcast or multicast is flooded, including those for bridge protocols such as spanning

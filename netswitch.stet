@@ -60,7 +60,7 @@ pub type Outcome =
   | bounced  // Its source address keeps jumping, so it was dropped, and its port is now suspended.
 
 pub type Reason =
-  | suspended     // Its port was already suspended.
+  | suspended     // It has no fault of its own, but its port was already suspended.
   | too_short     // It ends inside its header.
   | group_source  // Its source is a broadcast or multicast address.
   | nested_tag    // It has two tags, and the second could take it into another network.
@@ -272,11 +272,11 @@ pub fn Switch.receive<E>(
     == if bounces { (old @suspended_at).with_item_at(port, now) } else { old @suspended_at }
 
   @advance_to(now)
-  if @is_suspended(port) { return :dropped(:suspended) }
   incoming = frames.parse(bytes) else return :dropped(:too_short)
   if frames.is_group(incoming.source()) { return :dropped(:group_source) }
   if incoming.has_nested_tag() { return :dropped(:nested_tag) }
   vlan = @segments.classify(port, incoming.vlan_id()) else return :dropped(:wrong_vlan)
+  if @is_suspended(port) { return :dropped(:suspended) }
 
   limit = MoveLimit { max_moves: @settings.max_moves, settle_time: @settings.settle_time }
   if not @stations.learn(vlan, incoming.source(), port, now, limit) {

@@ -201,12 +201,50 @@ fn Switch.bounce_ann(edit self) {
   expect @handle(1, frame(broadcast, ann, "hi")) == Handled { outcome: :bounced }
 }
 
+// Broadcasts with one address come 1 ms apart, by turns on two ports. Only the last one bounces.
+fn Switch.take_turns(
+  edit self,
+  station: Address,
+  vlan: Vlan,
+  ports: [Port; 2],
+  from: Duration,
+  count: Int,
+) {
+  for turn in 0..count {
+    @advance_to(from + turn * 1ms)
+    outcome = @handle(ports[turn % 2], frame(broadcast, station, "hi", vlan)).outcome
+    expect outcome == if turn == count - 1 { :bounced } else { :flooded }
+  }
+}
+
 test "a bouncing address gets the offending port suspended, in both directions" {
   var switch = office()
   switch.bounce_ann()
   expect switch.is_suspended(1) and not switch.is_suspended(0) and switch.locate(10, ann) == 0
   expect switch.handle(1, frame(ann, bob, "hi")) == dropped(:suspended)
   expect switch.handle(0, frame(broadcast, ann, "hi")).ports() == [2, 4, 5]
+}
+
+test "a frame's own faults come first, in order, whether or not its port is suspended" {
+  var switch = office()
+  switch.bounce_ann()
+  port: Port = each(1, 2)
+
+  // Each frame has the later ones' faults too.
+  worst = frame(ann, broadcast, "hi", vlan: 20, ethertype: 0x8100)
+  expect switch.handle(port, worst[..17]) == dropped(:too_short)
+  expect switch.handle(port, worst) == dropped(:group_source)
+  expect switch.handle(port, frame(ann, bob, "hi", vlan: 20, ethertype: 0x8100))
+    == dropped(:nested_tag)
+  expect switch.handle(port, frame(ann, bob, "hi", vlan: 20)) == dropped(:wrong_vlan)
+}
+
+test "a suspended access port drops a whole frame as suspended, and a short one as too short" {
+  var switch = Switch([access(10), access(10)])
+  switch.take_turns(ann, 10, [0, 1], from: 0s, count: 8)
+  switch.advance_to(1s)
+  expect switch.handle(1, frame(ann, bob, "hi")) == dropped(:suspended)
+  expect switch.handle(1, frame(ann, bob, "hi")[..13]) == dropped(:too_short)
 }
 
 test "the stations on a suspended port are forgotten, and give up their places" {

@@ -33,11 +33,11 @@ pub spec fn Switch.is_full(self) -> Bool { @station_count() == @settings.capacit
 
 // Why a frame is turned away before the switch learns from it.
 pub spec fn Switch.refusal(self, port: Port, bytes: [u8], now: Duration) -> Reason? {
-  if @is_suspended_at(port, now) { return :suspended }
   if not wire.is_whole(bytes) { return :too_short }
   if bytes[6] % 2 == 1 { return :group_source }
   if wire.body(bytes)[0] == 0x81 and wire.body(bytes)[1] == 0 { return :nested_tag }
-  if @network_of(port, bytes) is none { :wrong_vlan } else { none }
+  if @network_of(port, bytes) is none { return :wrong_vlan }
+  if @is_suspended_at(port, now) { :suspended } else { none }
 }
 
 // Whether a frame isn't turned away, and has this network and source address.

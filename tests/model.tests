@@ -67,7 +67,6 @@ fn Plain.learn(edit self, vlan: Int, address: [u8], heard: Heard) -> Bool {
 fn Plain.receive(edit self, port: Int, bytes: [u8], now: Duration) -> Handled {
   @known.retain(each => now < each.last.at + @settings.max_age)
   @suspensions.retain(each => now < each.at + @settings.suspension_time)
-  if @is_suspended(port) { return Handled { outcome: :dropped(:suspended) } }
 
   has_tag = bytes.be16(12) == 0x8100
   if bytes.size < (if has_tag { 18 } else { 14 }) {
@@ -81,6 +80,7 @@ fn Plain.receive(edit self, port: Int, bytes: [u8], now: Duration) -> Handled {
 
   vlan = if tag % 4096 != 0 { tag % 4096 } else { @ports[port].untagged else -1 }
   if not @carries(port, vlan) { return Handled { outcome: :dropped(:wrong_vlan) } }
+  if @is_suspended(port) { return Handled { outcome: :dropped(:suspended) } }
   if not @learn(vlan, bytes[6..12], Heard { port, at: now }) {
     @suspensions.push(Heard { port, at: now })
     @known.retain(each => each.last.port != port or each.home != port)
