@@ -3,6 +3,8 @@ import codec
 const ann: Address = 0x02_00_00_00_00_0a
 const bob: Address = 0x02_00_00_00_00_0b
 const cat: Address = 0x02_00_00_00_00_0c
+const sam: Address = 0x02_00_00_00_00_0d
+const gil: Address = 0x02_00_00_00_00_0e
 
 data Handled { outcome: Outcome, sent: List<(Port, List<u8>)> = [] }
 
@@ -297,6 +299,31 @@ test "a port can be resumed early, and suspended again" {
   switch.resume(1)
   expect not switch.is_suspended(1)
   switch.bounce_ann()
+}
+
+// Ann is on port 0, in the staff's network 10, and ports 1 and 3 are in the guests' network 20. Sam
+// (10) and Gil (20) are behind the trunk, port 2. An impostor on port 1 becomes Gil's home, so the
+// trunk is the offender, at 4.006 s.
+fn after_guests_trouble(native: Vlan? = none) -> Switch {
+  var switch = Switch([access(10), access(20), trunk([10, 20], native), access(20)])
+  expect switch.handle(2, frame(broadcast, sam, "hi", vlan: 10)).ports() == [0]
+  expect switch.handle(2, frame(broadcast, gil, "hi", vlan: 20)).ports() == [1, 3]
+  for now in [2s, 3s] {
+    switch.advance_to(now)
+    switch.hear(gil, 1)
+  }
+
+  switch.take_turns(gil, 20, [2, 1], from: 4s, count: 7)
+  switch
+}
+
+test "a guest who gets a trunk suspended doesn't cut off the staff" {
+  var switch = after_guests_trouble()
+  switch.advance_to(5s)
+  expect switch.handle(0, frame(sam, ann, "hi"))
+    == Handled { outcome: :forwarded(2), sent: [(2, frame(sam, ann, "hi", vlan: 10))] }
+  expect switch.handle(2, frame(ann, sam, "hi", vlan: 10))
+    == Handled { outcome: :forwarded(0), sent: [(0, frame(ann, sam, "hi"))] }
 }
 
 test "one address in two networks isn't bouncing" {
