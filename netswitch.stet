@@ -267,6 +267,24 @@ pub fn Switch.receive<E>(
     }
   }
 
+  // Trouble in one network never reaches another. In any network but the frame's own, the same
+  // ports are suspended, and all that's known of each station is kept until it ages out.
+  claim every vlan: Vlan {
+    if (old self).network_of(port, bytes) != vlan {
+      every other: Port {
+        @is_suspended_in(other, vlan, now) == (old self).is_suspended_in(other, vlan, now)
+      }
+    }
+  }
+
+  claim every vlan: Vlan {
+    if (old self).network_of(port, bytes) != vlan {
+      every address: Address {
+        @recall(vlan, address, now) == (old self).recall(vlan, address, now)
+      }
+    }
+  }
+
   // Only an offending port is suspended, and its time starts now.
   claim @suspended_at
     == if bounces { (old @suspended_at).with_item_at(port, now) } else { old @suspended_at }

@@ -23,6 +23,10 @@ pub spec fn Switch.is_suspended_at(self, port: Port, now: Duration) -> Bool {
   @suspended_at.get(port) is some(some(since)) and now - since < @settings.suspension_time
 }
 
+pub spec fn Switch.is_suspended_in(self, port: Port, vlan: Vlan, now: Duration) -> Bool {
+  @is_member(port, vlan) and @is_suspended_at(port, now)
+}
+
 // What the switch knows about a station, unless that has been silent for too long.
 internal spec fn Switch.recall(self, vlan: Vlan, address: Address, now: Duration) -> Station? {
   known = try @stations.find(vlan, address)
