@@ -1,0 +1,104 @@
+// When one port was last suspended in each of its networks. Each of those has its place from the
+// start, so a suspension never allocates, and the port pays for no network that it doesn't carry.
+
+import ./frames { Vlan }
+import ./segments { Membership }
+
+pub type Suspensions {
+  vlans: List<Vlan>,
+  starts: List<Duration?>,
+  latest: Duration?,  // The latest start, so that a port with no trouble needs no search.
+} where starts.size == vlans.size
+  claim is_rising(@vlans) and is_latest(@latest, @starts)
+
+pub spec fn Suspensions.covers(self, vlan: Vlan) -> Bool { @vlans.has(vlan) }
+
+// It's none if the port has never been suspended in this network, or has been resumed since.
+pub spec fn Suspensions.start_in(self, vlan: Vlan) -> Duration? { @starts[try @vlans.find(vlan)] }
+
+spec fn is_rising(vlans: [Vlan]) -> Bool {
+  every later in 0..vlans.size {
+    every earlier in 0..later { vlans[earlier] < vlans[later] }
+  }
+}
+
+spec fn is_latest(latest: Duration?, starts: [Duration?]) -> Bool {
+  (latest is none or starts.has(latest)) and every start in starts { is_no_later(start, latest) }
+}
+
+pub spec fn is_no_later(start: Duration?, other: Duration?) -> Bool {
+  if start is some(time) { other is some(limit) and time <= limit } else { true }
+}
+
+pub fn Suspensions.new(membership: Membership) -> Suspensions {
+  claim every vlan: Vlan {
+    result.covers(vlan) == membership.carries(vlan) and result.start_in(vlan) is none
+  }
+
+  var vlans = copy membership.tagged
+  if membership.untagged is some(vlan) { vlans.push(vlan) }
+  vlans.sort()
+  vlans.dedup()
+  Suspensions { starts: List<Duration?>.filled(vlans.size, none), vlans, latest: none }
+}
+
+pub fn Suspensions.get(self, vlan: Vlan) -> Duration? {
+  claim never panics
+  claim result == @start_in(vlan)
+
+  @starts[try @position(vlan)]
+}
+
+// The latest start in any network.
+pub inline fn Suspensions.latest_start(self) -> Duration? {
+  claim every vlan: Vlan { is_no_later(@start_in(vlan), result) }
+  claim result is none or any vlan: Vlan { @start_in(vlan) == result }
+
+  // The network that it belongs to.
+  prove if @starts.find(@latest) is some(at) { @start_in(@vlans[at]) == @latest }
+  @latest
+}
+
+// It does nothing for a network that the port doesn't carry.
+pub fn Suspensions.set(edit self, vlan: Vlan, start: Duration?) {
+  claim never panics
+  claim every id: Vlan {
+    @covers(id) == (old self).covers(id)
+      and @start_in(id) == if id == vlan and @covers(id) { start } else { (old self).start_in(id) }
+  }
+
+  at = @position(vlan) else return
+  @starts[at] = start
+  @latest = latest_of(@starts)
+}
+
+pub fn Suspensions.clear(edit self) {
+  claim never panics
+  claim every vlan: Vlan {
+    @covers(vlan) == (old self).covers(vlan) and @start_in(vlan) is none
+  }
+
+  @starts.fill(none)
+  @latest = none
+}
+
+fn Suspensions.position(self, vlan: Vlan) -> Int? {
+  claim never panics
+  claim result == @vlans.find(vlan)
+
+  at = @vlans.partition_point(each => each < vlan)
+  if @vlans.get(at) == vlan { at } else { none }
+}
+
+fn latest_of(starts: [Duration?]) -> Duration? {
+  claim is_latest(result, starts)
+
+  var latest: Duration? = none
+  for done, start in starts {
+    invariant is_latest(latest, starts[..done])
+
+    if start is some(time) { latest = max(time, latest else time) }
+  }
+
+  latest
+}
