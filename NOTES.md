@@ -1,10 +1,7 @@
 # Notes
 
 ## Open questions
-- **May a trunk be suspended?** Today it may, in all of its networks at once. So by impersonating a
-  station behind the trunk, a guest can get it suspended, and cut off the other networks too. The
-  alternatives are ports that are marked as never to be suspended, which wouldn't stop a loop
-  between two of those, or suspending a port in just the one network.
+None.
 
 ## Rules that must always hold
 1. A frame never leaves by the port that it entered.
@@ -12,9 +9,12 @@
 3. A frame for a known station leaves by at most one port: the one where it was last heard.
 4. A full table causes flooding, and never misdelivery. A silent station gives up its place.
 5. An address in the table that keeps bouncing gets the offending port suspended, and never the one
-   where it's at home. A suspended port carries nothing in or out.
+   where it's at home. A port carries nothing in or out in a network where it's suspended.
 6. A frame arrives as it was sent, apart from its tag.
-7. Handling a frame never allocates, and no frame, however malformed, crashes the switch.
+7. Handling a frame never allocates, however many suspensions there are, and no frame, however
+   malformed, crashes the switch.
+8. No frame of one network gets a port suspended in another, or makes the switch forget another
+   network's station before its time.
 
 ## Other rules
 - The same address in two networks is two stations.
@@ -49,6 +49,9 @@
   like a station that has moved, so its sender's real port may later be blamed.
 - The frame that gets a port suspended is dropped. Its station stays where it was, and its count of
   moves starts again.
-- A suspension covers all of a trunk's networks, and the port's stations are forgotten. One that was
-  last heard there but has its home elsewhere keeps that home, and its place in the table. It counts
-  as unknown until it's heard again, and that counts as a move.
+- A port is suspended only in the network where the address bounced, for tagged and untagged frames
+  alike. It may be suspended in any number of its networks, and each lasts from its own start.
+- That network's stations on the port are forgotten. One that was last heard there but has its home
+  elsewhere keeps that home, and its place in the table. It counts as unknown until it's heard
+  again, and that counts as a move.
+- A port is never suspended in a network that it doesn't carry.

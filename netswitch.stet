@@ -8,6 +8,7 @@ import ./frames
 import ./segments { Segments }
 import ./station { MoveLimit, Station }
 import ./stations { Stations }
+import ./suspensions { Suspensions }
 import ./wire
 
 pub type Address = frames.Address
@@ -48,7 +49,7 @@ pub data Settings {
   // Staying on a port for this long starts the count of moves again. A station that's still being
   // heard there by then has settled.
   settle_time: Period = 1s,
-  // How long a suspended port stays out of use.
+  // How long a port stays out of use in a network where it's suspended.
   suspension_time: Period = 1m,
 }
 
@@ -57,10 +58,10 @@ pub type Outcome =
   | forwarded(Port)  // It left by its station's port alone.
   | flooded          // It left by every other port of its network.
   | dropped(Reason)
-  | bounced  // Its source address keeps jumping, so it was dropped, and its port is now suspended.
+  | bounced  // Its source address keeps jumping. It was dropped, and got its port suspended.
 
 pub type Reason =
-  | suspended     // It has no fault of its own, but its port was already suspended.
+  | suspended     // It has no fault of its own, but its port is suspended in its network.
   | too_short     // It ends inside its header.
   | group_source  // Its source is a broadcast or multicast address.
   | nested_tag    // It has two tags, and the second could take it into another network.
@@ -73,17 +74,20 @@ pub type Switch {
   settings: Settings,
   segments: Segments,
   stations: Stations,
-  suspended_at: List<Duration?>,
+  suspensions: List<Suspensions>,  // For each port.
   pub readonly now: Duration = 0s,
 }
   claim 0s <= @stations.latest <= @now and @stations.capacity() == @settings.capacity
-  claim @suspended_at.size == @ports().size
+  claim @suspensions.size == @ports().size
+  claim every port, each in @suspensions {
+    every vlan: Vlan { each.covers(vlan) == @is_member(port, vlan) }
+  }
   // Each station in the table was heard lately, and can only be on a working port of its network.
   claim every vlan: Vlan {
     every address: Address {
       if @stations.find(vlan, address) is some(known) {
         (if known.port() is some(port) {
-          @is_member(port, vlan) and not @is_suspended_at(port, @now)
+          @is_member(port, vlan) and not @is_suspended_in(port, vlan, @now)
         })
           and @now - known.heard_at < @settings.max_age
           and known.heard_at >= 0s
@@ -108,7 +112,7 @@ pub fn Switch.new(ports: [Membership], settings: Settings = Settings {}) -> Swit
     settings,
     segments: Segments(ports),
     stations: Stations(settings.capacity),
-    suspended_at: List<Duration?>.filled(ports.size, none),
+    suspensions: ports.map(membership => Suspensions(membership)),
   }
 }
 
@@ -126,7 +130,7 @@ pub fn Switch.station_count(self) -> Size {
 }
 
 // The port where a station was last heard, if it's in the table and that port hasn't been suspended
-// since.
+// in its network since.
 pub fn Switch.locate(self, vlan: Vlan, address: Address) -> Port? {
   claim never panics
   claim result == @recall(vlan, address, @now)?.port()
@@ -134,32 +138,49 @@ pub fn Switch.locate(self, vlan: Vlan, address: Address) -> Port? {
   @stations.locate(vlan, address)
 }
 
-// A suspended port carries nothing in or out.
-pub fn Switch.is_suspended(self, port: Port) -> Bool {
+// Whether a port is suspended in `vlan`, and so carries nothing in or out in that network. Without
+// a `vlan`, it says whether the port is suspended in any.
+pub inline fn Switch.is_suspended(self, port: Port, vlan: Vlan? = none) -> Bool {
   require port < @port_count()
   claim never panics
-  claim result == @is_suspended_at(port, @now)
+  claim result == match vlan {
+    some(id) => @is_suspended_in(port, id, @now)
+    none => @is_suspended_at(port, @now)
+  }
 
-  @suspended_at[port] is some(since) and @now - since < @settings.suspension_time
+  if not @still_lasts(@suspensions[port].latest_start()) { return false }
+  id = vlan else return true
+  @still_lasts(@suspensions[port].get(id))
 }
 
-// Ends a port's suspension early, if it has one.
+fn Switch.still_lasts(self, start: Duration?) -> Bool {
+  start is some(since) and @now - since < @settings.suspension_time
+}
+
+// Ends a port's suspensions early, if it has any.
 pub fn Switch.resume(edit self, port: Port) {
   require port < @port_count()
   claim never panics
-  claim @suspended_at == (old @suspended_at).with_item_at(port, none)
+  claim every other: Port {
+    every id: Vlan {
+      @suspended_since(other, id)
+        == if other == port { none } else { (old self).suspended_since(other, id) }
+    }
+  }
+
   claim identical(@stations, old @stations) and @now == old @now
 
-  @suspended_at[port] = none
+  @suspensions[port].clear()
 }
 
-// Frames for the port's stations are flooded from now on, in case there's another way to them.
-fn Switch.suspend(edit self, port: Port, limit: MoveLimit) {
+// Frames for the network's stations on this port are flooded from now on, in case there's another
+// way to them.
+fn Switch.suspend(edit self, port: Port, vlan: Vlan, limit: MoveLimit) {
   require port < @port_count()
   claim never panics
 
-  @suspended_at[port] = @now
-  @stations.forget_port(port, limit)
+  @suspensions[port].set(vlan, @now)
+  @stations.forget_port(vlan, port, limit)
 }
 
 // Lets time pass without a frame. `receive` does this too, so it's only needed before a query.
@@ -167,7 +188,7 @@ pub inline fn Switch.advance_to(edit self, now: Duration) {
   require now >= @now
   claim never allocates
   claim never panics
-  claim @now == now and @suspended_at == old @suspended_at
+  claim @now == now and identical(@suspensions, old @suspensions)
   claim every vlan: Vlan {
     every address: Address {
       @stations.find(vlan, address) == (old self).recall(vlan, address, now)
@@ -189,6 +210,7 @@ pub fn Switch.receive<E>(
   send: fn(Port, Frame) fails E,
 ) -> Outcome fails E {
   spec bounces = (old self).bounces(port, bytes, now)
+  spec network = (old self).network_of(port, bytes)
 
   require port < @port_count(), now >= @now
   claim @now == now
@@ -222,13 +244,19 @@ pub fn Switch.receive<E>(
   }
 
   // Its sender is now known to be on this port, unless it's new and the table is full. Nothing else
-  // is learned, and a station is only forgotten if it's silent or its port has been suspended.
+  // is learned, and a station is only forgotten if it's silent or its port has been suspended in
+  // its own network.
   claim every vlan: Vlan {
     every address: Address {
       before = (old self).recall(vlan, address, now)
       after = @recall(vlan, address, now)
       if not (old self).is_from(port, bytes, now, vlan, address) {
-        after == if bounces { before?.after_losing(port, @move_limit()) } else { before }
+        after
+          == if bounces and vlan == network {
+            before?.after_losing(port, @move_limit())
+          } else {
+            before
+          }
       } else if bounces {
         after?.port() == before?.port() and after?.heard_at == before?.heard_at
       } else if after is some(known) {
@@ -270,7 +298,7 @@ pub fn Switch.receive<E>(
   // Trouble in one network never reaches another. In any network but the frame's own, the same
   // ports are suspended, and all that's known of each station is kept until it ages out.
   claim every vlan: Vlan {
-    if (old self).network_of(port, bytes) != vlan {
+    if vlan != network {
       every other: Port {
         @is_suspended_in(other, vlan, now) == (old self).is_suspended_in(other, vlan, now)
       }
@@ -278,27 +306,35 @@ pub fn Switch.receive<E>(
   }
 
   claim every vlan: Vlan {
-    if (old self).network_of(port, bytes) != vlan {
+    if vlan != network {
       every address: Address {
         @recall(vlan, address, now) == (old self).recall(vlan, address, now)
       }
     }
   }
 
-  // Only an offending port is suspended, and its time starts now.
-  claim @suspended_at
-    == if bounces { (old @suspended_at).with_item_at(port, now) } else { old @suspended_at }
+  // Only an offending port is suspended, in the frame's network, and that time starts now.
+  claim every other: Port {
+    every vlan: Vlan {
+      @suspended_since(other, vlan)
+        == if bounces and other == port and vlan == network {
+          some(now)
+        } else {
+          (old self).suspended_since(other, vlan)
+        }
+    }
+  }
 
   @advance_to(now)
   incoming = frames.parse(bytes) else return :dropped(:too_short)
   if frames.is_group(incoming.source()) { return :dropped(:group_source) }
   if incoming.has_nested_tag() { return :dropped(:nested_tag) }
   vlan = @segments.classify(port, incoming.vlan_id()) else return :dropped(:wrong_vlan)
-  if @is_suspended(port) { return :dropped(:suspended) }
+  if @is_suspended(port, vlan) { return :dropped(:suspended) }
 
   limit = MoveLimit { max_moves: @settings.max_moves, settle_time: @settings.settle_time }
   if not @stations.learn(vlan, incoming.source(), port, now, limit) {
-    @suspend(port, limit)
+    @suspend(port, vlan, limit)
     return :bounced
   }
 
@@ -337,14 +373,14 @@ inline fn Switch.forward<E>(
     every exit: Port {
       not segments.visit_port(exit) returned _
         or exit == port
-        or @is_suspended_at(exit, @now)
+        or @is_suspended_in(exit, vlan, @now)
         or Switch.transmit(exit: exit) returned _
     }
   }
 
   claim if succeeds and location is none {
     every exit in 0..@port_count() {
-      if exit != port and @is_member(exit, vlan) and not @is_suspended_at(exit, @now) {
+      if exit != port and @is_member(exit, vlan) and not @is_suspended_in(exit, vlan, @now) {
         Switch.transmit(exit: exit) returned _
       }
     }
@@ -358,7 +394,7 @@ inline fn Switch.forward<E>(
   }
 
   @segments.each_member(vlan, exit => {
-    if exit != port and not @is_suspended(exit) { @transmit(exit, vlan, incoming, send) }
+    if exit != port and not @is_suspended(exit, vlan) { @transmit(exit, vlan, incoming, send) }
   })
 
   :flooded

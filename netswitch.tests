@@ -319,6 +319,9 @@ fn after_guests_trouble(native: Vlan? = none) -> Switch {
 
 test "a guest who gets a trunk suspended doesn't cut off the staff" {
   var switch = after_guests_trouble()
+  expect switch.is_suspended(2) and switch.is_suspended(2, 20)
+  expect not switch.is_suspended(2, 10) and not switch.is_suspended(2, 30)
+  expect switch.locate(10, sam) == 2
   switch.advance_to(5s)
   expect switch.handle(0, frame(sam, ann, "hi"))
     == Handled { outcome: :forwarded(2), sent: [(2, frame(sam, ann, "hi", vlan: 10))] }

@@ -61,9 +61,11 @@ pub fn relay(edit switch: Switch, port: Port, bytes: [u8], now: Duration) -> Out
     if wire.has_tag(sent) { wire.priority(sent) == wire.priority(bytes) }
   }
 
-  // A suspended port carries nothing in or out.
+  // A port carries nothing in or out in a network where it's suspended.
   claim before Cables.carry(exit, _) {
-    not (old switch).is_suspended_at(port, now) and not (old switch).is_suspended_at(exit, now)
+    vlan is some(id)
+      and not (old switch).is_suspended_in(port, id, now)
+      and not (old switch).is_suspended_in(exit, id, now)
   }
 
   // A frame for a known station only leaves by the port where that station was last heard.
@@ -86,7 +88,7 @@ pub fn relay(edit switch: Switch, port: Port, bytes: [u8], now: Duration) -> Out
       is_wanted = if known is not none {
         known == exit
       } else {
-        (old switch).is_member(exit, id) and not (old switch).is_suspended_at(exit, now)
+        (old switch).is_member(exit, id) and not (old switch).is_suspended_in(exit, id, now)
       }
 
       if is_wanted and exit != port { Cables.carry(exit) called }
@@ -101,7 +103,7 @@ pub fn relay(edit switch: Switch, port: Port, bytes: [u8], now: Duration) -> Out
 
   claim if succeeds and result is :flooded and vlan is some(id) {
     every exit in 0..switch.port_count() {
-      if exit != port and switch.is_member(exit, id) and not switch.is_suspended_at(exit, now) {
+      if exit != port and switch.is_member(exit, id) and not switch.is_suspended_in(exit, id, now) {
         Cables.carry(exit) called
       }
     }

@@ -19,12 +19,18 @@ pub spec fn Switch.network_of(self, port: Port, bytes: [u8]) -> Vlan? {
   if id <= 4094 and @is_member(port, id) { id } else { none }
 }
 
-pub spec fn Switch.is_suspended_at(self, port: Port, now: Duration) -> Bool {
-  @suspended_at.get(port) is some(some(since)) and now - since < @settings.suspension_time
+// When a port was last suspended in a network, unless it has been resumed since.
+pub spec fn Switch.suspended_since(self, port: Port, vlan: Vlan) -> Duration? {
+  (try @suspensions.get(port)).start_in(vlan)
 }
 
 pub spec fn Switch.is_suspended_in(self, port: Port, vlan: Vlan, now: Duration) -> Bool {
-  @is_member(port, vlan) and @is_suspended_at(port, now)
+  @suspended_since(port, vlan) is some(since) and now - since < @settings.suspension_time
+}
+
+// Whether a port is suspended in any network.
+pub spec fn Switch.is_suspended_at(self, port: Port, now: Duration) -> Bool {
+  any vlan: Vlan { @is_suspended_in(port, vlan, now) }
 }
 
 // What the switch knows about a station, unless that has been silent for too long.
@@ -40,8 +46,8 @@ pub spec fn Switch.refusal(self, port: Port, bytes: [u8], now: Duration) -> Reas
   if not wire.is_whole(bytes) { return :too_short }
   if bytes[6] % 2 == 1 { return :group_source }
   if wire.body(bytes)[0] == 0x81 and wire.body(bytes)[1] == 0 { return :nested_tag }
-  if @network_of(port, bytes) is none { return :wrong_vlan }
-  if @is_suspended_at(port, now) { :suspended } else { none }
+  vlan = @network_of(port, bytes) else return :wrong_vlan
+  if @is_suspended_in(port, vlan, now) { :suspended } else { none }
 }
 
 // Whether a frame isn't turned away, and has this network and source address.

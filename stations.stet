@@ -46,6 +46,12 @@ fn station_id(vlan: Vlan, address: Address) -> Id {
   (u64(vlan) << 48) | address
 }
 
+fn vlan_of(id: Id) -> Int {
+  claim result == id / (1 << 48)
+
+  Int(id >> 48)
+}
+
 pub fn Stations.new(capacity: Size) -> Stations {
   claim result.count() == 0 and result.capacity() == capacity and result.latest == 0s
   claim every vlan: Vlan {
@@ -111,26 +117,30 @@ pub inline fn Stations.learn(
   true
 }
 
-// Forgets that any station is on this port, in every network. One that's at home elsewhere keeps
-// its entry. It looks at each station in the table.
-pub fn Stations.forget_port(edit self, port: Port, limit: MoveLimit) {
+// Forgets that any station of one network is on this port. One that's at home elsewhere keeps its
+// entry. It looks at each reminder in the agenda.
+pub fn Stations.forget_port(edit self, network: Vlan, port: Port, limit: MoveLimit) {
   claim never panics
   claim @latest == old @latest and @capacity() == (old self).capacity()
   claim every vlan: Vlan {
     every address: Address {
-      @find(vlan, address) == (old self).find(vlan, address)?.after_losing(port, limit)
+      before = (old self).find(vlan, address)
+      @find(vlan, address)
+        == if vlan == network { before?.after_losing(port, limit) } else { before }
     }
   }
 
-  @release_strays(port, limit)
-  @remove_all_on(port)
+  @release_strays(network, port, limit)
+  @remove_all_on(network, port)
 }
 
-fn Stations.release_strays(edit self, port: Port, limit: MoveLimit) {
+fn Stations.release_strays(edit self, network: Vlan, port: Port, limit: MoveLimit) {
   claim never panics
   claim @latest == old @latest and @capacity() == (old self).capacity()
   claim every id: Id {
-    @entries.value_of(id) == released((old @entries).value_of(id), port, limit)
+    before = (old @entries).value_of(id)
+    @entries.value_of(id)
+      == if vlan_of(id) == network { released(before, port, limit) } else { before }
   }
 
   for done, reminder in @agenda.unordered() {
@@ -138,13 +148,15 @@ fn Stations.release_strays(edit self, port: Port, limit: MoveLimit) {
     invariant every id: Id {
       before = (old @entries).value_of(id)
       @entries.value_of(id)
-        == if @agenda.reminders()[..done].count(each => each.id == id) > 0 {
-          released(before, port, limit)
-        } else {
-          before
-        }
+        == if vlan_of(id) == network
+            and @agenda.reminders()[..done].count(each => each.id == id) > 0 {
+              released(before, port, limit)
+            } else {
+              before
+            }
     }
 
+    if vlan_of(reminder.id) != network { continue }
     edit known = @entries.get(reminder.id) else panic("each reminder has a station")
     known.leave_if_stray(port, limit)
   }
@@ -154,27 +166,30 @@ spec fn released(station: Station?, port: Port, limit: MoveLimit) -> Station? {
   station?.after_losing(port, limit) else station
 }
 
-fn Stations.remove_all_on(edit self, port: Port) {
+fn Stations.remove_all_on(edit self, network: Vlan, port: Port) {
   claim never panics
   claim @latest == old @latest and @capacity() == (old self).capacity()
   claim every vlan: Vlan {
     every address: Address {
       before = (old self).find(vlan, address)
-      @find(vlan, address) == if before?.port() == port { none } else { before }
+      @find(vlan, address) == if vlan == network and before?.port() == port { none } else { before }
     }
   }
 
-  count = @agenda.retain(id => @entries.get(id)?.port() != port)
+  count = @agenda.retain(id => vlan_of(id) != network or @entries.get(id)?.port() != port)
   removed = @agenda.just_removed(count)
   prove every id: Id {
     @agenda.reminders().count(each => each.id == id) + removed.count(each => each.id == id)
       == Int(@entries.value_of(id) is not none)
   }
 
-  prove every each in removed { @entries.value_of(each.id)?.port() == port }
+  prove every each in removed {
+    vlan_of(each.id) == network and @entries.value_of(each.id)?.port() == port
+  }
+
   prove every each in @agenda.reminders() {
     @entries.value_of(each.id) is some(station)
-      and station.port() != port
+      and (vlan_of(each.id) != network or station.port() != port)
       and each.heard_at <= station.heard_at
   }
 

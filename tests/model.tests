@@ -17,20 +17,24 @@ data Known {
   is_cut_off: Bool = false,  // The port of its last frame has since been suspended.
 }
 
+data Suspension { port: Int, vlan: Int, at: Duration }
+
 data Handled { outcome: Outcome, sent: List<(Int, List<u8>)> = [] }
 
 data Plain {
   ports: List<Membership>,
   settings: Settings,
   known: List<Known> = [],
-  suspensions: List<Heard> = [],
+  suspensions: List<Suspension> = [],
 }
 
 fn Plain.carries(self, port: Int, vlan: Int) -> Bool {
   @ports[port].tagged.any(id => id == vlan) or (@ports[port].untagged is some(id) and id == vlan)
 }
 
-fn Plain.is_suspended(self, port: Int) -> Bool { @suspensions.any(each => each.port == port) }
+fn Plain.is_suspended(self, port: Int, vlan: Int) -> Bool {
+  @suspensions.any(each => each.port == port and each.vlan == vlan)
+}
 
 fn Plain.find(self, vlan: Int, address: [u8]) -> Int? {
   @known.find_where(each => each.vlan == vlan and each.address == address)
@@ -80,12 +84,12 @@ fn Plain.receive(edit self, port: Int, bytes: [u8], now: Duration) -> Handled {
 
   vlan = if tag % 4096 != 0 { tag % 4096 } else { @ports[port].untagged else -1 }
   if not @carries(port, vlan) { return Handled { outcome: :dropped(:wrong_vlan) } }
-  if @is_suspended(port) { return Handled { outcome: :dropped(:suspended) } }
+  if @is_suspended(port, vlan) { return Handled { outcome: :dropped(:suspended) } }
   if not @learn(vlan, bytes[6..12], Heard { port, at: now }) {
-    @suspensions.push(Heard { port, at: now })
-    @known.retain(each => each.last.port != port or each.home != port)
+    @suspensions.push(Suspension { port, vlan, at: now })
+    @known.retain(each => each.vlan != vlan or each.last.port != port or each.home != port)
     for edit each in @known {
-      if each.last.port == port { each.is_cut_off = true }
+      if each.vlan == vlan and each.last.port == port { each.is_cut_off = true }
     }
 
     return Handled { outcome: :bounced }
@@ -101,7 +105,7 @@ fn Plain.receive(edit self, port: Int, bytes: [u8], now: Duration) -> Handled {
 
   var sent = List<(Int, List<u8>)>()
   for exit, membership in @ports {
-    if exit == port or not @carries(exit, vlan) or @is_suspended(exit) { continue }
+    if exit == port or not @carries(exit, vlan) or @is_suspended(exit, vlan) { continue }
     if target is some(only) and exit != only { continue }
     new_tag = u32(0x8100_0000 + tag / 4096 * 4096 + vlan).be_bytes()
     is_untagged = membership.untagged is some(id) and id == vlan
@@ -123,7 +127,13 @@ fn compare(
   outcome = switch.receive(port, bytes, now, (exit, frame) => sent.push((exit, frame.bytes())))
   expect Handled { outcome, sent } == plain.receive(port, bytes, now)
   expect switch.station_count() == plain.known.size
-  for each in 0..plain.ports.size { expect switch.is_suspended(each) == plain.is_suspended(each) }
+  for each in 0..plain.ports.size {
+    expect switch.is_suspended(each) == vlans.any(vlan => plain.is_suspended(each, vlan))
+    for vlan in vlans {
+      expect switch.is_suspended(each, vlan) == plain.is_suspended(each, vlan)
+    }
+  }
+
   outcome
 }
 
