@@ -329,6 +329,80 @@ test "a guest who gets a trunk suspended doesn't cut off the staff" {
     == Handled { outcome: :forwarded(0), sent: [(0, frame(ann, sam, "hi"))] }
 }
 
+test "a trunk carries nothing in or out in the network where it's suspended" {
+  var switch = after_guests_trouble()
+  switch.advance_to(5s)
+  expect switch.handle(1, frame(broadcast, cat, "hi")).ports() == [3]
+  expect switch.handle(0, frame(broadcast, ann, "hi")).ports() == [2]
+  expect switch.handle(2, frame(broadcast, bob, "hi", vlan: 20)) == dropped(:suspended)
+  expect switch.handle(2, frame(broadcast, bob, "hi", vlan: 30)) == dropped(:wrong_vlan)
+  expect switch.handle(2, frame(broadcast, bob, "hi")[..13]) == dropped(:too_short)
+}
+
+test "a suspension in a trunk's native network covers its frames, tagged or not" {
+  var switch = after_guests_trouble(native: 20)
+  switch.advance_to(5s)
+  for bytes in [frame(broadcast, ann, "hi"), with_tag(0), with_tag(20)] {
+    expect switch.handle(2, bytes) == dropped(:suspended)
+  }
+
+  expect switch.handle(2, with_tag(10))
+    == Handled { outcome: :flooded, sent: [(0, frame(broadcast, ann, "hi"))] }
+}
+
+test "a suspension leaves the homes and moves of another network's stations alone" {
+  var switch = Switch([trunk([10, 20]), trunk([10, 20])])
+
+  // In network 10, Sam is at home on port 1, and Ann has strayed there from port 0 three times.
+  _ = switch.handle(1, frame(broadcast, sam, "hi", vlan: 10))
+  for port in [0, 1, 0, 1, 0, 1] {
+    _ = switch.handle(port, frame(broadcast, ann, "hi", vlan: 10))
+  }
+
+  switch.take_turns(ann, 20, [0, 1], from: 0s, count: 8)
+  expect switch.locate(10, sam) == 1 and switch.locate(10, ann) == 1
+  switch.take_turns(ann, 10, [0, 1], from: 8ms, count: 2)
+}
+
+// The staff then have trouble of their own, which gets the trunk suspended at 10.007 s.
+fn after_trouble_in_both() -> Switch {
+  var switch = after_guests_trouble()
+  switch.take_turns(ann, 10, [0, 2], from: 10s, count: 8)
+  switch
+}
+
+fn Switch.suspended_networks(self, port: Port) -> List<Vlan> {
+  networks = List.filled_by(4094, at => Vlan(at + 1)).filter(vlan => @is_suspended(port, vlan))
+  expect @is_suspended(port) == not networks.is_empty()
+  networks
+}
+
+test "each of a port's suspensions lasts from its own start" {
+  var switch = after_trouble_in_both()
+  switch.advance_to(64_005ms)
+  expect switch.suspended_networks(2) == [10, 20]
+  for now in [64_006ms, 70_006ms] {
+    switch.advance_to(now)
+    expect switch.suspended_networks(2) == [10]
+  }
+
+  switch.advance_to(70_007ms)
+  expect switch.suspended_networks(2) == []
+}
+
+test "a port can be suspended in all 4,094 networks at once" {
+  vlans = List.filled_by(4094, at => Vlan(at + 1))
+  var switch = Switch([trunk(vlans), trunk(vlans)], Settings { capacity: 4094 })
+  for vlan in vlans {
+    for turn in 0..8 {
+      outcome = switch.handle(turn % 2, frame(broadcast, ann, "hi", vlan)).outcome
+      expect outcome == if turn == 7 { :bounced } else { :flooded }
+    }
+  }
+
+  expect switch.suspended_networks(1) == vlans and switch.suspended_networks(0) == []
+}
+
 test "one address in two networks isn't bouncing" {
   var switch = office()
   for _ in 0..20 {

@@ -155,3 +155,38 @@ test "no station's port is suspended when they all talk during a storm" (seed: u
     expect not network.switches[host.socket.switch].is_suspended(host.socket.port)
   }
 }
+
+// Lists each switch, port and network that has a suspension.
+fn Network.suspensions(self, vlans: [Vlan]) -> List<(Int, Port, Vlan)> {
+  var found = List<(Int, Port, Vlan)>()
+  for at, switch in @switches {
+    for port in 0..switch.port_count() {
+      for vlan in vlans {
+        if switch.is_suspended(port, vlan) { found.push((at, port, vlan)) }
+      }
+    }
+  }
+
+  found
+}
+
+test "a loop of trunks is cut in each network by that network's own storm" {
+  ports = [access(10), access(20), trunk([10, 20]), trunk([10, 20])]
+  var cables = Map<Socket, Socket>()
+  for switch in 0..2 {
+    for port in 2..4 {
+      cables[Socket { switch, port }] = Socket { switch: 1 - switch, port }
+    }
+  }
+
+  hosts: List<Host> = [
+    Host { socket: Socket { switch: 0, port: 0 }, vlan: 10 },
+    Host { socket: Socket { switch: 0, port: 1 }, vlan: 20 },
+  ]
+
+  var network = Network { switches: [Switch(ports), Switch(ports)], cables, hosts }
+  _ = network.send(0, netswitch.frame(broadcast, address_of(0), ""), 0s)
+  expect network.suspensions([10, 20]) == [(0, 2, 10)]
+  _ = network.send(1, netswitch.frame(broadcast, address_of(1), ""), 1s)
+  expect network.suspensions([10, 20]) == [(0, 2, 10), (0, 2, 20)]
+}
