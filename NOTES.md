@@ -54,4 +54,5 @@ None.
 - That network's stations on the port are forgotten. One that was last heard there but has its home
   elsewhere keeps that home, and its place in the table. It counts as unknown until it's heard
   again, and that counts as a move.
-- A port is never suspended in a network that it doesn't carry.
+- A port is never suspended in a network that it doesn't carry. Resuming it in a network where it
+  isn't suspended does nothing.

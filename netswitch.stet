@@ -157,20 +157,27 @@ fn Switch.still_lasts(self, start: Duration?) -> Bool {
   start is some(since) and @now - since < @settings.suspension_time
 }
 
-// Ends a port's suspensions early, if it has any.
-pub fn Switch.resume(edit self, port: Port) {
+// Ends a port's suspension in `vlan` early, if it has one. Without a `vlan`, it ends them all.
+pub fn Switch.resume(edit self, port: Port, vlan: Vlan? = none) {
   require port < @port_count()
   claim never panics
   claim every other: Port {
     every id: Vlan {
       @suspended_since(other, id)
-        == if other == port { none } else { (old self).suspended_since(other, id) }
+        == if other == port and (vlan is none or vlan == id) {
+          none
+        } else {
+          (old self).suspended_since(other, id)
+        }
     }
   }
 
   claim identical(@stations, old @stations) and @now == old @now
 
-  @suspensions[port].clear()
+  match vlan {
+    some(id) => @suspensions[port].set(id, none)
+    none => @suspensions[port].clear()
+  }
 }
 
 // Frames for the network's stations on this port are flooded from now on, in case there's another

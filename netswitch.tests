@@ -390,6 +390,30 @@ test "each of a port's suspensions lasts from its own start" {
   expect switch.suspended_networks(2) == []
 }
 
+test "resuming a port in one network leaves its other suspensions" {
+  var switch = after_trouble_in_both()
+  switch.resume(2, 30)
+  expect switch.suspended_networks(2) == [10, 20]
+  switch.resume(2, 20)
+  expect switch.suspended_networks(2) == [10]
+  switch.advance_to(11s)
+  expect switch.handle(1, frame(broadcast, cat, "hi")).ports() == [2, 3]
+}
+
+test "resuming a port's latest suspension leaves the earlier one its own time" {
+  var switch = after_trouble_in_both()
+  switch.resume(2, 10)
+  expect switch.suspended_networks(2) == [20]
+  switch.advance_to(64_006ms)
+  expect switch.suspended_networks(2) == []
+}
+
+test "resuming a port with no network ends all of its suspensions" {
+  var switch = after_trouble_in_both()
+  switch.resume(2)
+  expect switch.suspended_networks(2) == []
+}
+
 test "a port can be suspended in all 4,094 networks at once" {
   vlans = List.filled_by(4094, at => Vlan(at + 1))
   var switch = Switch([trunk(vlans), trunk(vlans)], Settings { capacity: 4094 })

@@ -185,6 +185,12 @@ fn random_run(seed: u32) -> List<Outcome> {
       plain.suspensions.retain(each => each.port != port)
     }
 
+    if rng.below(15) == 0 {
+      vlan = vlans[rng.below(vlans.size)]
+      switch.resume(port, vlan)
+      plain.suspensions.retain(each => each.port != port or each.vlan != vlan)
+    }
+
     bytes = random_frame(edit rng, stations)
     compare(edit switch, edit plain, port, bytes, now)
   })
