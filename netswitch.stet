@@ -184,7 +184,26 @@ pub fn Switch.resume(edit self, port: Port, vlan: Vlan? = none) {
 // way to them.
 fn Switch.suspend(edit self, port: Port, vlan: Vlan, limit: MoveLimit) {
   require port < @port_count()
+  proved require @is_member(port, vlan)
   claim never panics
+  claim every other: Port {
+    every id: Vlan {
+      @suspended_since(other, id)
+        == if other == port and id == vlan {
+          some(@now)
+        } else {
+          (old self).suspended_since(other, id)
+        }
+    }
+  }
+
+  claim every id: Vlan {
+    every address: Address {
+      before = (old @stations).find(id, address)
+      @stations.find(id, address)
+        == if id == vlan { before?.after_losing(port, limit) } else { before }
+    }
+  }
 
   @suspensions[port].set(vlan, @now)
   @stations.forget_port(vlan, port, limit)

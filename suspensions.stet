@@ -12,10 +12,18 @@ pub type Suspensions {
 } where starts.size == vlans.size
   claim is_rising(@vlans) and is_latest(@latest, @starts)
 
-pub spec fn Suspensions.covers(self, vlan: Vlan) -> Bool { @vlans.has(vlan) }
+pub spec fn Suspensions.covers(self, vlan: Vlan) -> Bool {
+  opaque
+
+  @vlans.has(vlan)
+}
 
 // It's none if the port has never been suspended in this network, or has been resumed since.
-pub spec fn Suspensions.start_in(self, vlan: Vlan) -> Duration? { @starts[try @vlans.find(vlan)] }
+pub spec fn Suspensions.start_in(self, vlan: Vlan) -> Duration? {
+  opaque
+
+  @starts[try @vlans.find(vlan)]
+}
 
 spec fn is_rising(vlans: [Vlan]) -> Bool {
   every later in 0..vlans.size {
