@@ -42,6 +42,8 @@ fn deliver(edit switch: Switch, port: Port, bytes: [u8], edit buffer: [u8]) {
   claim never allocates
 
   if port >= switch.port_count() { return }
+  if switch.is_suspended(port, 10) { switch.resume(port, 10) }
+  if switch.is_suspended(port) { switch.resume(port) }
   _ = switch.receive(port, bytes, switch.now, (_, outgoing) => {
     if outgoing.size() > buffer.size { fail NoRoom {} }
     outgoing.write_to(edit buffer)
