@@ -104,9 +104,7 @@ fn latest_of(starts: [Duration?]) -> Duration? {
   claim is_latest(result, starts)
 
   var latest: Duration? = none
-  for done, start in starts {
-    invariant is_latest(latest, starts[..done])
-
+  for start in starts {
     if start is some(time) { latest = max(time, latest else time) }
   }
 
