@@ -75,10 +75,14 @@ pub type Switch {
   segments: Segments,
   stations: Stations,
   suspensions: List<Suspensions>,  // For each port.
+  // When each port's latest suspension began, so that a port with no trouble needs no search. It's
+  // a list of its own, since a flood reads it for every port.
+  latest_starts: List<Duration?>,
   pub readonly now: Duration = 0s,
 }
   claim 0s <= @stations.latest <= @now and @stations.capacity() == @settings.capacity
-  claim @suspensions.size == @ports().size
+  claim @suspensions.size == @ports().size and @latest_starts.size == @ports().size
+  claim every port, each in @suspensions { each.is_latest(@latest_starts[port]) }
   claim every port, each in @suspensions {
     every vlan: Vlan { each.covers(vlan) == @is_member(port, vlan) }
   }
@@ -113,6 +117,7 @@ pub fn Switch.new(ports: [Membership], settings: Settings = Settings {}) -> Swit
     segments: Segments(ports),
     stations: Stations(settings.capacity),
     suspensions: ports.map(membership => Suspensions(membership)),
+    latest_starts: List<Duration?>.filled(ports.size, none),
   }
 }
 
@@ -148,7 +153,7 @@ pub inline fn Switch.is_suspended(self, port: Port, vlan: Vlan? = none) -> Bool 
     none => @is_suspended_at(port, @now)
   }
 
-  if not @still_lasts(@suspensions[port].latest_start()) { return false }
+  if not @still_lasts(@latest_starts[port]) { return false }
   id = vlan else return true
   @still_lasts(@suspensions[port].get(id))
 }
@@ -178,6 +183,8 @@ pub fn Switch.resume(edit self, port: Port, vlan: Vlan? = none) {
     some(id) => @suspensions[port].set(id, none)
     none => @suspensions[port].clear()
   }
+
+  @latest_starts[port] = @suspensions[port].latest_start()
 }
 
 // Frames for the network's stations on this port are flooded from now on, in case there's another
@@ -206,6 +213,7 @@ fn Switch.suspend(edit self, port: Port, vlan: Vlan, limit: MoveLimit) {
   }
 
   @suspensions[port].set(vlan, @now)
+  @latest_starts[port] = @suspensions[port].latest_start()
   @stations.forget_port(vlan, port, limit)
 }
 

@@ -5,12 +5,8 @@ import hint
 import ./frames { Vlan }
 import ./segments { Membership }
 
-pub type Suspensions {
-  vlans: List<Vlan>,
-  starts: List<Duration?>,
-  latest: Duration?,  // The latest start, so that a port with no trouble needs no search.
-} where starts.size == vlans.size
-  claim is_rising(@vlans) and is_latest(@latest, @starts)
+pub type Suspensions { vlans: List<Vlan>, starts: List<Duration?> } where starts.size == vlans.size
+  claim is_rising(@vlans)
 
 pub spec fn Suspensions.covers(self, vlan: Vlan) -> Bool {
   opaque
@@ -31,11 +27,15 @@ spec fn is_rising(vlans: [Vlan]) -> Bool {
   }
 }
 
-spec fn is_latest(latest: Duration?, starts: [Duration?]) -> Bool {
-  (latest is none or starts.has(latest)) and every start in starts { is_no_later(start, latest) }
+// Whether this is the latest start in any network, or none if there's no start.
+pub spec fn Suspensions.is_latest(self, latest: Duration?) -> Bool {
+  opaque
+
+  (latest is none or any vlan: Vlan { @start_in(vlan) == latest })
+    and every vlan: Vlan { is_no_later(@start_in(vlan), latest) }
 }
 
-pub spec fn is_no_later(start: Duration?, other: Duration?) -> Bool {
+spec fn is_no_later(start: Duration?, other: Duration?) -> Bool {
   if start is some(time) { other is some(limit) and time <= limit } else { true }
 }
 
@@ -48,7 +48,7 @@ pub fn Suspensions.new(membership: Membership) -> Suspensions {
   if membership.untagged is some(vlan) { vlans.push(vlan) }
   vlans.sort()
   vlans.dedup()
-  Suspensions { starts: List<Duration?>.filled(vlans.size, none), vlans, latest: none }
+  Suspensions { starts: List<Duration?>.filled(vlans.size, none), vlans }
 }
 
 pub fn Suspensions.get(self, vlan: Vlan) -> Duration? {
@@ -59,14 +59,21 @@ pub fn Suspensions.get(self, vlan: Vlan) -> Duration? {
   @starts[try @position(vlan)]
 }
 
-// The latest start in any network.
-pub inline fn Suspensions.latest_start(self) -> Duration? {
-  claim every vlan: Vlan { is_no_later(@start_in(vlan), result) }
-  claim result is none or any vlan: Vlan { @start_in(vlan) == result }
+pub fn Suspensions.latest_start(self) -> Duration? {
+  claim never panics
+  claim @is_latest(result)
+
+  var latest: Duration? = none
+  for done, start in @starts {
+    invariant latest is none or @starts.has(latest)
+    invariant every earlier in @starts[..done] { is_no_later(earlier, latest) }
+
+    if start is some(time) { latest = max(time, latest else time) }
+  }
 
   // The network that it belongs to.
-  prove if @starts.find(@latest) is some(at) { @start_in(@vlans[at]) == @latest }
-  @latest
+  prove if @starts.find(latest) is some(at) { @start_in(@vlans[at]) == latest }
+  latest
 }
 
 // It does nothing for a network that the port doesn't carry.
@@ -79,7 +86,6 @@ pub fn Suspensions.set(edit self, vlan: Vlan, start: Duration?) {
 
   at = @position(vlan) else return
   @starts[at] = start
-  @latest = latest_of(@starts)
 }
 
 pub fn Suspensions.clear(edit self) {
@@ -89,7 +95,6 @@ pub fn Suspensions.clear(edit self) {
   }
 
   @starts.fill(none)
-  @latest = none
 }
 
 fn Suspensions.position(self, vlan: Vlan) -> Int? {
@@ -98,15 +103,4 @@ fn Suspensions.position(self, vlan: Vlan) -> Int? {
 
   at = @vlans.partition_point(each => each < vlan)
   if @vlans.get(at) == vlan { at } else { none }
-}
-
-fn latest_of(starts: [Duration?]) -> Duration? {
-  claim is_latest(result, starts)
-
-  var latest: Duration? = none
-  for start in starts {
-    if start is some(time) { latest = max(time, latest else time) }
-  }
-
-  latest
 }
