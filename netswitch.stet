@@ -153,6 +153,8 @@ pub inline fn Switch.is_suspended(self, port: Port, vlan: Vlan? = none) -> Bool 
     none => @is_suspended_at(port, @now)
   }
 
+  claim if vlan is some(id) and not @is_member(port, id) { not result }
+
   if not @still_lasts(@latest_starts[port]) { return false }
   id = vlan else return true
   @still_lasts(@suspensions[port].get(id))
