@@ -18,7 +18,7 @@ None.
 
 ## Other rules
 - The same address in two networks is two stations.
-- A full table takes no new stations and pushes none out.
+- The networks share one table. When it's full, it takes no new stations and pushes none out.
 - An address that doesn't fit in the table isn't watched for bouncing, so its broadcast can go round
   a loop for as long as the table stays full. If a place then comes free, it's learned from an echo,
   and its real port may be blamed.
@@ -54,5 +54,6 @@ None.
 - That network's stations on the port are forgotten. One that was last heard there but has its home
   elsewhere keeps that home, and its place in the table. It counts as unknown until it's heard
   again, and that counts as a move.
+- Memory for suspensions grows only with the networks that each port carries.
 - A port is never suspended in a network that it doesn't carry. Resuming it in a network where it
   isn't suspended does nothing.

@@ -2,8 +2,8 @@
 A learning Ethernet switch for simulated networks. It learns where stations are from their source
 addresses, floods frames for unknown ones, and forgets those that fall silent. It keeps virtual
 networks (802.1Q VLANs) apart, adds and strips tags on trunks, and suspends a port that keeps
-taking an address away from where it lives. You give it the frames and the time, and it reaches
-nothing by itself.
+taking an address away from where it lives, in that network alone. You give it the frames and the
+time, and it reaches nothing by itself.
 
 Add it to your project with `stet add PATH local/netswitch`, where PATH is this folder.
 
@@ -36,10 +36,11 @@ switches together.
 | Call | What it does |
 |-|-|
 | `Switch(ports, settings)` | Makes a switch of up to 65,536 ports, each an `access(vlan)` or a `trunk(vlans, native)`. |
-| `receive(port, bytes, now, send)` | Calls `send` for each port that the frame leaves by. Returns `:forwarded(port)`, `:flooded`, `:dropped(reason)`, or `:bounced` if the frame got its port suspended. |
+| `receive(port, bytes, now, send)` | Calls `send` for each port that the frame leaves by. Returns `:forwarded(port)`, `:flooded`, `:dropped(reason)`, or `:bounced` if the frame got its port suspended in its network. |
 | `advance_to(now)` | Lets time pass without a frame. |
 | `locate(vlan, address)`, `station_count()` | Read the table. |
-| `is_suspended(port)`, `resume(port)` | Read or end a suspension. |
+| `is_suspended(port, vlan)`, `resume(port, vlan)` | Read or end a port's suspension in one network. |
+| `is_suspended(port)`, `resume(port)` | Ask whether a port is suspended in any network, or end all of its suspensions. |
 | `frame(to, from, payload)`, `parse(bytes)` | Build and read frames, for your stations. |
 
 `send` gets a `Frame` that borrows the incoming bytes. Keep it with `bytes()`, or copy it to your
@@ -52,7 +53,10 @@ simulation began. A time that goes backward, or a port that the switch doesn't h
 | `max_age` | 5m | A station that's silent for this long is forgotten. |
 | `max_moves` | 5 | A station may move this often in a row. Then a port that takes it from its home is suspended. |
 | `settle_time` | 1s | Staying put for this long starts the count again. A port where the station is still heard by then becomes its home, which starts as the port where it was first heard. |
-| `suspension_time` | 1m | How long a suspended port carries nothing in or out. |
+| `suspension_time` | 1m | How long a port carries nothing in or out in a network, from when it's suspended there. |
+
+Room for suspensions is taken at the start too: about 64 bytes for each port, and 24 for each
+network that it carries.
 
 Suspension stops a storm in a loop of cables, if the table has room for its sender and the frame
 goes both ways round, in less than `settle_time` and `max_age`. But it isn't a spanning tree:
@@ -63,7 +67,8 @@ network until the suspensions end.
 - The home port is spared, even if an impostor has become the home.
 - Bouncing that's slower than `settle_time` isn't caught.
 - A suspension ends by itself, even if the loop is still there.
-- An address that doesn't fit in the table isn't watched for bouncing.
+- An address that doesn't fit in the table isn't watched for bouncing. The networks share the table,
+  so one of them can fill it.
 - The hash has no secret, so addresses that are chosen to collide may be slow.
 
 NOTES.md has the finer rules.
@@ -77,32 +82,39 @@ which took 37 ms for a million.
 ## What's proved
 These hold for any ports, settings and bytes, after any earlier frames. A *sound* frame is one that
 has a whole header, one station's source address, at most one tag and one of its port's networks,
-and whose port isn't suspended or about to be.
+and whose port isn't suspended in that network, or about to be.
 
 **What leaves.** These are about the port and the bytes that `send` gets (`relay` in proved.stet).
 - A frame never leaves by the port that it entered, or twice by another. The lowest port is first.
 - It only leaves by a port of its own network, and with the tag, or the lack of one, that means
   that network on that port.
 - Its addresses, EtherType and payload are unchanged. So is its priority, if it leaves with a tag.
-- A suspended port carries nothing in or out.
+- A port carries nothing in or out in a network where it's suspended, tagged or not.
 - A frame for a known station leaves by no port but that station's.
 - A sound frame that isn't addressed to its own sender does leave by its station's port, unless it
-  entered there. If its destination isn't known, it leaves by every other working port of its
-  network.
-- The outcome says truly what left, and a frame is only dropped for the reason that's given.
+  entered there. If its destination isn't known, it leaves by every other port of its network that
+  isn't suspended there.
+- The outcome says truly what left, and a frame is only dropped for the reason that's given. Its
+  own faults come before its port's suspension.
 - If `send` fails, so does `receive`, and nothing more is sent. It fails for no other reason.
 
 **The table** (`receive` and `advance_to` in netswitch.stet).
 - After a sound frame, its sender is known to be on that frame's port, unless it's new and the table
   is full. Then it stays unknown, so frames for it are flooded.
 - No frame adds or moves any other station, such as the same address in another network.
-- A station is forgotten when it has been silent for `max_age` or its port is suspended, and at no
-  other time. Its place is then free. But if the suspended port wasn't its home, it keeps its place
-  and its home, and only where it is now is forgotten.
+- A station is forgotten when it has been silent for `max_age` or its port is suspended in its
+  network, and at no other time. Its place is then free. But if the suspended port wasn't its home,
+  it keeps its place and its home, and only where it is now is forgotten.
 
 **Bouncing** (`receive`, `hear` in station.stet, and `fight` in proved.stet).
 - A port is suspended exactly when it tries to take a station that isn't at home there, and that has
-  already moved `max_moves` times in a row. That lasts for `suspension_time`, or until `resume`.
+  already moved `max_moves` times in a row. It's suspended in that station's network, for
+  `suspension_time` from then, or until `resume`.
+- Trouble in one network doesn't reach another. A frame starts, ends or lengthens no suspension in
+  any other network, and the stations there keep their locations, homes and counts of moves until
+  they age out.
+- `resume` ends just the suspensions that it's asked to, and `is_suspended` answers truly. No port is
+  suspended in a network that it doesn't carry.
 - Until a station is forgotten, its home only changes if it's heard on another port twice, at least
   the settle time apart, and nowhere else in between. Suspending another port never costs it that
   home.
@@ -110,7 +122,7 @@ and whose port isn't suspended or about to be.
   the intruder's port is blamed within `max_moves + 2` frames, and never the station's.
 
 **Safety.** No frame makes `receive` panic or loop forever. It never allocates or frees memory,
-unless your `send` does.
+however many suspensions there are, unless your `send` does.
 
 ### Where the proofs stop
 - The terms that the claims use are defined in wire.stet and rules.stet. A mistake in those would be
@@ -120,7 +132,8 @@ unless your `send` does.
 - They're about one switch. A frame stays in its network on the next one if both ends of the cable
   have the same membership. Nothing can tell if you cable `access(10)` to `access(20)`.
 - A home is the switch's best guess at a station's real port. NOTES.md says when it's wrong.
-- Making a switch can panic or run out of memory, if its `capacity` is huge.
+- Making a switch can panic or run out of memory, if its `capacity` is huge or its ports carry a
+  huge number of networks. 65,536 trunks of 4,094 networks each take 6.4 GB.
 
 ## What's checked at run time
 That you give a switch at most 65,536 ports, name only ports that it has, never turn time back, keep
@@ -130,9 +143,13 @@ networks, addresses and settings in range, and give `write_to` enough room. Each
 - Whole networks: what stations receive in random networks of switches, and that a storm in a loop
   of cables dies out without a station's port being suspended, if the tables have room and no
   suspension ends meanwhile.
+- That over many frames, each network works just as it would with the switch to itself, if the table
+  has room.
+- That a port only has room for suspensions in the networks that it carries.
 - Building a frame with `frame`, and reading one's `ethertype` and `payload`.
 - That addresses which are numbered in steps spread out over the table, so that lookups stay short.
   Ones that are chosen to collide don't.
 
 The tests also compare the switch with a plain version on random traffic, run a table of a million
-stations, and release the example above in a project of its own.
+stations, suspend all but one of 65,536 ports, and release the example above in a project of its
+own.
