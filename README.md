@@ -113,8 +113,8 @@ and whose port isn't suspended in that network, or about to be.
 - Trouble in one network doesn't reach another. A frame starts, ends or lengthens no suspension in
   any other network, and the stations there keep their locations, homes and counts of moves until
   they age out.
-- `resume` ends just the suspensions that it's asked to, and `is_suspended` answers truly. No port is
-  suspended in a network that it doesn't carry.
+- `resume` ends just the suspensions that it's asked to, and `is_suspended` answers truly. No port
+  is suspended in a network that it doesn't carry.
 - Until a station is forgotten, its home only changes if it's heard on another port twice, at least
   the settle time apart, and nowhere else in between. Suspending another port never costs it that
   home.
@@ -143,8 +143,8 @@ networks, addresses and settings in range, and give `write_to` enough room. Each
 - Whole networks: what stations receive in random networks of switches, and that a storm in a loop
   of cables dies out without a station's port being suspended, if the tables have room and no
   suspension ends meanwhile.
-- That over many frames, each network works just as it would with the switch to itself, if the table
-  has room.
+- That over many frames, each network works just as it would with the switch to itself, if the
+  table has room.
 - That a port only has room for suspensions in the networks that it carries.
 - Building a frame with `frame`, and reading one's `ethertype` and `payload`.
 - That addresses which are numbered in steps spread out over the table, so that lookups stay short.
