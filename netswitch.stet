@@ -238,7 +238,7 @@ pub inline fn Switch.advance_to(edit self, now: Duration) {
 // Handles a frame that entered by `port` at the time `now`. It calls `send` for each port that the
 // frame leaves by, lowest first, with the frame as it should appear on that cable. If `send` fails,
 // so does this, and the remaining ports get nothing.
-pub fn Switch.receive<E>(
+pub inline fn Switch.receive<E>(
   edit self,
   port: Port,
   bytes: [u8],

@@ -1,7 +1,6 @@
 // When one port was last suspended in each of its networks. Each of those has its place from the
 // start, so a suspension never allocates, and the port pays for no network that it doesn't carry.
 
-import hint
 import ./frames { Vlan }
 import ./segments { Membership }
 
@@ -55,7 +54,6 @@ pub fn Suspensions.get(self, vlan: Vlan) -> Duration? {
   claim never panics
   claim result == @start_in(vlan)
 
-  hint.no_inline()  // Few ports need the search, and a copy of it in a flood's loop slows them all.
   @starts[try @position(vlan)]
 }
 
