@@ -15,6 +15,12 @@ None.
    malformed, crashes the switch.
 8. No frame of one network gets a port suspended in another, or makes the switch forget another
    network's station before its time.
+9. After any changes, in any order, no frame enters or leaves by a port that's down or isn't now in
+   its network, and no station is located or at home on such a port.
+10. A change disturbs nothing else: no other port's state, membership or suspensions, and no station
+    but those that it flushes or that its port gives up.
+11. Every rule about frames holds on a changed switch as on a new one. Of the changes, only a new
+    membership may allocate.
 
 ## Other rules
 - The same address in two networks is two stations.
@@ -26,7 +32,7 @@ None.
   station.
 - A frame that's dropped teaches nothing, unless it's dropped because its station is on its own port.
 - A frame's own faults come first, on every port: too short, a group source, two tags, a wrong
-  network, in that order. Only a frame with none of those is dropped as suspended.
+  network, in that order. Then comes its port being down, and then its being suspended.
 - A frame whose source is a broadcast or multicast address is dropped. The address 0 is a station's
   like any other.
 - Every broadcast or multicast is flooded, including those for bridge protocols such as spanning
@@ -57,3 +63,18 @@ None.
 - Memory for suspensions grows only with the networks that each port carries.
 - A port is never suspended in a network that it doesn't carry. Resuming it in a network where it
   isn't suspended does nothing.
+- A change to a port, or a flush, takes effect at once, as of the switch's latest time.
+- Ports start up. Taking one down or bringing it up twice changes nothing. Neither time, resuming
+  nor a new membership brings a port up, and its suspensions run on while it's down.
+- A port gives up its stations in every network when it goes down, in each network that it loses,
+  and where it's flushed. Then:
+  - One that's at home there, and was last heard there or has no known location, is forgotten.
+  - One that was last heard there, but is at home elsewhere, loses only its location.
+  - One that's at home there, but is located on another port, gets that port as its home. Its count
+    of moves and its times stay.
+- A port's suspension ends in a network that it loses, and doesn't come back if it regains it. In
+  one that it keeps, stations and suspensions stay, even if it changes between tagged and untagged.
+- Flushing the table or a network forgets every station there, even one whose location is unknown.
+  Flushing a port in a network that it doesn't carry does nothing. No flush starts or ends a
+  suspension.
+- Changing one port mustn't cost as much as making a large switch again.
