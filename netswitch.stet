@@ -219,6 +219,22 @@ fn Switch.suspend(edit self, port: Port, vlan: Vlan, limit: MoveLimit) {
   @stations.forget_port(vlan, port, limit)
 }
 
+// Forgets every station of `vlan`, even one whose location is unknown. Without a `vlan`, it empties
+// the table.
+pub fn Switch.flush(edit self, vlan: Vlan? = none) {
+  claim never allocates
+  claim never panics
+  claim identical(self, Switch { ..old self, stations: @stations })
+  claim every id: Vlan {
+    every address: Address {
+      @stations.find(id, address)
+        == if vlan is none or vlan == id { none } else { (old @stations).find(id, address) }
+    }
+  }
+
+  @stations.flush(vlan)
+}
+
 // Lets time pass without a frame. `receive` does this too, so it's only needed before a query.
 pub inline fn Switch.advance_to(edit self, now: Duration) {
   require now >= @now

@@ -492,3 +492,53 @@ test "the default settings are those that README.md gives" {
   expect Settings {}
     == Settings { capacity: 1024, max_age: 5m, max_moves: 5, settle_time: 1s, suspension_time: 1m }
 }
+
+// Ports 0 to 2 are in network 10, port 3 is in network 20, and port 4 carries both.
+fn small_office(settings: Settings = Settings {}) -> Switch {
+  Switch([access(10), access(10), access(10), access(20), trunk([10, 20])], settings)
+}
+
+// Ann is on port 0, and Sam (10) and Gil (20) are behind the trunk.
+fn with_three_stations(settings: Settings = Settings {}) -> Switch {
+  var switch = small_office(settings)
+  switch.hear(ann, 0)
+  expect switch.handle(4, frame(broadcast, sam, "hi", vlan: 10)).outcome == :flooded
+  expect switch.handle(4, frame(broadcast, gil, "hi", vlan: 20)).outcome == :flooded
+  switch
+}
+
+// Which of those three the table holds. It mustn't hold anyone else.
+fn Switch.remaining(self) -> List<Address> {
+  var known = List<Address>()
+  if @locate(10, ann) == 0 { known.push(ann) }
+  if @locate(10, sam) == 4 { known.push(sam) }
+  if @locate(20, gil) == 4 { known.push(gil) }
+  expect @station_count() == known.size
+  known
+}
+
+test "flushing a network leaves the other networks' stations" {
+  var switch = with_three_stations()
+  switch.flush(30)
+  expect switch.remaining() == [ann, sam, gil]
+  switch.flush(10)
+  expect switch.remaining() == [gil]
+}
+
+test "flushing the whole table leaves nobody, and frees their places at once" {
+  var switch = with_three_stations(Settings { capacity: each(3, 1024) })
+  switch.flush()
+  expect switch.remaining() == []
+  switch.hear(bob, 1)
+  expect switch.locate(10, bob) == 1
+}
+
+test "a flush forgets a station whose location is unknown, and ends no suspension" {
+  var switch = small_office()
+  switch.hear(bob, 2)
+  switch.hear(bob, 1)
+  switch.bounce_ann()
+  expect switch.locate(10, bob) is none and switch.station_count() == 2
+  if each(true, false) { switch.flush() } else { switch.flush(10) }
+  expect switch.station_count() == 0 and switch.is_suspended(1)
+}

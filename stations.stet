@@ -131,7 +131,7 @@ pub fn Stations.forget_port(edit self, network: Vlan, port: Port, limit: MoveLim
   }
 
   @release_strays(network, port, limit)
-  @remove_all_on(network, port)
+  @forget_where((vlan, known) => vlan == network and known.port() == port)
 }
 
 fn Stations.release_strays(edit self, network: Vlan, port: Port, limit: MoveLimit) {
@@ -166,17 +166,34 @@ spec fn released(station: Station?, port: Port, limit: MoveLimit) -> Station? {
   station?.after_losing(port, limit) else station
 }
 
-fn Stations.remove_all_on(edit self, network: Vlan, port: Port) {
+// Forgets every station of one network, or of them all.
+pub fn Stations.flush(edit self, network: Vlan?) {
+  claim never panics
+  claim @latest == old @latest and @capacity() == (old self).capacity()
+  claim every vlan: Vlan {
+    every address: Address {
+      @find(vlan, address)
+        == if network is none or network == vlan { none } else { (old self).find(vlan, address) }
+    }
+  }
+
+  @forget_where((vlan, _) => network is none or network == vlan)
+}
+
+// `is_gone` is given each station's network, and what's known of the station.
+fn Stations.forget_where(edit self, is_gone: pure fn(Int, Station) -> Bool) {
   claim never panics
   claim @latest == old @latest and @capacity() == (old self).capacity()
   claim every vlan: Vlan {
     every address: Address {
       before = (old self).find(vlan, address)
-      @find(vlan, address) == if vlan == network and before?.port() == port { none } else { before }
+      @find(vlan, address)
+        == if before is some(known) and is_gone(vlan, known) { none } else { before }
     }
   }
 
-  count = @agenda.retain(id => vlan_of(id) != network or @entries.get(id)?.port() != port)
+  count =
+    @agenda.retain(id => not (@entries.get(id) is some(known) and is_gone(vlan_of(id), known)))
   removed = @agenda.just_removed(count)
   prove every id: Id {
     @agenda.reminders().count(each => each.id == id) + removed.count(each => each.id == id)
@@ -184,12 +201,12 @@ fn Stations.remove_all_on(edit self, network: Vlan, port: Port) {
   }
 
   prove every each in removed {
-    vlan_of(each.id) == network and @entries.value_of(each.id)?.port() == port
+    @entries.value_of(each.id) is some(station) and is_gone(vlan_of(each.id), station)
   }
 
   prove every each in @agenda.reminders() {
     @entries.value_of(each.id) is some(station)
-      and (vlan_of(each.id) != network or station.port() != port)
+      and not is_gone(vlan_of(each.id), station)
       and each.heard_at <= station.heard_at
   }
 

@@ -163,7 +163,14 @@ fn random_frame(edit rng: random.Rng, stations: Int) -> List<u8> {
   bytes
 }
 
-// Runs a random switch on random traffic, and returns the outcomes.
+// Makes the same random change to both.
+fn change_both(edit rng: random.Rng, edit switch: Switch, edit plain: Plain) {
+  vlan: Vlan? = vlans.get(rng.below(4))
+  switch.flush(vlan)
+  plain.known.retain(each => vlan is some(id) and each.vlan != id)
+}
+
+// Runs a random switch on random traffic and changes, and returns the outcomes.
 fn random_run(seed: u32) -> List<Outcome> {
   var rng = random.new(seed)
   ports = List.filled_by(2 + rng.below(5), _ => random_port(edit rng))
@@ -177,6 +184,7 @@ fn random_run(seed: u32) -> List<Outcome> {
 
   var switch = Switch(ports, settings), plain = Plain { ports, settings }, now = 0s
   stations = 1 + rng.below(12)
+  change_percent = [0, 3, 10, 50][rng.below(4)]
   List.filled_by(200, _ => {
     now += [0s, 0s, 0s, 0s, 0s, 1s, 1s, 4s][rng.below(8)]
     port = rng.below(ports.size)
@@ -190,6 +198,8 @@ fn random_run(seed: u32) -> List<Outcome> {
       switch.resume(port, vlan)
       plain.suspensions.retain(each => each.port != port or each.vlan != vlan)
     }
+
+    while rng.below(100) < change_percent { change_both(edit rng, edit switch, edit plain) }
 
     bytes = random_frame(edit rng, stations)
     compare(edit switch, edit plain, port, bytes, now)
