@@ -93,6 +93,7 @@ pub type Switch {
         (if known.port() is some(port) {
           @is_member(port, vlan) and not @is_suspended_in(port, vlan, @now)
         })
+          and @is_member(known.own_port(@move_limit()), vlan)
           and @now - known.heard_at < @settings.max_age
           and known.heard_at >= 0s
           and not frames.is_group(address)
@@ -134,8 +135,8 @@ pub fn Switch.station_count(self) -> Size {
   @stations.count()
 }
 
-// The port where a station was last heard, if it's in the table and that port hasn't been suspended
-// in its network since.
+// The port where a station was last heard, if it's in the table and that port hasn't since given it
+// up or been suspended in its network.
 pub fn Switch.locate(self, vlan: Vlan, address: Address) -> Port? {
   claim never panics
   claim result == @recall(vlan, address, @now)?.port()
@@ -233,6 +234,31 @@ pub fn Switch.flush(edit self, vlan: Vlan? = none) {
   }
 
   @stations.flush(vlan)
+}
+
+// Makes a port give up its stations in `vlan`. Without a `vlan`, it does so in every network.
+pub fn Switch.flush_port(edit self, port: Port, vlan: Vlan? = none) {
+  require port < @port_count()
+  claim never allocates
+  claim never panics
+  claim identical(self, Switch { ..old self, stations: @stations })
+  claim every id: Vlan {
+    every address: Address {
+      before = (old @stations).find(id, address)
+      @stations.find(id, address)
+        == if @is_member(port, id) and (vlan is none or vlan == id) {
+          before?.after_giving_up(port, @move_limit())
+        } else {
+          before
+        }
+    }
+  }
+
+  @stations.give_up(port, @limit(), id => vlan is none or vlan == id)
+}
+
+fn Switch.limit(self) -> MoveLimit {
+  MoveLimit { max_moves: @settings.max_moves, settle_time: @settings.settle_time }
 }
 
 // Lets time pass without a frame. `receive` does this too, so it's only needed before a query.
@@ -384,7 +410,7 @@ pub inline fn Switch.receive<E>(
   vlan = @segments.classify(port, incoming.vlan_id()) else return :dropped(:wrong_vlan)
   if @is_suspended(port, vlan) { return :dropped(:suspended) }
 
-  limit = MoveLimit { max_moves: @settings.max_moves, settle_time: @settings.settle_time }
+  limit = @limit()
   if not @stations.learn(vlan, incoming.source(), port, now, limit) {
     @suspend(port, vlan, limit)
     return :bounced

@@ -542,3 +542,39 @@ test "a flush forgets a station whose location is unknown, and ends no suspensio
   if each(true, false) { switch.flush() } else { switch.flush(10) }
   expect switch.station_count() == 0 and switch.is_suspended(1)
 }
+
+test "flushing a port forgets its stations, in one network or in all" {
+  var switch = with_three_stations()
+  if each(true, false) {
+    switch.flush_port(4, 20)
+    expect switch.remaining() == [ann, sam]
+  }
+
+  switch.flush_port(4)
+  expect switch.remaining() == [ann]
+}
+
+test "flushing a port in a network that it doesn't carry does nothing" {
+  var switch = with_three_stations()
+  switch.flush_port(0, 20)
+  expect switch.remaining() == [ann, sam, gil]
+}
+
+test "flushing a port doesn't end its suspension" {
+  var switch = small_office()
+  switch.bounce_ann()
+  if each(true, false) { switch.flush_port(1) } else { switch.flush_port(1, 10) }
+  expect switch.is_suspended(1) and switch.locate(10, ann) == 0
+}
+
+test "a station that has settled on a new port is that port's to give up, and not the old one's" {
+  var switch = small_office()
+  switch.hear(bob, 1)
+  switch.hear(bob, 2)
+  switch.advance_to(1s)
+  switch.hear(bob, 2)
+  if each(true, false) { switch.flush_port(1) }
+  expect switch.locate(10, bob) == 2
+  switch.flush_port(2)
+  expect switch.station_count() == 0
+}

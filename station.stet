@@ -9,8 +9,8 @@ pub type Station {
   pub readonly heard_at: Duration,
   pub readonly arrived_at: Duration,  // When it was first heard on `current` after being elsewhere.
   pub readonly moves: u16,  // Its moves since it last stayed put for the settle time.
-  current: u16?,  // Where it was last heard, unless that port has since been suspended.
-  home: u16,  // Where it last settled, or else where it was first heard.
+  current: u16?,  // Where it was last heard, unless that port was since suspended or gave it up.
+  home: u16,  // It only catches up with settling at the next move, so see `own_port`.
 }
 
 // The port that's spared: the last one where it was still being heard after the settle time.
@@ -94,12 +94,42 @@ pub spec fn Station.after_losing(self, port: Port, limit: MoveLimit) -> Station?
   if @own_port(limit) == port { none } else { Station { ..self, current: none } }
 }
 
-// Forgets where it is, if it was last heard on this port and isn't at home there.
-pub fn Station.leave_if_stray(edit self, port: Port, limit: MoveLimit) {
-  claim never panics
-  claim self == ((old self).after_losing(port, limit) else old self)
+// What's left of it once a port has given up its stations.
+pub spec fn Station.after_giving_up(self, port: Port, limit: MoveLimit) -> Station? {
+  if @own_port(limit) != port { return @after_losing(port, limit) }
+  if @current is some(other) and other != port { Station { ..self, home: other } } else { none }
+}
 
-  if @port() == port and port != @home and not @has_settled(limit) { @current = none }
+// The station with no location, if it was last heard on this port and isn't at home there.
+pub fn Station.released_from(self, port: Port, limit: MoveLimit) -> Station {
+  claim never panics
+  claim result == (@after_losing(port, limit) else self)
+
+  if @port() == port and not @is_at_home(port, limit) {
+    Station { ..self, current: none }
+  } else {
+    self
+  }
+}
+
+// The station with no tie to this port. If it has no other port, it stays at home on this one.
+pub fn Station.detached_from(self, port: Port, limit: MoveLimit) -> Station {
+  claim never panics
+  claim @after_giving_up(port, limit)
+    == if result.is_at_home(port, limit) { none } else { some(result) }
+  claim result.moves == @moves and result.heard_at == @heard_at and result.arrived_at == @arrived_at
+
+  if @is_at_home(port, limit) and @current is some(location) {
+    Station { ..self, home: location }
+  } else {
+    @released_from(port, limit)
+  }
+}
+
+pub fn Station.is_at_home(self, port: Port, limit: MoveLimit) -> Bool {
+  claim result == (@own_port(limit) == port)
+
+  if @has_settled(limit) and @current is some(settled) { settled == port } else { @home == port }
 }
 
 fn Station.has_settled(self, limit: MoveLimit) -> Bool {

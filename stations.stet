@@ -130,17 +130,54 @@ pub fn Stations.forget_port(edit self, network: Vlan, port: Port, limit: MoveLim
     }
   }
 
-  @release_strays(network, port, limit)
+  @update_each((vlan, known) => if vlan == network {
+    known.released_from(port, limit)
+  } else {
+    known
+  })
+
   @forget_where((vlan, known) => vlan == network and known.port() == port)
 }
 
-fn Stations.release_strays(edit self, network: Vlan, port: Port, limit: MoveLimit) {
+// Makes a port give up its stations, in the networks for which `is_affected` is true. It takes no
+// longer for many networks than for one.
+pub fn Stations.give_up(
+  edit self,
+  port: Port,
+  limit: MoveLimit,
+  is_affected: pure fn(Int) -> Bool,
+) {
+  claim never panics
+  claim @latest == old @latest and @capacity() == (old self).capacity()
+  claim every vlan: Vlan {
+    every address: Address {
+      before = (old self).find(vlan, address)
+      @find(vlan, address)
+        == if is_affected(vlan) { before?.after_giving_up(port, limit) } else { before }
+    }
+  }
+
+  @update_each((vlan, known) => if is_affected(vlan) {
+    known.detached_from(port, limit)
+  } else {
+    known
+  })
+
+  @forget_where((vlan, known) => known.is_at_home(port, limit) and is_affected(vlan))
+}
+
+// `updated` is given each station's network, and what's known of the station.
+fn Stations.update_each(edit self, updated: pure fn(Int, Station) -> Station) {
+  proved require every id: Id {
+    if @entries.value_of(id) is some(known) {
+      updated(vlan_of(id), known).heard_at == known.heard_at
+    }
+  }
+
   claim never panics
   claim @latest == old @latest and @capacity() == (old self).capacity()
   claim every id: Id {
-    before = (old @entries).value_of(id)
-    @entries.value_of(id)
-      == if vlan_of(id) == network { released(before, port, limit) } else { before }
+    @entries.value_of(id) == (old @entries).value_of(id).map(known => updated(vlan_of(id), known))
   }
 
   for done, reminder in @agenda.unordered() {
@@ -148,22 +185,16 @@ fn Stations.release_strays(edit self, network: Vlan, port: Port, limit: MoveLimi
     invariant every id: Id {
       before = (old @entries).value_of(id)
       @entries.value_of(id)
-        == if vlan_of(id) == network
-            and @agenda.reminders()[..done].count(each => each.id == id) > 0 {
-              released(before, port, limit)
-            } else {
-              before
-            }
+        == if @agenda.reminders()[..done].count(each => each.id == id) > 0 {
+          before.map(known => updated(vlan_of(id), known))
+        } else {
+          before
+        }
     }
 
-    if vlan_of(reminder.id) != network { continue }
     edit known = @entries.get(reminder.id) else panic("each reminder has a station")
-    known.leave_if_stray(port, limit)
+    known = updated(vlan_of(reminder.id), known)
   }
-}
-
-spec fn released(station: Station?, port: Port, limit: MoveLimit) -> Station? {
-  station?.after_losing(port, limit) else station
 }
 
 // Forgets every station of one network, or of them all.

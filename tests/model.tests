@@ -14,7 +14,7 @@ data Known {
   last: Heard,
   home: Int,
   moves: List<Duration>,
-  is_cut_off: Bool = false,  // The port of its last frame has since been suspended.
+  is_cut_off: Bool = false,  // The port of its last frame has since been suspended, or given it up.
 }
 
 data Suspension { port: Int, vlan: Int, at: Duration }
@@ -66,6 +66,18 @@ fn Plain.learn(edit self, vlan: Int, address: [u8], heard: Heard) -> Bool {
   known.is_cut_off = false
   if known.first.at + @settings.settle_time <= heard.at { known.home = heard.port }
   true
+}
+
+fn Plain.give_up(edit self, port: Int, vlan: Int) {
+  @known.retain(each => {
+    not (each.vlan == vlan and each.home == port and (each.is_cut_off or each.last.port == port))
+  })
+
+  for edit each in @known {
+    if each.vlan != vlan { continue }
+    if each.last.port == port { each.is_cut_off = true }
+    if each.home == port { each.home = each.last.port }
+  }
 }
 
 fn Plain.receive(edit self, port: Int, bytes: [u8], now: Duration) -> Handled {
@@ -126,6 +138,11 @@ fn compare(
   var sent = List<(Int, List<u8>)>()
   outcome = switch.receive(port, bytes, now, (exit, frame) => sent.push((exit, frame.bytes())))
   expect Handled { outcome, sent } == plain.receive(port, bytes, now)
+  compare_state(switch, plain)
+  outcome
+}
+
+fn compare_state(switch: Switch, plain: Plain) {
   expect switch.station_count() == plain.known.size
   for each in 0..plain.ports.size {
     expect switch.is_suspended(each) == vlans.any(vlan => plain.is_suspended(each, vlan))
@@ -133,8 +150,6 @@ fn compare(
       expect switch.is_suspended(each, vlan) == plain.is_suspended(each, vlan)
     }
   }
-
-  outcome
 }
 
 const vlans: List<Vlan> = [1, 2, 4094]
@@ -165,9 +180,22 @@ fn random_frame(edit rng: random.Rng, stations: Int) -> List<u8> {
 
 // Makes the same random change to both.
 fn change_both(edit rng: random.Rng, edit switch: Switch, edit plain: Plain) {
+  port = rng.below(plain.ports.size)
   vlan: Vlan? = vlans.get(rng.below(4))
-  switch.flush(vlan)
-  plain.known.retain(each => vlan is some(id) and each.vlan != id)
+  match rng.below(3) {
+    0 => {
+      switch.flush(vlan)
+      plain.known.retain(each => vlan is some(id) and each.vlan != id)
+    }
+    else => {
+      switch.flush_port(port, vlan)
+      for id in vlans {
+        if vlan is none or vlan == id { plain.give_up(port, id) }
+      }
+    }
+  }
+
+  compare_state(switch, plain)
 }
 
 // Runs a random switch on random traffic and changes, and returns the outcomes.
