@@ -61,12 +61,13 @@ pub type Outcome =
   | bounced  // Its source address keeps jumping. It was dropped, and got its port suspended.
 
 pub type Reason =
-  | suspended     // It has no fault of its own, but its port is suspended in its network.
+  | suspended     // It has no fault of its own, and its port is up, but suspended in its network.
   | too_short     // It ends inside its header.
   | group_source  // Its source is a broadcast or multicast address.
   | nested_tag    // It has two tags, and the second could take it into another network.
   | wrong_vlan    // Its network isn't one of its port's, or it has no tag and the port needs one.
   | same_port     // Its station is on the port that it entered, and so has already seen it.
+  | down          // It has no fault of its own, but its port is down.
 
 // It never reads a clock. `now` is the latest time that it was given, counted from the start of
 // the simulation, and what its methods report is as of that time.
@@ -74,6 +75,7 @@ pub type Switch {
   settings: Settings,
   segments: Segments,
   stations: Stations,
+  down: List<Bool>,                // For each port.
   suspensions: List<Suspensions>,  // For each port.
   // When each port's latest suspension began, so that a port with no trouble needs no search. It's
   // a list of its own, since a flood reads it for every port.
@@ -81,19 +83,21 @@ pub type Switch {
   pub readonly now: Duration = 0s,
 }
   claim 0s <= @stations.latest <= @now and @stations.capacity() == @settings.capacity
+  claim @down.size == @ports().size
   claim @suspensions.size == @ports().size and @latest_starts.size == @ports().size
   claim every port, each in @suspensions { each.is_latest(@latest_starts[port]) }
   claim every port, each in @suspensions {
     every vlan: Vlan { each.covers(vlan) == @is_member(port, vlan) }
   }
   // Each station in the table was heard lately, and can only be on a working port of its network.
+  // Its home may be suspended, but is up and in its network too.
   claim every vlan: Vlan {
     every address: Address {
       if @stations.find(vlan, address) is some(known) {
         (if known.port() is some(port) {
-          @is_member(port, vlan) and not @is_suspended_in(port, vlan, @now)
+          @is_up_in(port, vlan) and not @is_suspended_in(port, vlan, @now)
         })
-          and @is_member(known.own_port(@move_limit()), vlan)
+          and @is_up_in(known.own_port(@move_limit()), vlan)
           and @now - known.heard_at < @settings.max_age
           and known.heard_at >= 0s
           and not frames.is_group(address)
@@ -103,12 +107,13 @@ pub type Switch {
   claim every pub method {
     @ports() == (old self).ports() and @settings == old @settings
   }
+  claim every pub method except [take_down, bring_up] { @down == old @down }
 
 // Makes a switch with one port for each item of `ports`, numbered from 0.
 pub fn Switch.new(ports: [Membership], settings: Settings = Settings {}) -> Switch {
   require ports.size <= segments.max_ports
   claim result.ports() == ports and result.settings == settings and result.now == 0s
-  claim every port in 0..ports.size { not result.is_suspended(port) }
+  claim every port in 0..ports.size { result.is_up(port) and not result.is_suspended(port) }
   claim every vlan: Vlan {
     every address: Address { result.locate(vlan, address) is none }
   }
@@ -117,6 +122,7 @@ pub fn Switch.new(ports: [Membership], settings: Settings = Settings {}) -> Swit
     settings,
     segments: Segments(ports),
     stations: Stations(settings.capacity),
+    down: List.filled(ports.size, false),
     suspensions: ports.map(membership => Suspensions(membership)),
     latest_starts: List<Duration?>.filled(ports.size, none),
   }
@@ -218,6 +224,45 @@ fn Switch.suspend(edit self, port: Port, vlan: Vlan, limit: MoveLimit) {
   @suspensions[port].set(vlan, @now)
   @latest_starts[port] = @suspensions[port].latest_start()
   @stations.forget_port(vlan, port, limit)
+}
+
+pub inline fn Switch.is_down(self, port: Port) -> Bool {
+  require port < @port_count()
+  claim never panics
+  claim result == not @is_up(port)
+
+  @down[port]
+}
+
+// The port gives up its stations, and carries nothing in or out until it's brought up. Its
+// suspensions run on.
+pub fn Switch.take_down(edit self, port: Port) {
+  require port < @port_count()
+  claim never allocates
+  claim never panics
+  claim identical(self, Switch { ..old self, stations: @stations, down: @down })
+  claim every other: Port { @is_up(other) == (other != port and (old self).is_up(other)) }
+  claim if not (old self).is_up(port) { identical(self, old self) }
+  claim every vlan: Vlan {
+    every address: Address {
+      @stations.find(vlan, address)
+        == (old @stations).find(vlan, address)?.after_giving_up(port, @move_limit())
+    }
+  }
+
+  if @down[port] { return }
+  @flush_port(port)
+  @down[port] = true
+}
+
+pub fn Switch.bring_up(edit self, port: Port) {
+  require port < @port_count()
+  claim never allocates
+  claim never panics
+  claim identical(self, Switch { ..old self, down: @down })
+  claim every other: Port { @is_up(other) == (other == port or (old self).is_up(other)) }
+
+  @down[port] = false
 }
 
 // Forgets every station of `vlan`, even one whose location is unknown. Without a `vlan`, it empties
@@ -408,6 +453,7 @@ pub inline fn Switch.receive<E>(
   if frames.is_group(incoming.source()) { return :dropped(:group_source) }
   if incoming.has_nested_tag() { return :dropped(:nested_tag) }
   vlan = @segments.classify(port, incoming.vlan_id()) else return :dropped(:wrong_vlan)
+  if @is_down(port) { return :dropped(:down) }
   if @is_suspended(port, vlan) { return :dropped(:suspended) }
 
   limit = @limit()
@@ -451,6 +497,7 @@ inline fn Switch.forward<E>(
     every exit: Port {
       not segments.visit_port(exit) returned _
         or exit == port
+        or not @is_up(exit)
         or @is_suspended_in(exit, vlan, @now)
         or Switch.transmit(exit: exit) returned _
     }
@@ -458,7 +505,7 @@ inline fn Switch.forward<E>(
 
   claim if succeeds and location is none {
     every exit in 0..@port_count() {
-      if exit != port and @is_member(exit, vlan) and not @is_suspended_in(exit, vlan, @now) {
+      if exit != port and @is_up_in(exit, vlan) and not @is_suspended_in(exit, vlan, @now) {
         Switch.transmit(exit: exit) returned _
       }
     }
@@ -472,7 +519,9 @@ inline fn Switch.forward<E>(
   }
 
   @segments.each_member(vlan, exit => {
-    if exit != port and not @is_suspended(exit, vlan) { @transmit(exit, vlan, incoming, send) }
+    if exit != port and not @is_down(exit) and not @is_suspended(exit, vlan) {
+      @transmit(exit, vlan, incoming, send)
+    }
   })
 
   :flooded

@@ -578,3 +578,70 @@ test "a station that has settled on a new port is that port's to give up, and no
   switch.flush_port(2)
   expect switch.station_count() == 0
 }
+
+test "a port that's down carries nothing and learns nothing, until it's brought up" {
+  var switch = small_office()
+  switch.hear(bob, 1)
+  expect not switch.is_down(1)
+  times = each(1, 2)
+  for _ in 0..times { switch.take_down(1) }
+  expect switch.station_count() == 0
+
+  switch.advance_to(1s)
+  flood = switch.handle(0, frame(bob, ann, "hi"))
+  expect flood.outcome == :flooded and flood.ports() == [2, 4]
+  expect switch.handle(1, frame(ann, bob, "hi")) == dropped(:down)
+  expect switch.handle(1, frame(ann, bob, "hi", vlan: 20)) == dropped(:wrong_vlan)
+  expect switch.handle(1, frame(ann, bob, "hi")[..13]) == dropped(:too_short)
+  expect switch.locate(10, bob) is none and not switch.is_suspended(1)
+
+  switch.advance_to(600s)
+  switch.resume(1)
+  expect switch.is_down(1)
+  for _ in 0..times { switch.bring_up(1) }
+  expect not switch.is_down(1)
+  expect switch.handle(0, frame(bob, ann, "hi")).ports() == [1, 2, 4]
+}
+
+// Bob is at home on port 1, and was last heard on port 2.
+fn after_bob_strays() -> Switch {
+  var switch = small_office()
+  switch.hear(bob, 1)
+  switch.advance_to(1ms)
+  switch.hear(bob, 2)
+  switch
+}
+
+test "a station that strayed to a port that goes down keeps its place until its home does too" {
+  var switch = after_bob_strays()
+  switch.take_down(2)
+  expect switch.locate(10, bob) is none and switch.station_count() == 1
+  switch.take_down(1)
+  expect switch.station_count() == 0
+}
+
+test "a station whose home goes down is at home where it is, and keeps its count of moves" {
+  var switch = after_bob_strays()
+  switch.take_down(1)
+  switch.bring_up(1)
+  expect switch.locate(10, bob) == 2
+  switch.take_turns(bob, 10, [1, 2], from: 2ms, count: 5)
+  expect switch.is_suspended(1) and not switch.is_suspended(2)
+}
+
+// The trunk was suspended in network 10 at 0.007 s, and it's now 30 s.
+fn with_suspended_trunk() -> Switch {
+  var switch = small_office()
+  switch.take_turns(ann, 10, [0, 4], from: 0s, count: 8)
+  switch.advance_to(30s)
+  switch
+}
+
+test "a suspension runs on while its port is down, and down comes first" {
+  var switch = with_suspended_trunk()
+  switch.take_down(4)
+  expect switch.suspended_networks(4) == [10]
+  expect switch.handle(4, with_tag(10)) == dropped(:down)
+  switch.advance_to(60_007ms)
+  expect switch.suspended_networks(4) == [] and switch.is_down(4)
+}

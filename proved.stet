@@ -68,6 +68,9 @@ pub fn relay(edit switch: Switch, port: Port, bytes: [u8], now: Duration) -> Out
       and not (old switch).is_suspended_in(exit, id, now)
   }
 
+  // A port that's down carries nothing in or out.
+  claim before Cables.carry(exit, _) { (old switch).is_up(port) and (old switch).is_up(exit) }
+
   // A frame for a known station only leaves by the port where that station was last heard.
   claim before Cables.carry(exit, _) {
     if wire.is_whole(bytes)
@@ -88,7 +91,7 @@ pub fn relay(edit switch: Switch, port: Port, bytes: [u8], now: Duration) -> Out
       is_wanted = if known is not none {
         known == exit
       } else {
-        (old switch).is_member(exit, id) and not (old switch).is_suspended_in(exit, id, now)
+        (old switch).is_up_in(exit, id) and not (old switch).is_suspended_in(exit, id, now)
       }
 
       if is_wanted and exit != port { Cables.carry(exit) called }
@@ -103,7 +106,7 @@ pub fn relay(edit switch: Switch, port: Port, bytes: [u8], now: Duration) -> Out
 
   claim if succeeds and result is :flooded and vlan is some(id) {
     every exit in 0..switch.port_count() {
-      if exit != port and switch.is_member(exit, id) and not switch.is_suspended_in(exit, id, now) {
+      if exit != port and switch.is_up_in(exit, id) and not switch.is_suspended_in(exit, id, now) {
         Cables.carry(exit) called
       }
     }

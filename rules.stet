@@ -11,6 +11,12 @@ pub spec fn Switch.is_member(self, port: Port, vlan: Vlan) -> Bool {
   port < @ports().size and @ports()[port].carries(vlan)
 }
 
+pub spec fn Switch.is_up(self, port: Port) -> Bool { port < @down.size and not @down[port] }
+
+pub spec fn Switch.is_up_in(self, port: Port, vlan: Vlan) -> Bool {
+  @is_up(port) and @is_member(port, vlan)
+}
+
 // The network that these bytes belong to on a port's cable, if it's one of that port's.
 pub spec fn Switch.network_of(self, port: Port, bytes: [u8]) -> Vlan? {
   if port >= @ports().size or not wire.is_whole(bytes) { return none }
@@ -47,6 +53,7 @@ pub spec fn Switch.refusal(self, port: Port, bytes: [u8], now: Duration) -> Reas
   if bytes[6] % 2 == 1 { return :group_source }
   if wire.body(bytes)[0] == 0x81 and wire.body(bytes)[1] == 0 { return :nested_tag }
   vlan = @network_of(port, bytes) else return :wrong_vlan
+  if not @is_up(port) { return :down }
   if @is_suspended_in(port, vlan, now) { :suspended } else { none }
 }
 

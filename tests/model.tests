@@ -26,6 +26,7 @@ data Plain {
   settings: Settings,
   known: List<Known> = [],
   suspensions: List<Suspension> = [],
+  down: List<Int> = [],
 }
 
 fn Plain.carries(self, port: Int, vlan: Int) -> Bool {
@@ -96,6 +97,7 @@ fn Plain.receive(edit self, port: Int, bytes: [u8], now: Duration) -> Handled {
 
   vlan = if tag % 4096 != 0 { tag % 4096 } else { @ports[port].untagged else -1 }
   if not @carries(port, vlan) { return Handled { outcome: :dropped(:wrong_vlan) } }
+  if @down.has(port) { return Handled { outcome: :dropped(:down) } }
   if @is_suspended(port, vlan) { return Handled { outcome: :dropped(:suspended) } }
   if not @learn(vlan, bytes[6..12], Heard { port, at: now }) {
     @suspensions.push(Suspension { port, vlan, at: now })
@@ -118,6 +120,7 @@ fn Plain.receive(edit self, port: Int, bytes: [u8], now: Duration) -> Handled {
   var sent = List<(Int, List<u8>)>()
   for exit, membership in @ports {
     if exit == port or not @carries(exit, vlan) or @is_suspended(exit, vlan) { continue }
+    if @down.has(exit) { continue }
     if target is some(only) and exit != only { continue }
     new_tag = u32(0x8100_0000 + tag / 4096 * 4096 + vlan).be_bytes()
     is_untagged = membership.untagged is some(id) and id == vlan
@@ -145,6 +148,7 @@ fn compare(
 fn compare_state(switch: Switch, plain: Plain) {
   expect switch.station_count() == plain.known.size
   for each in 0..plain.ports.size {
+    expect switch.is_down(each) == plain.down.has(each)
     expect switch.is_suspended(each) == vlans.any(vlan => plain.is_suspended(each, vlan))
     for vlan in vlans {
       expect switch.is_suspended(each, vlan) == plain.is_suspended(each, vlan)
@@ -182,10 +186,19 @@ fn random_frame(edit rng: random.Rng, stations: Int) -> List<u8> {
 fn change_both(edit rng: random.Rng, edit switch: Switch, edit plain: Plain) {
   port = rng.below(plain.ports.size)
   vlan: Vlan? = vlans.get(rng.below(4))
-  match rng.below(3) {
+  match rng.below(7) {
     0 => {
       switch.flush(vlan)
       plain.known.retain(each => vlan is some(id) and each.vlan != id)
+    }
+    1 => {
+      switch.take_down(port)
+      plain.down.push(port)
+      for id in vlans { plain.give_up(port, id) }
+    }
+    2..=4 => {
+      switch.bring_up(port)
+      plain.down.retain(each => each != port)
     }
     else => {
       switch.flush_port(port, vlan)

@@ -190,3 +190,33 @@ test "a loop of trunks is cut in each network by that network's own storm" {
   _ = network.send(1, netswitch.frame(broadcast, address_of(1), ""), 1s)
   expect network.suspensions([10, 20]) == [(0, 2, 10), (0, 2, 20)]
 }
+
+test "a backup link takes over once the switch that points the old way is flushed" {
+  (a, b, c) = (0, 1, 2)
+  var cables = Map<Socket, Socket>()
+  for (from, to) in [(a, b), (b, c), (c, a)] {
+    cables[Socket { switch: from, port: 1 }] = Socket { switch: to, port: 2 }
+    cables[Socket { switch: to, port: 2 }] = Socket { switch: from, port: 1 }
+  }
+
+  (ann, cat) = (0, 1)
+  hosts = [a, c].map(switch => Host { socket: Socket { switch, port: 0 }, vlan: 10 })
+  switches = List.filled(3, Switch([access(10), trunk([10]), trunk([10])]))
+  var network = Network { switches, cables, hosts }
+  backup: List<(Int, Port)> = [(c, 1), (a, 2)]
+  for (switch, port) in backup { network.switches[switch].take_down(port) }
+  _ = network.send(cat, netswitch.frame(broadcast, address_of(cat), ""), 0s)
+
+  network.switches[b].take_down(1)
+  network.switches[c].take_down(2)
+  for (switch, port) in backup { network.switches[switch].bring_up(port) }
+  request = netswitch.frame(address_of(cat), address_of(ann), "hello")
+  expect network.send(ann, request, 1s) == []
+  expect network.switches[b].locate(10, address_of(ann)) == 2
+
+  network.switches[a].flush(10)
+  reply = netswitch.frame(address_of(ann), address_of(cat), "hi")
+  expect network.send(ann, request, 2s) == [Arrival { host: cat, bytes: request }]
+  expect network.send(cat, reply, 2s) == [Arrival { host: ann, bytes: reply }]
+  expect network.suspensions([10]) == []
+}
