@@ -12,35 +12,36 @@ pub data Membership { untagged: Vlan? = none, tagged: List<Vlan> = [] }
 
 pub spec fn Membership.carries(self, vlan: Vlan) -> Bool { @untagged == vlan or @tagged.has(vlan) }
 
-// `members` has a row for each network up to the highest that's in use, with a bit for each port.
+// `rows` has a row for each network up to the highest that has been used, with a bit for each port.
+// A row is empty until a port joins it, so a network that's new to the switch only costs its own.
 pub type Segments {
   untagged: List<Vlan?>,
-  members: List<u64>,
+  rows: List<List<u64>>,
   row_size: Size,
-  pub readonly ports: ProofOnly<List<Membership>>,  // What it was built from.
+  pub readonly ports: ProofOnly<List<Membership>>,  // Each port's membership, as it was given.
 } where untagged.size <= max_ports and row_size == (untagged.size + 63) / 64
   claim @untagged.size == @ports.size
   claim every port, membership in @ports { @untagged[port] == membership.untagged }
-  claim has_whole_rows(@members, @row_size) and marks_exactly(@members, @row_size, @ports)
+  claim has_whole_rows(@rows, @row_size) and marks_exactly(@rows, @ports)
 
 // Whether the bits that are set are just those of these ports' networks.
-spec fn marks_exactly(members: [u64], row_size: Int, ports: [Membership]) -> Bool {
-  every vlan in 1..=4094 {
-    every port in 0..64 * row_size {
-      is_marked(members, row_size, vlan, port) == (port < ports.size and ports[port].carries(vlan))
+spec fn marks_exactly(rows: [List<u64>], ports: [Membership]) -> Bool {
+  every vlan: Vlan {
+    every port: Port {
+      is_marked(rows, vlan, port) == (port < ports.size and ports[port].carries(vlan))
     }
   }
 }
 
-spec fn is_marked(members: [u64], row_size: Int, vlan: Int, port: Int) -> Bool {
-  at = vlan * row_size + port / 64
-  0 <= at < members.size and has_bit(members[at], port % 64)
+spec fn is_marked(rows: [List<u64>], vlan: Int, port: Int) -> Bool {
+  0 <= vlan < rows.size
+    and 0 <= port
+    and port / 64 < rows[vlan].size
+    and has_bit(rows[vlan][port / 64], port % 64)
 }
 
-spec fn has_whole_rows(members: [u64], row_size: Int) -> Bool {
-  every vlan in 1..=4094 {
-    members.size <= vlan * row_size or (vlan + 1) * row_size <= members.size
-  }
+spec fn has_whole_rows(rows: [List<u64>], row_size: Int) -> Bool {
+  every row in rows { row.size == 0 or row.size == row_size }
 }
 
 pub fn Segments.new(ports: [Membership]) -> Segments {
@@ -49,47 +50,60 @@ pub fn Segments.new(ports: [Membership]) -> Segments {
   claim result.ports == ports
 
   row_size = ports.size.ceil_div(64)
-  var members = List<u64>()
+  var rows = List<List<u64>>()
   for port, membership in ports {
-    invariant has_whole_rows(members, row_size) and marks_exactly(members, row_size, ports[..port])
+    invariant has_whole_rows(rows, row_size) and marks_exactly(rows, ports[..port])
 
-    spec before = members
-    for done, vlan in membership.tagged {
-      invariant every id in 1..=4094 {
-        every other in 0..64 * row_size {
-          is_marked(members, row_size, id, other)
-            == (is_marked(before, row_size, id, other)
-              or other == port and membership.tagged[..done].has(id))
-        }
-      }
-
-      add_member(edit members, row_size, vlan, port)
-    }
-
-    if membership.untagged is some(vlan) { add_member(edit members, row_size, vlan, port) }
+    join(edit rows, row_size, port, membership)
   }
 
   Segments {
     untagged: ports.map(membership => membership.untagged),
-    members,
+    rows,
     row_size,
     ports: proof_only(ports),
   }
 }
 
-fn add_member(edit members: List<u64>, row_size: Size, vlan: Vlan, port: Port) {
+fn join(edit rows: List<List<u64>>, row_size: Size, port: Port, membership: Membership) {
   require port < 64 * row_size, row_size <= max_ports / 64
   claim never panics
-  claim if has_whole_rows(old members, row_size) { has_whole_rows(members, row_size) }
-  claim every id in 1..=4094 {
-    every other in 0..64 * row_size {
-      is_marked(members, row_size, id, other)
-        == (is_marked(old members, row_size, id, other) or id == vlan and other == port)
+  claim if has_whole_rows(old rows, row_size) { has_whole_rows(rows, row_size) }
+  claim every id: Vlan {
+    every other: Port {
+      is_marked(rows, id, other)
+        == (is_marked(old rows, id, other) or other == port and membership.carries(id))
     }
   }
 
-  members.grow_to((vlan + 1) * row_size, 0)
-  members[vlan * row_size + port / 64] |= u64(1) << (port % 64)
+  for done, vlan in membership.tagged {
+    invariant if has_whole_rows(old rows, row_size) { has_whole_rows(rows, row_size) }
+    invariant every id: Vlan {
+      every other: Port {
+        is_marked(rows, id, other)
+          == (is_marked(old rows, id, other) or other == port and membership.tagged[..done].has(id))
+      }
+    }
+
+    add_member(edit rows, row_size, vlan, port)
+  }
+
+  if membership.untagged is some(vlan) { add_member(edit rows, row_size, vlan, port) }
+}
+
+fn add_member(edit rows: List<List<u64>>, row_size: Size, vlan: Vlan, port: Port) {
+  require port < 64 * row_size, row_size <= max_ports / 64
+  claim never panics
+  claim if has_whole_rows(old rows, row_size) { has_whole_rows(rows, row_size) }
+  claim every id: Vlan {
+    every other: Port {
+      is_marked(rows, id, other) == (is_marked(old rows, id, other) or id == vlan and other == port)
+    }
+  }
+
+  rows.grow_to(vlan + 1, [])
+  rows[vlan].grow_to(row_size, 0)
+  rows[vlan][port / 64] |= u64(1) << (port % 64)
 }
 
 pub fn Segments.port_count(self) -> Size {
@@ -110,7 +124,9 @@ pub fn Segments.has(self, vlan: Vlan, port: Port) -> Bool {
   require port < @port_count()
   claim result == @ports[port].carries(vlan)
 
-  @members.get(vlan * @row_size + port / 64) is some(word) and ((word >> (port % 64)) & 1) == 1
+  vlan < @rows.size
+    and @rows[vlan].get(port / 64) is some(word)
+    and ((word >> (port % 64)) & 1) == 1
 }
 
 // The network that a frame belongs to, given the port that it entered and the id in its tag.
@@ -147,14 +163,15 @@ pub inline fn Segments.each_member<E>(self, vlan: Vlan, visit: fn(Port) fails E)
 
   // Without this, an importer's search doesn't always find that the row is in range.
   proof has_row(self, vlan)
-  for column in 0..@row_size {
+  row = @rows[vlan]
+  for column in 0..row.size {
     // The ports that have been visited are just the members before this word.
     invariant every visit_port(earlier) returned _ { earlier < column * 64 }
     invariant every port, each in @ports {
       if port < column * 64 and each.carries(vlan) { visit_port(port) returned _ }
     }
 
-    var word = @members[vlan * @row_size + column]
+    var word = row[column]
     spec var next = column * 64
     while word != 0 {
       invariant column * 64 <= next <= column * 64 + 64
@@ -162,7 +179,7 @@ pub inline fn Segments.each_member<E>(self, vlan: Vlan, visit: fn(Port) fails E)
       // `word` has the members that are still to come.
       invariant every bit in 0..64 {
         has_bit(word, bit)
-          == (column * 64 + bit >= next and is_marked(@members, @row_size, vlan, column * 64 + bit))
+          == (column * 64 + bit >= next and is_marked(@rows, vlan, column * 64 + bit))
       }
 
       // Inside a word, they're just the members before `next`.
@@ -183,10 +200,10 @@ pub inline fn Segments.each_member<E>(self, vlan: Vlan, visit: fn(Port) fails E)
 
 proof fn has_row(segments: Segments, vlan: Vlan) {
   require segments.ports.any(port => port.carries(vlan))
-  claim vlan * segments.row_size + segments.row_size <= segments.members.size
+  claim vlan < segments.rows.size and segments.rows[vlan].size == segments.row_size
 
   port = segments.ports.find_where(each => each.carries(vlan)) else 0
-  prove is_marked(segments.members, segments.row_size, vlan, port)
+  prove is_marked(segments.rows, vlan, port)
 }
 
 // `trailing_zeros` finds the lowest bit that's set, and `word & (word - 1)` clears it.
