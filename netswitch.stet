@@ -105,8 +105,9 @@ pub type Switch {
     }
   }
   claim every pub method {
-    @ports() == (old self).ports() and @settings == old @settings
+    @settings == old @settings and @ports().size == (old self).ports().size
   }
+  claim every pub method except [set_membership] { @ports() == (old self).ports() }
   claim every pub method except [take_down, bring_up] { @down == old @down }
 
 // Makes a switch with one port for each item of `ports`, numbered from 0.
@@ -263,6 +264,54 @@ pub fn Switch.bring_up(edit self, port: Port) {
   claim every other: Port { @is_up(other) == (other == port or (old self).is_up(other)) }
 
   @down[port] = false
+}
+
+// Whether `vlan` is one of a port's networks, even if the port is down or suspended.
+pub fn Switch.carries(self, port: Port, vlan: Vlan) -> Bool {
+  require port < @port_count()
+  claim never panics
+  claim result == @is_member(port, vlan)
+
+  @segments.has(vlan, port)
+}
+
+// The network that a port sends untagged, if it has one.
+pub fn Switch.untagged_on(self, port: Port) -> Vlan? {
+  require port < @port_count()
+  claim never panics
+  claim result == @ports()[port].untagged
+
+  @segments.untagged_on(port)
+}
+
+// Gives a port other networks. In each one that it loses, it gives up its stations and its
+// suspension ends. This is the only change that may allocate.
+pub fn Switch.set_membership(edit self, port: Port, membership: Membership) {
+  require port < @port_count()
+  claim never panics
+  claim @ports() == (old self).ports().with_item_at(port, membership) and @now == old @now
+  claim every other: Port {
+    every vlan: Vlan {
+      is_kept = (old self).is_member(port, vlan) and membership.carries(vlan)
+      @suspended_since(other, vlan)
+        == if other != port or is_kept { (old self).suspended_since(other, vlan) } else { none }
+    }
+  }
+
+  claim every vlan: Vlan {
+    every address: Address {
+      before = (old @stations).find(vlan, address)
+      is_lost = (old self).is_member(port, vlan) and not membership.carries(vlan)
+      @stations.find(vlan, address)
+        == if is_lost { before?.after_giving_up(port, @move_limit()) } else { before }
+    }
+  }
+
+  limit = @limit()
+  @segments.set_membership(port, membership)
+  @suspensions[port].set_membership(membership)
+  @latest_starts[port] = @suspensions[port].latest_start()
+  @stations.give_up(port, limit, id => Vlan.of(id) is some(vlan) and not @segments.has(vlan, port))
 }
 
 // Forgets every station of `vlan`, even one whose location is unknown. Without a `vlan`, it empties

@@ -645,3 +645,70 @@ test "a suspension runs on while its port is down, and down comes first" {
   switch.advance_to(60_007ms)
   expect switch.suspended_networks(4) == [] and switch.is_down(4)
 }
+
+test "a port can move to another network, and stays down if it was" {
+  var switch = small_office()
+  switch.hear(bob, 1)
+  switch.set_membership(1, access(20))
+  switch.advance_to(1s)
+  flood = switch.handle(0, frame(bob, ann, "hi"))
+  expect flood.outcome == :flooded and flood.ports() == [2, 4]
+  reply = switch.handle(1, frame(ann, bob, "hi"))
+  expect reply.outcome == :flooded
+  expect reply.sent == [(3, frame(ann, bob, "hi")), (4, frame(ann, bob, "hi", vlan: 20))]
+
+  switch.take_down(2)
+  switch.set_membership(2, access(20))
+  expect switch.handle(3, frame(broadcast, cat, "hi")).ports() == [1, 4]
+  switch.bring_up(2)
+  expect switch.handle(3, frame(broadcast, cat, "hi")).ports() == [1, 2, 4]
+}
+
+test "a trunk can lose one network, untag another and gain one that's new to the switch" {
+  var switch = small_office()
+  _ = switch.handle(4, frame(broadcast, sam, "hi", vlan: 10))
+  _ = switch.handle(4, frame(broadcast, gil, "hi", vlan: 20))
+  switch.set_membership(4, trunk([4094], native: 10))
+  switch.set_membership(3, access(4094))
+  expect switch.carries(4, 10) and switch.carries(4, 4094) and not switch.carries(4, 20)
+  expect switch.untagged_on(4) == 10 and switch.remaining() == [sam]
+
+  switch.advance_to(1s)
+  expect switch.handle(0, frame(sam, ann, "hi"))
+    == Handled { outcome: :forwarded(4), sent: [(4, frame(sam, ann, "hi"))] }
+  expect switch.handle(4, frame(broadcast, gil, "hi", vlan: 20)) == dropped(:wrong_vlan)
+  expect switch.handle(3, frame(broadcast, cat, "hi")).sent
+    == [(4, frame(broadcast, cat, "hi", vlan: 4094))]
+}
+
+test "re-plugging, flushing and untagging don't end a suspension" {
+  var switch = with_suspended_trunk()
+  switch.take_down(4)
+  switch.bring_up(4)
+  switch.flush()
+  switch.set_membership(4, access(10))
+  switch.advance_to(60_006ms)
+  expect switch.suspended_networks(4) == [10]
+  switch.advance_to(60_007ms)
+  expect switch.suspended_networks(4) == []
+}
+
+test "a port that regains a network has no suspension there, and can get a new one" {
+  var switch = with_suspended_trunk()
+  for membership in [access(20), trunk([10, 20])] {
+    switch.set_membership(4, membership)
+    expect switch.suspended_networks(4) == []
+  }
+
+  expect switch.handle(0, frame(broadcast, ann, "hi")).ports() == [1, 2, 4]
+  switch.take_turns(ann, 10, [0, 4], from: 30s, count: 8)
+  expect switch.suspended_networks(4) == [10]
+}
+
+test "losing the network of a port's latest suspension leaves the earlier one its own time" {
+  var switch = after_trouble_in_both()
+  switch.set_membership(2, trunk([30, 20, 1, 20]))
+  expect switch.suspended_networks(2) == [20]
+  switch.advance_to(64_006ms)
+  expect switch.suspended_networks(2) == []
+}

@@ -4,7 +4,7 @@
 
 part of netswitch
 
-// The memberships that the switch was made with.
+// The membership that each port was last given.
 pub spec fn Switch.ports(self) -> [Membership] { @segments.ports }
 
 pub spec fn Switch.is_member(self, port: Port, vlan: Vlan) -> Bool {

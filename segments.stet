@@ -65,6 +65,39 @@ pub fn Segments.new(ports: [Membership]) -> Segments {
   }
 }
 
+pub fn Segments.set_membership(edit self, port: Port, membership: Membership) {
+  require port < @port_count()
+  claim never panics
+  claim @ports == (old @ports).with_item_at(port, membership)
+
+  leave_all(edit @rows, port)
+  join(edit @rows, @row_size, port, membership)
+  @untagged[port] = membership.untagged
+  @ports = proof_only(@ports.with_item_at(port, membership))
+}
+
+fn leave_all(edit rows: [List<u64>], port: Port) {
+  claim never panics
+  claim every at, row in rows { row.size == (old rows)[at].size }
+  claim every id: Vlan {
+    every other: Port {
+      is_marked(rows, id, other) == (is_marked(old rows, id, other) and other != port)
+    }
+  }
+
+  for vlan in 0..rows.size {
+    invariant every at, row in rows { row.size == (old rows)[at].size }
+    invariant every id: Vlan {
+      every other: Port {
+        is_marked(rows, id, other)
+          == (is_marked(old rows, id, other) and (other != port or id >= vlan))
+      }
+    }
+
+    if port / 64 < rows[vlan].size { rows[vlan][port / 64] &= ~(u64(1) << (port % 64)) }
+  }
+}
+
 fn join(edit rows: List<List<u64>>, row_size: Size, port: Port, membership: Membership) {
   require port < 64 * row_size, row_size <= max_ports / 64
   claim never panics

@@ -37,3 +37,11 @@ test "a frame is put in its tag's network, or else its port's untagged one" {
   expect segments.classify(1, none) is none and segments.classify(0, 7) is none
   expect segments.classify(0, 4095) is none
 }
+
+test "a new membership moves one port, and none of its neighbors" {
+  moved: Port = each(0, 63, 64, 129)
+  var segments = Segments(List.filled(130, Membership { untagged: 1 }))
+  segments.set_membership(moved, Membership { tagged: [4094] })
+  expect segments.members_of(4094) == [moved] and segments.untagged_on(moved) is none
+  expect segments.members_of(1) == List.filled_by(130, at => Port(at)).filter(port => port != moved)
+}

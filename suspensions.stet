@@ -1,5 +1,5 @@
-// When one port was last suspended in each of its networks. Each of those has its place from the
-// start, so a suspension never allocates, and the port pays for no network that it doesn't carry.
+// When one port was last suspended in each of its networks. Each of those has its place in
+// advance, so a suspension never allocates, and the port pays for no network that it doesn't carry.
 
 import ./frames { Vlan }
 import ./segments { Membership }
@@ -43,11 +43,30 @@ pub fn Suspensions.new(membership: Membership) -> Suspensions {
     result.covers(vlan) == membership.carries(vlan) and result.start_in(vlan) is none
   }
 
+  vlans = networks_of(membership)
+  Suspensions { starts: List<Duration?>.filled(vlans.size, none), vlans }
+}
+
+// The starts in the networks that the port keeps are carried over.
+pub fn Suspensions.set_membership(edit self, membership: Membership) {
+  claim never panics
+  claim every vlan: Vlan {
+    @covers(vlan) == membership.carries(vlan)
+      and @start_in(vlan) == if membership.carries(vlan) { (old self).start_in(vlan) } else { none }
+  }
+
+  vlans = networks_of(membership)
+  self = Suspensions { starts: vlans.map(vlan => @get(vlan)), vlans }
+}
+
+fn networks_of(membership: Membership) -> List<Vlan> {
+  claim is_rising(result) and every vlan: Vlan { result.has(vlan) == membership.carries(vlan) }
+
   var vlans = copy membership.tagged
   if membership.untagged is some(vlan) { vlans.push(vlan) }
   vlans.sort()
   vlans.dedup()
-  Suspensions { starts: List<Duration?>.filled(vlans.size, none), vlans }
+  vlans
 }
 
 pub fn Suspensions.get(self, vlan: Vlan) -> Duration? {

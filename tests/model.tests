@@ -81,6 +81,16 @@ fn Plain.give_up(edit self, port: Int, vlan: Int) {
   }
 }
 
+fn Plain.set_membership(edit self, port: Int, membership: Membership) {
+  carried = vlans.filter(vlan => @carries(port, vlan))
+  @ports[port] = membership
+  for vlan in carried {
+    if @carries(port, vlan) { continue }
+    @give_up(port, vlan)
+    @suspensions.retain(each => each.port != port or each.vlan != vlan)
+  }
+}
+
 fn Plain.receive(edit self, port: Int, bytes: [u8], now: Duration) -> Handled {
   @known.retain(each => now < each.last.at + @settings.max_age)
   @suspensions.retain(each => now < each.at + @settings.suspension_time)
@@ -148,9 +158,11 @@ fn compare(
 fn compare_state(switch: Switch, plain: Plain) {
   expect switch.station_count() == plain.known.size
   for each in 0..plain.ports.size {
+    expect switch.untagged_on(each) == plain.ports[each].untagged
     expect switch.is_down(each) == plain.down.has(each)
     expect switch.is_suspended(each) == vlans.any(vlan => plain.is_suspended(each, vlan))
     for vlan in vlans {
+      expect switch.carries(each, vlan) == plain.carries(each, vlan)
       expect switch.is_suspended(each, vlan) == plain.is_suspended(each, vlan)
     }
   }
@@ -186,7 +198,7 @@ fn random_frame(edit rng: random.Rng, stations: Int) -> List<u8> {
 fn change_both(edit rng: random.Rng, edit switch: Switch, edit plain: Plain) {
   port = rng.below(plain.ports.size)
   vlan: Vlan? = vlans.get(rng.below(4))
-  match rng.below(7) {
+  match rng.below(9) {
     0 => {
       switch.flush(vlan)
       plain.known.retain(each => vlan is some(id) and each.vlan != id)
@@ -199,6 +211,11 @@ fn change_both(edit rng: random.Rng, edit switch: Switch, edit plain: Plain) {
     2..=4 => {
       switch.bring_up(port)
       plain.down.retain(each => each != port)
+    }
+    5 | 6 => {
+      membership = random_port(edit rng)
+      switch.set_membership(port, membership)
+      plain.set_membership(port, membership)
     }
     else => {
       switch.flush_port(port, vlan)
