@@ -6,6 +6,9 @@ import ./fixed_map { Id }
 // A station, and a time when it was heard. It may have been heard again since.
 pub data Reminder { id: Id, heard_at: Duration }
 
+// The id in a reminder that has been canceled. No station has it, since networks end at 4094.
+pub const canceled: Id = 0xffff_ffff_ffff_ffff
+
 pub type Agenda { heap: List<Reminder>, size: Size } where size <= heap.size
   claim is_heap_from(@heap[..@size], 0)
 
@@ -85,46 +88,37 @@ pub fn Agenda.postpone_oldest(edit self, heard_at: Duration) {
   sift_down(edit @heap[..@size], 0)
 }
 
-// Removes the reminders of the stations for which `keep` returns false, and returns how many.
-pub fn Agenda.retain(edit self, keep: pure fn(Id) -> Bool) -> Size {
+// The reminder keeps its position in `unordered()` until `remove_canceled` is called.
+pub fn Agenda.cancel(edit self, at: Size) {
+  require at < @size
+  spec before = (old self).reminders()
   claim never panics
-  claim result == old @size - @size
-  claim is_permutation(@reminders() + @just_removed(result), (old self).reminders())
-  claim every reminder in @reminders() { keep(reminder.id) }
-  claim every reminder in @just_removed(result) { not keep(reminder.id) }
+  claim @reminders() == before.with_item_at(at, Reminder { ..before[at], id: canceled })
   claim @capacity() == (old self).capacity()
 
-  size = @size
-  var kept = size
-  for at in reverse 0..size {
-    invariant at <= kept <= size and @size == size and @heap.size == old @heap.size
-    invariant is_permutation(@heap[..size], (old self).reminders())
-    invariant every done in at..size { keep(@heap[done].id) == (done < kept) }
+  @heap[at].id = canceled
+}
 
-    if not keep(@heap[at].id) {
-      kept -= 1
-      @heap.swap(at, kept)
+pub fn Agenda.remove_canceled(edit self) {
+  spec before = (old self).reminders()
+  claim never panics
+  claim is_permutation(@reminders(), before.filter(each => each.id != canceled))
+  claim @capacity() == (old self).capacity()
+
+  var kept = 0
+  for at in 0..@size {
+    invariant 0 <= kept <= at and @heap.size == old @heap.size
+    invariant @heap[..kept] == before[..at].filter(each => each.id != canceled)
+    invariant every later in at..@size { @heap[later] == before[later] }
+
+    if @heap[at].id != canceled {
+      @heap[kept] = @heap[at]
+      kept += 1
     }
   }
 
-  spec (stay, go) = (@heap[..kept], @heap[kept..size])
-  prove stay + go == @heap[..size]
-  prove is_permutation(stay + go, (old self).reminders())
   @size = kept
   make_heap(edit @heap[..kept])
-
-  // Only the part that stays was reordered. Keep these steps too, for importers' sake.
-  prove @heap[kept..size] == go and is_permutation(@heap[..kept], stay)
-  prove is_permutation(@heap[..kept] + go, stay + go)
-  proof permutation_transitive(@heap[..kept] + go, stay + go, (old self).reminders())
-  size - kept
-}
-
-// The reminders that `retain` removed. They're only there until the agenda next changes.
-pub fn Agenda.just_removed(self, count: Size) -> [Reminder] {
-  require @size + count <= @heap.size
-
-  @heap[@size..@size + count]
 }
 
 fn make_heap(edit heap: [Reminder]) {

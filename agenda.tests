@@ -6,11 +6,13 @@ test "the oldest reminder always comes first" (seed: u32) {
     now += rng.below(3) * 1s
     choice = rng.below(4)
     if step % 40 == 0 {
-      count = agenda.retain(id => id % 3 != 0)
-      removed = agenda.just_removed(count)
-      expect removed.sorted_by(each => each.id)
-        == model.filter(each => each.id % 3 == 0).sorted_by(each => each.id)
+      for at in 0..model.size {
+        if agenda.unordered()[at].id % 3 == 0 { agenda.cancel(at) }
+      }
+
+      agenda.remove_canceled()
       model.retain(reminder => reminder.id % 3 != 0)
+      expect agenda.unordered().sorted_by(each => each.id) == model.sorted_by(each => each.id)
     } else if choice < 2 and model.size < 20 {
       reminder = Reminder { id: u64(step), heard_at: now }
       agenda.add_newest(reminder)

@@ -100,33 +100,39 @@ pub spec fn Station.after_giving_up(self, port: Port, limit: MoveLimit) -> Stati
   if @current is some(other) and other != port { Station { ..self, home: other } } else { none }
 }
 
-// The station with no location, if it was last heard on this port and isn't at home there.
-pub fn Station.released_from(self, port: Port, limit: MoveLimit) -> Station {
+// Returns none if the station is to be forgotten.
+pub fn Station.on_suspension(self, port: Port, limit: MoveLimit) -> Station? {
   claim never panics
-  claim result == (@after_losing(port, limit) else self)
+  claim result == @after_losing(port, limit)
 
-  if @port() == port and not @is_at_home(port, limit) {
-    Station { ..self, current: none }
-  } else {
-    self
-  }
+  if @port() != port { return self }
+  if @is_at_home(port, limit) { none } else { Station { ..self, current: none } }
 }
 
-// The station with no tie to this port. If it has no other port, it stays at home on this one.
-pub fn Station.detached_from(self, port: Port, limit: MoveLimit) -> Station {
+// Returns none if the station is to be forgotten.
+pub fn Station.given_up_by(self, port: Port, limit: MoveLimit) -> Station? {
   claim never panics
-  claim @after_giving_up(port, limit)
-    == if result.is_at_home(port, limit) { none } else { some(result) }
-  claim result.moves == @moves and result.heard_at == @heard_at and result.arrived_at == @arrived_at
+  claim result == @after_giving_up(port, limit)
 
-  if @is_at_home(port, limit) and @current is some(location) {
-    Station { ..self, home: location }
-  } else {
-    @released_from(port, limit)
+  // One that's kept has no tie to the port, and is neither younger nor freer to move than it was.
+  claim if result is some(kept) {
+    kept.port() != port
+      and kept.own_port(limit) != port
+      and (kept.moves, kept.heard_at, kept.arrived_at) == (@moves, @heard_at, @arrived_at)
   }
+
+  // No other port loses a station, or a station's home.
+  claim if @port() is some(other) and other != port { result?.port() == other }
+  claim if @own_port(limit) != port { result?.own_port(limit) == @own_port(limit) }
+
+  if @port() == port { return @on_suspension(port, limit) }
+  if @is_at_home(port, limit) { Station { ..self, home: try @current } } else { self }
 }
 
-pub fn Station.is_at_home(self, port: Port, limit: MoveLimit) -> Bool {
+// A quick test, which is true of every station that the port would have to give up.
+pub fn Station.mentions(self, port: Port) -> Bool { @home == port or @port() == port }
+
+fn Station.is_at_home(self, port: Port, limit: MoveLimit) -> Bool {
   claim result == (@own_port(limit) == port)
 
   if @has_settled(limit) and @current is some(settled) { settled == port } else { @home == port }

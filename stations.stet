@@ -1,6 +1,6 @@
 // Where each station was last heard. The same address in two networks is two stations.
 
-import ./agenda { Agenda, Reminder }
+import ./agenda { Agenda, Reminder, canceled }
 import ./fixed_map { FixedMap, Id }
 import ./frames { Address, Vlan }
 import ./segments { Port }
@@ -130,13 +130,10 @@ pub fn Stations.forget_port(edit self, network: Vlan, port: Port, limit: MoveLim
     }
   }
 
-  @update_each((vlan, known) => if vlan == network {
-    known.released_from(port, limit)
-  } else {
-    known
-  })
-
-  @forget_where((vlan, known) => vlan == network and known.port() == port)
+  @revise(
+    (vlan, known) => vlan == network and known.port() == port,
+    known => known.on_suspension(port, limit),
+  )
 }
 
 // Makes a port give up its stations, in the networks for which `is_affected` is true. It takes no
@@ -157,44 +154,10 @@ pub fn Stations.give_up(
     }
   }
 
-  @update_each((vlan, known) => if is_affected(vlan) {
-    known.detached_from(port, limit)
-  } else {
-    known
-  })
-
-  @forget_where((vlan, known) => known.is_at_home(port, limit) and is_affected(vlan))
-}
-
-// `updated` is given each station's network, and what's known of the station.
-fn Stations.update_each(edit self, updated: pure fn(Int, Station) -> Station) {
-  proved require every id: Id {
-    if @entries.value_of(id) is some(known) {
-      updated(vlan_of(id), known).heard_at == known.heard_at
-    }
-  }
-
-  claim never panics
-  claim @latest == old @latest and @capacity() == (old self).capacity()
-  claim every id: Id {
-    @entries.value_of(id) == (old @entries).value_of(id).map(known => updated(vlan_of(id), known))
-  }
-
-  for done, reminder in @agenda.unordered() {
-    invariant @entries.size == old @entries.size and @entries.capacity == old @entries.capacity
-    invariant every id: Id {
-      before = (old @entries).value_of(id)
-      @entries.value_of(id)
-        == if @agenda.reminders()[..done].count(each => each.id == id) > 0 {
-          before.map(known => updated(vlan_of(id), known))
-        } else {
-          before
-        }
-    }
-
-    edit known = @entries.get(reminder.id) else panic("each reminder has a station")
-    known = updated(vlan_of(reminder.id), known)
-  }
+  @revise(
+    (vlan, known) => known.mentions(port) and is_affected(vlan),
+    known => known.given_up_by(port, limit),
+  )
 }
 
 // Forgets every station of one network, or of them all.
@@ -208,53 +171,79 @@ pub fn Stations.flush(edit self, network: Vlan?) {
     }
   }
 
-  @forget_where((vlan, _) => network is none or network == vlan)
+  @revise((vlan, _) => network is none or network == vlan, _ => none)
 }
 
-// `is_gone` is given each station's network, and what's known of the station.
-fn Stations.forget_where(edit self, is_gone: pure fn(Int, Station) -> Bool) {
-  claim never panics
-  claim @latest == old @latest and @capacity() == (old self).capacity()
-  claim every vlan: Vlan {
-    every address: Address {
-      before = (old self).find(vlan, address)
-      @find(vlan, address)
-        == if before is some(known) and is_gone(vlan, known) { none } else { before }
+// Picks stations by their network and what's known of them. Each is replaced with what `revised`
+// makes of it, or forgotten if that's none. Lookups take most of the time in a large table, so
+// there's only one pass of them.
+fn Stations.revise(
+  edit self,
+  is_picked: pure fn(Int, Station) -> Bool,
+  revised: pure fn(Station) -> Station?,
+) {
+  proved require every id: Id {
+    if @entries.value_of(id) is some(known) and revised(known) is some(kept) {
+      kept.heard_at == known.heard_at
     }
   }
 
-  count =
-    @agenda.retain(id => not (@entries.get(id) is some(known) and is_gone(vlan_of(id), known)))
-  removed = @agenda.just_removed(count)
-  prove every id: Id {
-    @agenda.reminders().count(each => each.id == id) + removed.count(each => each.id == id)
-      == Int(@entries.value_of(id) is not none)
+  claim never panics
+  claim @latest == old @latest and @capacity() == (old self).capacity()
+  claim every id: Id {
+    before = (old @entries).value_of(id)
+    @entries.value_of(id)
+      == if before is some(known) and is_picked(vlan_of(id), known) {
+        revised(known)
+      } else {
+        before
+      }
   }
 
-  prove every each in removed {
-    @entries.value_of(each.id) is some(station) and is_gone(vlan_of(each.id), station)
-  }
-
-  prove every each in @agenda.reminders() {
-    @entries.value_of(each.id) is some(station)
-      and not is_gone(vlan_of(each.id), station)
-      and each.heard_at <= station.heard_at
-  }
-
-  for done, reminder in removed {
-    invariant @entries.size == old @entries.size - done
-      and @entries.capacity == old @entries.capacity
+  spec listed = @agenda.reminders()
+  for at in 0..@count() {
+    invariant @entries.capacity == old @entries.capacity and @agenda.capacity() == @entries.capacity
+    invariant @agenda.reminders().size == listed.size
+    invariant every later in at..listed.size { @agenda.reminders()[later] == listed[later] }
+    invariant are_reminders_or_canceled(@agenda.reminders(), @entries)
     invariant every id: Id {
+      before = (old @entries).value_of(id)
+      is_done = listed[..at].count(each => each.id == id) > 0
       @entries.value_of(id)
-        == if removed[..done].count(each => each.id == id) > 0 {
-          none
+        == if is_done and before is some(known) and is_picked(vlan_of(id), known) {
+          revised(known)
         } else {
-          (old @entries).value_of(id)
+          before
         }
     }
 
-    @entries.remove(reminder.id)
+    id = @agenda.unordered()[at].id
+    prove listed[..at].count(each => each.id == id) == 0
+    prove @entries.value_of(id) == (old @entries).value_of(id)
+    edit known = @entries.get(id) else panic("each reminder has a station")
+    if not is_picked(vlan_of(id), known) { continue }
+    if revised(known) is some(kept) {
+      known = kept
+    } else {
+      @entries.remove(id)
+      @agenda.cancel(at)
+    }
   }
+
+  @agenda.remove_canceled()
+}
+
+// The same as `are_reminders_of`, but for any that are canceled.
+spec fn are_reminders_or_canceled(reminders: [Reminder], entries: FixedMap<Station>) -> Bool {
+  reminders.count(each => each.id != canceled) == entries.size
+    and (every id: Id {
+      id == canceled
+        or reminders.count(each => each.id == id) == Int(entries.value_of(id) is not none)
+    })
+    and every reminder in reminders {
+      reminder.id == canceled
+        or entries.value_of(reminder.id) is some(station) and reminder.heard_at <= station.heard_at
+    }
 }
 
 // Forgets each station that hasn't been heard after `cutoff`.
