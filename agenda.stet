@@ -102,14 +102,24 @@ pub fn Agenda.cancel(edit self, at: Size) {
 pub fn Agenda.remove_canceled(edit self) {
   spec before = (old self).reminders()
   claim never panics
-  claim is_permutation(@reminders(), before.filter(each => each.id != canceled))
+  claim @reminders().size == before.count(each => each.id != canceled)
+  claim every kept in @reminders() { kept.id != canceled and before.has(kept) }
   claim @capacity() == (old self).capacity()
+  claim every id: Id {
+    @reminders().count(each => each.id == id)
+      == if id == canceled { 0 } else { before.count(each => each.id == id) }
+  }
 
   var kept = 0
   for at in 0..@size {
     invariant 0 <= kept <= at and @heap.size == old @heap.size
-    invariant @heap[..kept] == before[..at].filter(each => each.id != canceled)
+    invariant kept == before[..at].count(each => each.id != canceled)
+    invariant every each in @heap[..kept] { each.id != canceled and before.has(each) }
     invariant every later in at..@size { @heap[later] == before[later] }
+    invariant every id: Id {
+      @heap[..kept].count(each => each.id == id)
+        == if id == canceled { 0 } else { before[..at].count(each => each.id == id) }
+    }
 
     if @heap[at].id != canceled {
       @heap[kept] = @heap[at]
@@ -118,7 +128,16 @@ pub fn Agenda.remove_canceled(edit self) {
   }
 
   @size = kept
+  spec staying = @heap[..kept]
   make_heap(edit @heap[..kept])
+  proof same_counts(@heap[..kept], staying)
+}
+
+proof fn same_counts(a: [Reminder], b: [Reminder]) {
+  require is_permutation(a, b)
+  claim every id: Id {
+    a.count(each => each.id == id) == b.count(each => each.id == id)
+  }
 }
 
 fn make_heap(edit heap: [Reminder]) {

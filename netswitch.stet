@@ -201,7 +201,7 @@ pub fn Switch.resume(edit self, port: Port, vlan: Vlan? = none) {
 // way to them.
 fn Switch.suspend(edit self, port: Port, vlan: Vlan, limit: MoveLimit) {
   require port < @port_count()
-  proved require @is_member(port, vlan)
+  proved require @is_member(port, vlan) and limit == @move_limit()
   claim never panics
   claim every other: Port {
     every id: Vlan {

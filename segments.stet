@@ -154,8 +154,7 @@ pub fn Segments.untagged_on(self, port: Port) -> Vlan? {
 }
 
 pub fn Segments.has(self, vlan: Vlan, port: Port) -> Bool {
-  require port < @port_count()
-  claim result == @ports[port].carries(vlan)
+  claim result == (port < @ports.size and @ports[port].carries(vlan))
 
   vlan < @rows.size
     and @rows[vlan].get(port / 64) is some(word)

@@ -90,6 +90,8 @@ pub spec fn Station.after_hearing(self, port: Port, now: Duration, limit: MoveLi
 // What's left of it once a port has been suspended. If its address had only strayed there, its home
 // has to be remembered, or the next port to echo the address would take that over.
 pub spec fn Station.after_losing(self, port: Port, limit: MoveLimit) -> Station? {
+  claim if result is some(kept) { kept.own_port(limit) == @own_port(limit) }
+
   if @port() != port { return self }
   if @own_port(limit) == port { none } else { Station { ..self, current: none } }
 }

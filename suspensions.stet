@@ -17,6 +17,8 @@ pub spec fn Suspensions.covers(self, vlan: Vlan) -> Bool {
 pub spec fn Suspensions.start_in(self, vlan: Vlan) -> Duration? {
   opaque
 
+  claim @covers(vlan) or result is none
+
   @starts[try @vlans.find(vlan)]
 }
 
