@@ -50,8 +50,20 @@ fn deliver(edit switch: Switch, port: Port, bytes: [u8], edit buffer: [u8]) {
   })
 }
 
+fn replug(edit switch: Switch, port: Port) {
+  claim never allocates
+
+  if port >= switch.port_count() { return }
+  switch.take_down(port)
+  if switch.is_down(port) { switch.bring_up(port) }
+  if switch.carries(port, 10) { switch.flush_port(port, 10) }
+  switch.flush(switch.untagged_on(port))
+}
+
 fn main() {
   var switch = Switch([access(10), trunk([10])]), buffer = [u8(0); 64]
+  replug(edit switch, 1)
+  switch.set_membership(1, trunk([20], native: 10))
   deliver(edit switch, 0, frame(broadcast, 2, "hi"), edit buffer)
 }
 END

@@ -1,4 +1,5 @@
 // Suspends every port that it can on a switch of 65,536, in every network that the port carries.
+// Each port then keeps those suspensions through a new membership.
 
 import netswitch { Outcome, Port, Settings, Switch, Vlan, access, broadcast, frame, trunk }
 
@@ -29,6 +30,7 @@ fn main() {
   }
 
   for port in 1..port_count {
+    switch.set_membership(port, trunk(networks_of(port), native: 1))
     for vlan in networks_of(port) {
       if not switch.is_suspended(port, vlan) { panic("port {port} is in use in {vlan}") }
       switch.resume(port, vlan)

@@ -1,4 +1,5 @@
-// Fills, overflows, suspends a port of, and ages out a table of a million stations.
+// Fills, overflows, suspends a port of, and ages out a table of a million stations. Then it fills
+// it again, and empties it by changing its ports.
 
 import netswitch { Address, Outcome, Port, Settings, Switch, access, frame }
 
@@ -39,4 +40,14 @@ fn main() {
   for station in 0..capacity by port_count { _ = send(edit switch, 0, station, 1) }
   switch.advance_to(6m)
   check_table(switch, "aged", station => station < capacity and home_of(station) == 0)
+
+  for station in 0..capacity { _ = send(edit switch, home_of(station), station, 0) }
+  switch.take_down(3)
+  check_table(switch, "down", station => station < capacity and home_of(station) < 3)
+  switch.set_membership(2, access(4094))
+  check_table(switch, "moved", station => station < capacity and home_of(station) < 2)
+  switch.flush_port(1)
+  check_table(switch, "port flushed", station => station < capacity and home_of(station) < 1)
+  switch.flush()
+  check_table(switch, "flushed", _ => false)
 }
