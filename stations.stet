@@ -131,7 +131,8 @@ pub fn Stations.forget_port(edit self, network: Vlan, port: Port, limit: MoveLim
   }
 
   @revise(
-    (vlan, known) => vlan == network and known.port() == port,
+    vlan => vlan == network,
+    known => known.port() == port,
     known => known.on_suspension(port, limit),
   )
 }
@@ -154,10 +155,7 @@ pub fn Stations.give_up(
     }
   }
 
-  @revise(
-    (vlan, known) => known.mentions(port) and is_affected(vlan),
-    known => known.given_up_by(port, limit),
-  )
+  @revise(is_affected, known => known.mentions(port), known => known.given_up_by(port, limit))
 }
 
 // Forgets every station of one network, or of them all.
@@ -171,15 +169,16 @@ pub fn Stations.flush(edit self, network: Vlan?) {
     }
   }
 
-  @revise((vlan, _) => network is none or network == vlan, _ => none)
+  @revise(vlan => network is none or network == vlan, _ => true, _ => none)
 }
 
-// Picks stations by their network and what's known of them. Each is replaced with what `revised`
-// makes of it, or forgotten if that's none. Lookups take most of the time in a large table, so
-// there's only one pass of them.
+// Each station that's picked in an affected network is replaced with what `revised` makes of it, or
+// forgotten if that's none. Lookups take most of the time in a large table, so there's only one
+// pass of them, and none for the other networks.
 fn Stations.revise(
   edit self,
-  is_picked: pure fn(Int, Station) -> Bool,
+  is_affected: pure fn(Int) -> Bool,
+  is_picked: pure fn(Station) -> Bool,
   revised: pure fn(Station) -> Station?,
 ) {
   proved require every id: Id {
@@ -193,7 +192,7 @@ fn Stations.revise(
   claim every id: Id {
     before = (old @entries).value_of(id)
     @entries.value_of(id)
-      == if before is some(known) and is_picked(vlan_of(id), known) {
+      == if before is some(known) and is_affected(vlan_of(id)) and is_picked(known) {
         revised(known)
       } else {
         before
@@ -210,7 +209,7 @@ fn Stations.revise(
       before = (old @entries).value_of(id)
       is_done = listed[..at].count(each => each.id == id) > 0
       @entries.value_of(id)
-        == if is_done and before is some(known) and is_picked(vlan_of(id), known) {
+        == if is_done and before is some(known) and is_affected(vlan_of(id)) and is_picked(known) {
           revised(known)
         } else {
           before
@@ -220,8 +219,9 @@ fn Stations.revise(
     id = @agenda.unordered()[at].id
     prove listed[..at].count(each => each.id == id) == 0
     prove @entries.value_of(id) == (old @entries).value_of(id)
+    if not is_affected(vlan_of(id)) { continue }
     edit known = @entries.get(id) else panic("each reminder has a station")
-    if not is_picked(vlan_of(id), known) { continue }
+    if not is_picked(known) { continue }
     if revised(known) is some(kept) {
       known = kept
     } else {
