@@ -2,8 +2,9 @@
 A learning Ethernet switch for simulated networks. It learns where stations are from their source
 addresses, floods frames for unknown ones, and forgets those that fall silent. It keeps virtual
 networks (802.1Q VLANs) apart, adds and strips tags on trunks, and suspends a port that keeps
-taking an address away from where it lives, in that network alone. You give it the frames and the
-time, and it reaches nothing by itself.
+taking an address away from where it lives, in that network alone. While it runs, you can take ports
+down, move them to other networks and flush its table. You give it the frames and the time, and it
+reaches nothing by itself.
 
 Add it to your project with `stet add PATH local/netswitch`, where PATH is this folder.
 
@@ -41,11 +42,20 @@ switches together.
 | `locate(vlan, address)`, `station_count()` | Read the table. |
 | `is_suspended(port, vlan)`, `resume(port, vlan)` | Read or end a port's suspension in one network. |
 | `is_suspended(port)`, `resume(port)` | Ask whether a port is suspended in any network, or end all of its suspensions. |
+| `take_down(port)`, `bring_up(port)`, `is_down(port)` | Pull a port's cable, plug it back in, or ask which it is. A port that goes down gives up its stations, and carries nothing in or out. Its suspensions run on. |
+| `set_membership(port, membership)` | Gives a port other networks. In each that it loses, it gives up its stations and its suspension ends. |
+| `carries(port, vlan)`, `untagged_on(port)` | Read a port's membership, even if it's down. |
+| `flush()`, `flush(vlan)` | Forget every station, or all those of one network. |
+| `flush_port(port)`, `flush_port(port, vlan)` | Make a port give up its stations, in every network or in one. |
 | `frame(to, from, payload)`, `parse(bytes)` | Build and read frames, for your stations. |
 
 `send` gets a `Frame` that borrows the incoming bytes. Keep it with `bytes()`, or copy it to your
 own buffer with `write_to`. Frames have no preamble or checksum. `now` is the time since the
 simulation began. A time that goes backward, or a port that the switch doesn't have, is a panic.
+
+A change takes effect at once, as of the switch's latest time. When a port *gives up* its stations,
+those with no other port are forgotten. One that's at home elsewhere only loses its location, and
+one that's located elsewhere gets that port as its home.
 
 | Setting | Default | What it means |
 |-|-|-|
@@ -55,8 +65,8 @@ simulation began. A time that goes backward, or a port that the switch doesn't h
 | `settle_time` | 1s | Staying put for this long starts the count again. A port where the station is still heard by then becomes its home, which starts as the port where it was first heard. |
 | `suspension_time` | 1m | How long a port carries nothing in or out in a network, from when it's suspended there. |
 
-Room for suspensions is taken at the start too: about 64 bytes for each port, and 24 for each
-network that it carries.
+Room for suspensions is taken when a port is given its membership: about 64 bytes for each port, and
+24 for each network that it carries.
 
 Suspension stops a storm in a loop of cables, if the table has room for its sender and the frame
 goes both ways round, in less than `settle_time` and `max_age`. But it isn't a spanning tree:
@@ -67,6 +77,7 @@ network until the suspensions end.
 - The home port is spared, even if an impostor has become the home.
 - Bouncing that's slower than `settle_time` isn't caught.
 - A suspension ends by itself, even if the loop is still there.
+- Taking a port down tells no other switch, so take down both ends of a cable, and flush the rest.
 - An address that doesn't fit in the table isn't watched for bouncing. The networks share the table,
   so one of them can fill it.
 - The hash has no secret, so addresses that are chosen to collide may be slow.
@@ -79,23 +90,29 @@ one x86-64 core, a frame took about 23 ns with 1,024 stations, 35 ns with 65,536
 million. A flood took 7 ns for each port. Suspending a port visits every station in the table,
 which took 37 ms for a million.
 
+Taking a port down, a new membership and a flush each visit every station in the table once, and no
+other port. On a slower machine, with 65,536 ports, a change took at most 0.1 ms with 1,024
+stations, 3 ms with 65,536, and 40 to 60 ms with a million. Making those switches took 6 ms, 10 ms,
+and 45 to 65 ms.
+
 ## What's proved
-These hold for any ports, settings and bytes, after any earlier frames. A *sound* frame is one that
-has a whole header, one station's source address, at most one tag and one of its port's networks,
-and whose port isn't suspended in that network, or about to be.
+These hold for any ports, settings and bytes, after any earlier frames and changes. A *sound* frame
+is one that has a whole header, one station's source address, at most one tag and one of its port's
+networks, and whose port is up and isn't suspended in that network, or about to be.
 
 **What leaves.** These are about the port and the bytes that `send` gets (`relay` in proved.stet).
 - A frame never leaves by the port that it entered, or twice by another. The lowest port is first.
 - It only leaves by a port of its own network, and with the tag, or the lack of one, that means
   that network on that port.
 - Its addresses, EtherType and payload are unchanged. So is its priority, if it leaves with a tag.
-- A port carries nothing in or out in a network where it's suspended, tagged or not.
+- A port carries nothing in or out while it's down, or in a network where it's suspended, tagged or
+  not.
 - A frame for a known station leaves by no port but that station's.
 - A sound frame that isn't addressed to its own sender does leave by its station's port, unless it
   entered there. If its destination isn't known, it leaves by every other port of its network that
-  isn't suspended there.
+  is up and isn't suspended there.
 - The outcome says truly what left, and a frame is only dropped for the reason that's given. Its
-  own faults come before its port's suspension.
+  own faults come first, then its port being down, and then its port's suspension.
 - If `send` fails, so does `receive`, and nothing more is sent. It fails for no other reason.
 
 **The table** (`receive` and `advance_to` in netswitch.stet).
@@ -103,23 +120,34 @@ and whose port isn't suspended in that network, or about to be.
   is full. Then it stays unknown, so frames for it are flooded.
 - No frame adds or moves any other station, such as the same address in another network.
 - A station is forgotten when it has been silent for `max_age` or its port is suspended in its
-  network, and at no other time. Its place is then free. But if the suspended port wasn't its home,
-  it keeps its place and its home, and only where it is now is forgotten.
+  network, and otherwise only by one of the changes below. Its place is then free. But if the
+  suspended port wasn't its home, it keeps its place and its home, and only where it is now is
+  forgotten.
 
 **Bouncing** (`receive`, `hear` in station.stet, and `fight` in proved.stet).
 - A port is suspended exactly when it tries to take a station that isn't at home there, and that has
   already moved `max_moves` times in a row. It's suspended in that station's network, for
-  `suspension_time` from then, or until `resume`.
+  `suspension_time` from then, or until it's resumed or loses that network.
 - Trouble in one network doesn't reach another. A frame starts, ends or lengthens no suspension in
   any other network, and the stations there keep their locations, homes and counts of moves until
   they age out.
 - `resume` ends just the suspensions that it's asked to, and `is_suspended` answers truly. No port
   is suspended in a network that it doesn't carry.
-- Until a station is forgotten, its home only changes if it's heard on another port twice, at least
-  the settle time apart, and nowhere else in between. Suspending another port never costs it that
-  home.
+- Until a station is forgotten or its home gives it up, its home only changes if it's heard on
+  another port twice, at least the settle time apart, and nowhere else in between. Suspending
+  another port never costs it that home.
 - If a station at home and one intruder take turns to use its address, faster than the settle time,
   the intruder's port is blamed within `max_moves + 2` frames, and never the station's.
+
+**Changes** (`Switch`, `take_down`, `bring_up`, `set_membership` and the flushes in netswitch.stet).
+- No station is ever located or at home on a port that's down, or isn't now in its network.
+- A change forgets or alters just the stations that it should, as described above. Those that stay
+  keep their counts of moves and their times.
+- It leaves every other port's state, membership and suspensions alone.
+- Only `take_down` and `bring_up` change whether a port is down, and only `set_membership` changes
+  its networks. No change starts a suspension, and one only ends where its port loses the network.
+- `is_down`, `carries` and `untagged_on` answer truly.
+- No change panics on a port that the switch has, and only `set_membership` allocates.
 
 **Safety.** No frame makes `receive` panic or loop forever. It never allocates or frees memory,
 however many suspensions there are, unless your `send` does.
@@ -133,7 +161,8 @@ however many suspensions there are, unless your `send` does.
   have the same membership. Nothing can tell if you cable `access(10)` to `access(20)`.
 - A home is the switch's best guess at a station's real port. NOTES.md says when it's wrong.
 - Making a switch can panic or run out of memory, if its `capacity` is huge or its ports carry a
-  huge number of networks. 65,536 trunks of 4,094 networks each take 6.4 GB.
+  huge number of networks. 65,536 trunks of 4,094 networks each take 6.4 GB. `set_membership` can
+  run out of memory too.
 
 ## What's checked at run time
 That you give a switch at most 65,536 ports, name only ports that it has, never turn time back, keep
@@ -142,7 +171,8 @@ networks, addresses and settings in range, and give `write_to` enough room. Each
 ## What's only tested
 - Whole networks: what stations receive in random networks of switches, and that a storm in a loop
   of cables dies out without a station's port being suspended, if the tables have room and no
-  suspension ends meanwhile.
+  suspension ends meanwhile. Also that a backup link takes over after a flush.
+- That changing all 65,536 ports of a switch with an empty table takes less than 10 seconds.
 - That over many frames, each network works just as it would with the switch to itself, if the
   table has room.
 - That a port only has room for suspensions in the networks that it carries.
@@ -150,6 +180,6 @@ networks, addresses and settings in range, and give `write_to` enough room. Each
 - That addresses which are numbered in steps spread out over the table, so that lookups stay short.
   Ones that are chosen to collide don't.
 
-The tests also compare the switch with a plain version on random traffic, run a table of a million
-stations, suspend all but one of 65,536 ports, and release the example above in a project of its
-own.
+The tests also compare the switch with a plain version on random traffic and changes, run a table of
+a million stations, suspend all but one of 65,536 ports, and release the example above in a project
+of its own.
