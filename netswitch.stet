@@ -90,19 +90,22 @@ pub type Switch {
     every vlan: Vlan { each.covers(vlan) == @is_member(port, vlan) }
   }
   // Each station in the table was heard lately, and can only be on a working port of its network.
-  // Its home may be suspended, but is up and in its network too.
   claim every vlan: Vlan {
     every address: Address {
       if @stations.find(vlan, address) is some(known) {
         (if known.port() is some(port) {
           @is_up_in(port, vlan) and not @is_suspended_in(port, vlan, @now)
         })
-          and @is_up_in(known.own_port(@move_limit()), vlan)
           and @now - known.heard_at < @settings.max_age
           and known.heard_at >= 0s
           and not frames.is_group(address)
       }
     }
+  }
+  // This holds of a new switch, and so of every one. As a claim on the type, it would make the
+  // proof of `relay` too long for an importer.
+  claim every pub method {
+    if (old self).has_sound_homes() { @has_sound_homes() }
   }
   claim every pub method {
     @settings == old @settings and @ports().size == (old self).ports().size
@@ -114,6 +117,7 @@ pub type Switch {
 pub fn Switch.new(ports: [Membership], settings: Settings = Settings {}) -> Switch {
   require ports.size <= segments.max_ports
   claim result.ports() == ports and result.settings == settings and result.now == 0s
+  claim result.has_sound_homes()
   claim every port in 0..ports.size { result.is_up(port) and not result.is_suspended(port) }
   claim every vlan: Vlan {
     every address: Address { result.locate(vlan, address) is none }
@@ -243,12 +247,15 @@ pub fn Switch.take_down(edit self, port: Port) {
   claim never panics
   claim identical(self, Switch { ..old self, stations: @stations, down: @down })
   claim every other: Port { @is_up(other) == (other != port and (old self).is_up(other)) }
-  claim if not (old self).is_up(port) { identical(self, old self) }
-  claim every vlan: Vlan {
-    every address: Address {
-      @stations.find(vlan, address)
-        == (old @stations).find(vlan, address)?.after_giving_up(port, @move_limit())
+  claim if (old self).is_up(port) {
+    every vlan: Vlan {
+      every address: Address {
+        @stations.find(vlan, address)
+          == (old @stations).find(vlan, address)?.after_giving_up(port, @move_limit())
+      }
     }
+  } else {
+    identical(self, old self)
   }
 
   if @down[port] { return }
@@ -298,12 +305,14 @@ pub fn Switch.set_membership(edit self, port: Port, membership: Membership) {
     }
   }
 
-  claim every vlan: Vlan {
-    every address: Address {
-      before = (old @stations).find(vlan, address)
-      is_lost = (old self).is_member(port, vlan) and not membership.carries(vlan)
-      @stations.find(vlan, address)
-        == if is_lost { before?.after_giving_up(port, @move_limit()) } else { before }
+  claim if (old self).has_sound_homes() {
+    every vlan: Vlan {
+      every address: Address {
+        before = (old @stations).find(vlan, address)
+        is_lost = (old self).is_member(port, vlan) and not membership.carries(vlan)
+        @stations.find(vlan, address)
+          == if is_lost { before?.after_giving_up(port, @move_limit()) } else { before }
+      }
     }
   }
 
@@ -336,15 +345,17 @@ pub fn Switch.flush_port(edit self, port: Port, vlan: Vlan? = none) {
   claim never allocates
   claim never panics
   claim identical(self, Switch { ..old self, stations: @stations })
-  claim every id: Vlan {
-    every address: Address {
-      before = (old @stations).find(id, address)
-      @stations.find(id, address)
-        == if @is_member(port, id) and (vlan is none or vlan == id) {
-          before?.after_giving_up(port, @move_limit())
-        } else {
-          before
-        }
+  claim if (old self).has_sound_homes() {
+    every id: Vlan {
+      every address: Address {
+        before = (old @stations).find(id, address)
+        @stations.find(id, address)
+          == if @is_member(port, id) and (vlan is none or vlan == id) {
+            before?.after_giving_up(port, @move_limit())
+          } else {
+            before
+          }
+      }
     }
   }
 

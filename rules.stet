@@ -45,6 +45,17 @@ internal spec fn Switch.recall(self, vlan: Vlan, address: Address, now: Duration
   if now - known.heard_at < @settings.max_age { known } else { none }
 }
 
+// Whether each station's home is up and in its network, though it may be suspended there.
+pub spec fn Switch.has_sound_homes(self) -> Bool {
+  every vlan: Vlan {
+    every address: Address {
+      if @stations.find(vlan, address) is some(known) {
+        @is_up_in(known.own_port(@move_limit()), vlan)
+      }
+    }
+  }
+}
+
 pub spec fn Switch.is_full(self) -> Bool { @station_count() == @settings.capacity }
 
 // Why a frame is turned away before the switch learns from it.
