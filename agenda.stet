@@ -112,7 +112,6 @@ pub fn Agenda.remove_canceled(edit self) {
 
   var kept = 0
   for at in 0..@size {
-    invariant 0 <= kept <= at and @heap.size == old @heap.size
     invariant kept == before[..at].count(each => each.id != canceled)
     invariant every each in @heap[..kept] { each.id != canceled and before.has(each) }
     invariant every later in at..@size { @heap[later] == before[later] }

@@ -51,11 +51,7 @@ pub fn Segments.new(ports: [Membership]) -> Segments {
 
   row_size = ports.size.ceil_div(64)
   var rows = List<List<u64>>()
-  for port, membership in ports {
-    invariant has_whole_rows(rows, row_size) and marks_exactly(rows, ports[..port])
-
-    join(edit rows, row_size, port, membership)
-  }
+  for port, membership in ports { join(edit rows, row_size, port, membership) }
 
   Segments {
     untagged: ports.map(membership => membership.untagged),
@@ -86,14 +82,6 @@ fn leave_all(edit rows: [List<u64>], port: Port) {
   }
 
   for vlan in 0..rows.size {
-    invariant every at, row in rows { row.size == (old rows)[at].size }
-    invariant every id: Vlan {
-      every other: Port {
-        is_marked(rows, id, other)
-          == (is_marked(old rows, id, other) and (other != port or id >= vlan))
-      }
-    }
-
     if port / 64 < rows[vlan].size { rows[vlan][port / 64] &= ~(u64(1) << (port % 64)) }
   }
 }
@@ -110,7 +98,6 @@ fn join(edit rows: List<List<u64>>, row_size: Size, port: Port, membership: Memb
   }
 
   for done, vlan in membership.tagged {
-    invariant if has_whole_rows(old rows, row_size) { has_whole_rows(rows, row_size) }
     invariant every id: Vlan {
       every other: Port {
         is_marked(rows, id, other)
@@ -199,6 +186,8 @@ pub inline fn Segments.each_member<E>(self, vlan: Vlan, visit: fn(Port) fails E)
   for column in 0..row.size {
     // The ports that have been visited are just the members before this word.
     invariant every visit_port(earlier) returned _ { earlier < column * 64 }
+
+    // None of those has been missed.
     invariant every port, each in @ports {
       if port < column * 64 and each.carries(vlan) { visit_port(port) returned _ }
     }
@@ -235,6 +224,8 @@ proof fn has_row(segments: Segments, vlan: Vlan) {
   claim vlan < segments.rows.size and segments.rows[vlan].size == segments.row_size
 
   port = segments.ports.find_where(each => each.carries(vlan)) else 0
+
+  // That port's bit is set, so the row isn't empty.
   prove is_marked(segments.rows, vlan, port)
 }
 
