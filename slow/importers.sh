@@ -63,7 +63,7 @@ fn replug(edit switch: Switch, port: Port) {
 fn main() {
   var switch = Switch([access(10), trunk([10])]), buffer = [u8(0); 64]
   replug(edit switch, 1)
-  switch.set_membership(1, trunk([20], native: 10))
+  if switch.port_count() > 1 { switch.set_membership(1, trunk([20], native: 10)) }
   deliver(edit switch, 0, frame(broadcast, 2, "hi"), edit buffer)
 }
 END
