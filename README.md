@@ -141,8 +141,8 @@ networks, and whose port is up and isn't suspended in that network, or about to 
 
 **Changes** (`Switch`, `take_down`, `bring_up`, `set_membership` and the flushes in netswitch.stet).
 - No station is ever located or at home on a port that's down, or isn't now in its network.
-- A change forgets or alters just the stations that it should, as described above. Those that stay
-  keep their counts of moves and their times.
+- A change forgets or alters just the stations that it flushes or that its port gives up. Those that
+  stay keep their counts of moves and their times.
 - It leaves every other port's state, membership and suspensions alone.
 - Only `take_down` and `bring_up` change whether a port is down, and only `set_membership` changes
   its networks. No change starts a suspension, and one only ends where its port loses the network.

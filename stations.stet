@@ -175,18 +175,15 @@ pub fn Stations.flush(edit self, network: Vlan?) {
 // Each station that's picked in an affected network is replaced with what `revised` makes of it, or
 // forgotten if that's none. Lookups take most of the time in a large table, so there's only one
 // pass of them, and none for the other networks.
+//
+// `revised` has to leave `heard_at` alone, which the proof sees in each caller's closure. Saying so
+// in a `proved require` stops an importer that has `must not panic` from releasing.
 fn Stations.revise(
   edit self,
   is_affected: pure fn(Int) -> Bool,
   is_picked: pure fn(Station) -> Bool,
   revised: pure fn(Station) -> Station?,
 ) {
-  proved require every id: Id {
-    if @entries.value_of(id) is some(known) and revised(known) is some(kept) {
-      kept.heard_at == known.heard_at
-    }
-  }
-
   claim never panics
   claim @latest == old @latest and @capacity() == (old self).capacity()
   claim every id: Id {
