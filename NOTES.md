@@ -1,7 +1,10 @@
 # Notes
 
 ## Open questions
-None.
+- Does "a large switch" in the limit on a change's cost mean many stations too, or just many ports?
+  A change visits every station, as a suspension does. With a full table of a million, that takes
+  about as long as making the switch. Listing each port's stations would cure it, but would slow
+  down the frames that add or move a station.
 
 ## Rules that must always hold
 1. A frame never leaves by the port that it entered.
@@ -30,7 +33,8 @@ None.
   and its real port may be blamed.
 - The hash has no secret, so addresses that are chosen to collide can make a lookup visit every
   station.
-- A frame that's dropped teaches nothing, unless it's dropped because its station is on its own port.
+- A frame that's dropped teaches nothing, unless it's dropped because its station is on its own
+  port.
 - A frame's own faults come first, on every port: too short, a group source, two tags, a wrong
   network, in that order. Then comes its port being down, and then its being suspended.
 - A frame whose source is a broadcast or multicast address is dropped. The address 0 is a station's
