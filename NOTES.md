@@ -1,10 +1,11 @@
 # Notes
 
 ## Open questions
-- Does "a large switch" in the limit on a change's cost mean many stations too, or just many ports?
-  A change visits every station, as a suspension does. With a full table of a million, that takes
-  about as long as making the switch. Listing each port's stations would cure it, but would slow
-  down the frames that add or move a station.
+- What should become of a station in the table that's heard on another port, which is at its limit?
+  The ticket only says that it isn't learned there. Leaving it where it was would break rule 3, and
+  forgetting it would break rule 5. So its location becomes unknown, and it keeps its place. The
+  price is that two limited ports of one network can still fill the table together: one learns each
+  address, and the other takes it off the first one's count.
 
 ## Rules that must always hold
 1. A frame never leaves by the port that it entered.
@@ -24,6 +25,10 @@
     but those that it flushes or that its port gives up.
 11. Every rule about frames holds on a changed switch as on a new one. Of the changes, only a new
     membership may allocate.
+12. However many addresses it makes up, a port that's at or over its limit adds no station to the
+    table.
+13. A port's count is always the number of stations that are located on it, in all of its networks.
+14. A switch that's never given a limit answers as if there were no such thing as limits.
 
 ## Other rules
 - The same address in two networks is two stations.
@@ -81,4 +86,18 @@
 - Flushing the table or a network forgets every station there, even one whose location is unknown.
   Flushing a port in a network that it doesn't carry does nothing. No flush starts or ends a
   suspension.
-- Changing one port mustn't cost as much as making a large switch again.
+- Changing one port mustn't cost as much as making a switch with many ports again. It may visit
+  every station.
+- A port that's at or over its limit hears the stations that are located on it as usual. It passes
+  on any other sender's frames, but doesn't learn that sender, even one that's at home there.
+  - A new address stays out of the table, and so isn't watched for bouncing.
+  - A station in the table loses its location, so frames for it are flooded. It keeps its place and
+    its home, and doesn't age out while it's heard.
+  - Its arrival counts as a move, and can get the port suspended. Its further frames there don't,
+    and nor does being learned there once there's room.
+  - The port only becomes its home once it has learned it, but the settle time runs from its arrival.
+- Room on a port comes free as soon as a station stops being located there. Whoever sends next gets
+  it.
+- Setting a limit forgets nobody, and reserves no places in the table. A port keeps its limit through
+  every other change and through suspensions, and can be given one while it's down.
+- Limits and counts mustn't make frames much slower, however large the table is.
