@@ -126,7 +126,7 @@ pub fn Switch.new(ports: [Membership], settings: Settings = Settings {}) -> Swit
   Switch {
     settings,
     segments: Segments(ports),
-    stations: Stations(settings.capacity),
+    stations: Stations(settings.capacity, ports.size),
     down: List.filled(ports.size, false),
     suspensions: ports.map(membership => Suspensions(membership)),
     latest_starts: List<Duration?>.filled(ports.size, none),
@@ -144,6 +144,13 @@ pub fn Switch.station_count(self) -> Size {
   claim result == @stations.count()
 
   @stations.count()
+}
+
+// How many stations are located on a port, in all of its networks together.
+pub inline fn Switch.station_count_on(self, port: Port) -> Size {
+  require port < @port_count()
+
+  @stations.count_on(port)
 }
 
 // The port where a station was last heard, if it's in the table and that port hasn't since given it

@@ -712,3 +712,26 @@ test "losing the network of a port's latest suspension leaves the earlier one it
   switch.advance_to(64_006ms)
   expect switch.suspended_networks(2) == []
 }
+
+fn Switch.counts(self) -> List<Size> {
+  List.filled_by(@port_count(), port => @station_count_on(port))
+}
+
+test "a port's count covers all of its networks, and follows moves, flushes and ageing" {
+  var switch = with_three_stations()
+  expect switch.counts() == [1, 0, 0, 0, 2]
+  switch.hear(sam, 0)
+  expect switch.counts() == [2, 0, 0, 0, 1]
+  switch.flush(20)
+  expect switch.counts() == [2, 0, 0, 0, 0]
+  switch.advance_to(5m)
+  expect switch.counts() == [0, 0, 0, 0, 0]
+}
+
+test "a station whose location is unknown counts for no port" {
+  var switch = after_bob_strays()
+  switch.take_down(2)
+  expect switch.station_count() == 1 and switch.counts() == [0, 0, 0, 0, 0]
+  switch.hear(bob, 1)
+  expect switch.counts() == [0, 1, 0, 0, 0]
+}

@@ -1,6 +1,7 @@
 // Where each station was last heard. The same address in two networks is two stations.
 
 import ./agenda { Agenda, Reminder, canceled }
+import ./census { Census }
 import ./fixed_map { FixedMap, Id }
 import ./frames { Address, Vlan }
 import ./segments { Port }
@@ -12,6 +13,7 @@ import ./station { MoveLimit, Station }
 pub type Stations {
   entries: FixedMap<Station>,
   agenda: Agenda,
+  census: Census,
   pub readonly latest: ProofOnly<Duration>,  // When a station was last heard.
 }
   claim @agenda.capacity() == @entries.capacity
@@ -52,7 +54,7 @@ fn vlan_of(id: Id) -> Int {
   Int(id >> 48)
 }
 
-pub fn Stations.new(capacity: Size) -> Stations {
+pub fn Stations.new(capacity: Size, port_count: Size) -> Stations {
   claim result.count() == 0 and result.capacity() == capacity and result.latest == 0s
   claim every vlan: Vlan {
     every address: Address { result.find(vlan, address) is none }
@@ -62,11 +64,14 @@ pub fn Stations.new(capacity: Size) -> Stations {
   Stations {
     entries: FixedMap<Station>.new(capacity, blank),
     agenda: Agenda(capacity),
+    census: Census(port_count),
     latest: proof_only(0s),
   }
 }
 
 pub fn Stations.count(self) -> Size { @entries.size }
+
+pub inline fn Stations.count_on(self, port: Port) -> Size { @census.count_on(port) }
 
 pub inline fn Stations.locate(self, vlan: Vlan, address: Address) -> Port? {
   claim never panics
@@ -108,10 +113,17 @@ pub inline fn Stations.learn(
 
   @latest = proof_only(now)
   id = station_id(vlan, address)
-  if edit @entries.get(id) is some(known) { return known.hear(port, now, limit) }
+  if edit @entries.get(id) is some(known) {
+    from = known.port()
+    if not known.hear(port, now, limit) { return false }
+    @census.move(id, from, to: known.port())
+    return true
+  }
+
   if not @entries.is_full() {
     @entries.add(id, Station(port, now))
     @agenda.add_newest(Reminder { id, heard_at: now })
+    @census.move(id, from: none, to: port)
   }
 
   true
@@ -220,8 +232,10 @@ fn Stations.revise(
     edit known = @entries.get(id) else panic("each reminder has a station")
     if not is_picked(known) { continue }
     if revised(known) is some(kept) {
+      @census.move(id, from: known.port(), to: kept.port())
       known = kept
     } else {
+      @census.move(id, from: known.port(), to: none)
       @entries.remove(id)
       @agenda.cancel(at)
     }
@@ -291,10 +305,11 @@ fn Stations.review_oldest(edit self, id: Id, cutoff: Duration) {
   claim only_lost_silent(old @entries, @entries, cutoff)
   claim @due_count(cutoff) < (old self).due_count(cutoff)
 
-  heard_at = entry_for(@entries, id).heard_at
-  if heard_at > cutoff {
-    @agenda.postpone_oldest(heard_at)
+  known = entry_for(@entries, id)
+  if known.heard_at > cutoff {
+    @agenda.postpone_oldest(known.heard_at)
   } else {
+    @census.move(id, from: known.port(), to: none)
     @entries.remove(id)
     @agenda.remove_oldest()
   }

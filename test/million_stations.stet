@@ -17,14 +17,17 @@ fn send(edit switch: Switch, port: Port, from: Int, to: Int) -> Outcome {
 
 // Checks that the table has exactly the stations for which `is_known` is true, each on its port.
 fn check_table(switch: Switch, stage: Str, is_known: fn(Int) -> Bool) {
-  var count = 0
+  var counts = [0; port_count]
   for station in 0..2 * capacity {
     expected: Port? = if is_known(station) { home_of(station) } else { none }
     if switch.locate(1, address_of(station)) != expected { panic("{stage}: station {station}") }
-    count += Int(is_known(station))
+    counts[home_of(station)] += Int(is_known(station))
   }
 
-  if switch.station_count() != count { panic("{stage}: {switch.station_count()} stations") }
+  if switch.station_count() != counts.sum() { panic("{stage}: {switch.station_count()} stations") }
+  for port, count in counts {
+    if switch.station_count_on(port) != count { panic("{stage}: port {port}'s count") }
+  }
 }
 
 fn main() {

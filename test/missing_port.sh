@@ -7,7 +7,8 @@ on_port() {
 }
 
 for call in 'take_down(port)' 'bring_up(port)' 'is_down(port)' 'set_membership(port, access(20))' \
-  'carries(port, 20)' 'untagged_on(port)' 'flush_port(port)' 'flush_port(port, 20)'; do
+  'carries(port, 20)' 'untagged_on(port)' 'flush_port(port)' 'flush_port(port, 20)' \
+  'station_count_on(port)'; do
   echo "$call"
   on_port 0 "$call" | grep '=> ok$'
   on_port 1 "$call" | grep '=> PANIC: Requires'

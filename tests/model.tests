@@ -17,6 +17,10 @@ data Known {
   is_cut_off: Bool = false,  // The port of its last frame has since been suspended, or given it up.
 }
 
+fn Known.location(self) -> Int? {
+  if @is_cut_off { none } else { @last.port }
+}
+
 data Suspension { port: Int, vlan: Int, at: Duration }
 
 data Handled { outcome: Outcome, sent: List<(Int, List<u8>)> = [] }
@@ -40,6 +44,8 @@ fn Plain.is_suspended(self, port: Int, vlan: Int) -> Bool {
 fn Plain.find(self, vlan: Int, address: [u8]) -> Int? {
   @known.find_where(each => each.vlan == vlan and each.address == address)
 }
+
+fn Plain.count_on(self, port: Int) -> Int { @known.count(each => each.location() == port) }
 
 // Returns false if the port is to be suspended.
 fn Plain.learn(edit self, vlan: Int, address: [u8], heard: Heard) -> Bool {
@@ -119,12 +125,7 @@ fn Plain.receive(edit self, port: Int, bytes: [u8], now: Duration) -> Handled {
     return Handled { outcome: :bounced }
   }
 
-  target: Int? = if @find(vlan, bytes[..6]) is some(at) and not @known[at].is_cut_off {
-    @known[at].last.port
-  } else {
-    none
-  }
-
+  target = if @find(vlan, bytes[..6]) is some(at) { @known[at].location() } else { none }
   if target == port { return Handled { outcome: :dropped(:same_port) } }
 
   var sent = List<(Int, List<u8>)>()
@@ -158,6 +159,7 @@ fn compare(
 fn compare_state(switch: Switch, plain: Plain) {
   expect switch.station_count() == plain.known.size
   for each in 0..plain.ports.size {
+    expect switch.station_count_on(each) == plain.count_on(each)
     expect switch.untagged_on(each) == plain.ports[each].untagged
     expect switch.is_down(each) == plain.down.has(each)
     expect switch.is_suspended(each) == vlans.any(vlan => plain.is_suspended(each, vlan))
