@@ -464,7 +464,7 @@ pub inline fn Switch.receive<E>(
           and @recall(vlan, address, now) is some(after) {
         after == match (old self).recall(vlan, address, now) {
           none => Station(port, now)
-          some(before) => before.after_hearing(port, now, @move_limit())
+          some(before) => before.after_hearing(port, now, @move_limit(), true)
         }
       }
     }

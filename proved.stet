@@ -139,10 +139,17 @@ pub fn receive_into(
 }
 
 // An intruder and a station on its own port take turns to use the station's address, each within
-// the settle time of the other. Returns the first port that's blamed.
-pub fn fight(edit station: Station, intruder: Port, gaps: [Duration], limit: MoveLimit) -> Port? {
+// the settle time of the other. Returns the first port that's blamed. `may_learn` says whether
+// each turn's port is under its limit.
+pub fn fight(
+  edit station: Station,
+  intruder: Port,
+  gaps: [Duration],
+  limit: MoveLimit,
+  may_learn: [Bool],
+) -> Port? {
   proved require station.port() == station.own_port(limit) and station.port() != intruder
-  require gaps.all(gap => 0s <= gap < limit.settle_time)
+  require gaps.all(gap => 0s <= gap < limit.settle_time), may_learn.size == gaps.size
 
   // The station's own port is never blamed, and the intruder's soon is.
   claim result is none or result == intruder
@@ -151,13 +158,13 @@ pub fn fight(edit station: Station, intruder: Port, gaps: [Duration], limit: Mov
   own = station.port() else panic("it starts on its own port")
   for turn, gap in gaps {
     invariant station.own_port(limit) == own
-      and station.port() == if turn % 2 == 0 { own } else { intruder }
+      and station.last_port() == if turn % 2 == 0 { own } else { intruder }
     invariant turn == 0
       or station.moves >= min(turn, 0xffff) and station.arrived_at == station.heard_at
     invariant turn <= Int(limit.max_moves) + Int(turn % 2 == 0)
 
     port = if turn % 2 == 0 { intruder } else { own }
-    if not station.hear(port, station.heard_at + gap, limit) { return port }
+    if not station.hear(port, station.heard_at + gap, limit, may_learn[turn]) { return port }
   }
 
   none

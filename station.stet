@@ -4,12 +4,18 @@ import ./segments { Port }
 
 pub data MoveLimit { max_moves: u16, settle_time: Duration }
 
+// Where a station was last heard.
+type Whereabouts =
+  | located(u16)
+  | unlearned(u16)  // That port was at its limit. It's kept so that more frames there aren't moves.
+  | lost            // That port was since suspended, or gave it up.
+
 // The fields are narrow so that a station and its key take 32 bytes, which is half a cache line.
 pub type Station {
   pub readonly heard_at: Duration,
   pub readonly arrived_at: Duration,  // When it was first heard on `current` after being elsewhere.
-  pub readonly moves: u16,  // Its moves since it last stayed put for the settle time.
-  current: u16?,  // Where it was last heard, unless that port was since suspended or gave it up.
+  pub readonly moves: u16,            // Its moves since it last stayed put for the settle time.
+  current: Whereabouts,
   home: u16,  // It only catches up with settling at the next move, so see `own_port`.
 }
 
@@ -25,7 +31,7 @@ pub spec fn Station.recent_moves(self, now: Duration, limit: MoveLimit) -> Int {
 
 // Whether a frame with this station's address would make an offender of the port that it entered.
 pub spec fn Station.blames(self, port: Port, now: Duration, limit: MoveLimit) -> Bool {
-  @port() != port and port != @own_port(limit) and @recent_moves(now, limit) >= limit.max_moves
+  @last_port() != port and port != @own_port(limit) and @recent_moves(now, limit) >= limit.max_moves
 }
 
 pub fn Station.new(port: Port, now: Duration) -> Station {
@@ -34,22 +40,51 @@ pub fn Station.new(port: Port, now: Duration) -> Station {
     and result.home == port
     and result.moves == 0
 
-  Station { heard_at: now, arrived_at: now, moves: 0, current: u16(port), home: u16(port) }
+  Station {
+    heard_at: now,
+    arrived_at: now,
+    moves: 0,
+    current: :located(u16(port)),
+    home: u16(port),
+  }
 }
 
-pub fn Station.port(self) -> Port? { Port(try @current) }
+// Where it's located, which is where frames for it go.
+pub fn Station.port(self) -> Port? {
+  if @current is :located(port) { Port(port) } else { none }
+}
+
+// Where it was last heard, whether or not it was learned there.
+pub fn Station.last_port(self) -> Port? {
+  match @current {
+    :located(port) | :unlearned(port) => Port(port)
+    :lost => none
+  }
+}
 
 // Records a frame from this station. Returns false if that would be one move too many, and then
-// the station stays where it was, and `port` is the offender.
-pub inline fn Station.hear(edit self, port: Port, now: Duration, limit: MoveLimit) -> Bool {
+// the station stays where it was, and `port` is the offender. A port that may not learn still takes
+// the station from where it was, or frames for it would go to a port that it has left.
+pub inline fn Station.hear(
+  edit self,
+  port: Port,
+  now: Duration,
+  limit: MoveLimit,
+  may_learn: Bool,
+) -> Bool {
   claim never panics
   claim result == not (old self).blames(port, now, limit)
 
   // A station is where it was last heard, unless that frame was refused.
   claim if result {
-    @port() == port and @heard_at == now
+    @last_port() == port and @heard_at == now
   } else {
     @current == old @current and @heard_at == old @heard_at
+  }
+
+  // It's located there if it already was or the port may learn, and otherwise nowhere.
+  claim if result {
+    @port() == if may_learn or (old self).port() == port { some(port) } else { none }
   }
 
   // A port is never blamed for a station that's on it, or that's at home there.
@@ -68,22 +103,35 @@ pub inline fn Station.hear(edit self, port: Port, now: Duration, limit: MoveLimi
   }
 
   // Each move is counted, and starts the settle time again.
-  claim if result and (old self).port() != port {
+  claim if result and (old self).last_port() != port {
     @moves == min((old self).recent_moves(now, limit) + 1, 0xffff) and @arrived_at == now
   }
 
-  claim if (old self).port() == port { @moves == old @moves and @arrived_at == old @arrived_at }
+  claim if (old self).last_port() == port {
+    @moves == old @moves and @arrived_at == old @arrived_at
+  }
+
   claim if not result { @moves == 0 and @arrived_at == old @arrived_at }
 
-  if @port() != port and not @move_to(port, now, limit) { return false }
+  if @port() != port {
+    if @last_port() != port and not @count_move_to(port, now, limit) { return false }
+    @current = if may_learn { :located(u16(port)) } else { :unlearned(u16(port)) }
+  }
+
   @heard_at = now
   true
 }
 
 // `hear` as a value, since a claim can't make a call that edits.
-pub spec fn Station.after_hearing(self, port: Port, now: Duration, limit: MoveLimit) -> Station {
+pub spec fn Station.after_hearing(
+  self,
+  port: Port,
+  now: Duration,
+  limit: MoveLimit,
+  may_learn: Bool,
+) -> Station {
   var station = self
-  _ = station.hear(port, now, limit)
+  _ = station.hear(port, now, limit, may_learn)
   station
 }
 
@@ -92,14 +140,14 @@ pub spec fn Station.after_hearing(self, port: Port, now: Duration, limit: MoveLi
 pub spec fn Station.after_losing(self, port: Port, limit: MoveLimit) -> Station? {
   claim if result is some(kept) { kept.own_port(limit) == @own_port(limit) }
 
-  if @port() != port { return self }
-  if @own_port(limit) == port { none } else { Station { ..self, current: none } }
+  if @last_port() != port { return self }
+  if @own_port(limit) == port { none } else { Station { ..self, current: :lost } }
 }
 
 // What's left of it once a port has given up its stations.
 pub spec fn Station.after_giving_up(self, port: Port, limit: MoveLimit) -> Station? {
   if @own_port(limit) != port { return @after_losing(port, limit) }
-  if @current is some(other) and other != port { Station { ..self, home: other } } else { none }
+  if @current is :located(other) and other != port { Station { ..self, home: other } } else { none }
 }
 
 // Returns none if the station is to be forgotten.
@@ -107,8 +155,8 @@ pub fn Station.on_suspension(self, port: Port, limit: MoveLimit) -> Station? {
   claim never panics
   claim result == @after_losing(port, limit)
 
-  if @port() != port { return self }
-  if @is_at_home(port, limit) { none } else { Station { ..self, current: none } }
+  if @last_port() != port { return self }
+  if @is_at_home(port, limit) { none } else { Station { ..self, current: :lost } }
 }
 
 // Returns none if the station is to be forgotten.
@@ -118,7 +166,7 @@ pub fn Station.given_up_by(self, port: Port, limit: MoveLimit) -> Station? {
 
   // One that's kept has no tie to the port, and is neither younger nor freer to move than it was.
   claim if result is some(kept) {
-    kept.port() != port
+    kept.last_port() != port
       and kept.own_port(limit) != port
       and (kept.moves, kept.heard_at, kept.arrived_at) == (@moves, @heard_at, @arrived_at)
   }
@@ -127,31 +175,35 @@ pub fn Station.given_up_by(self, port: Port, limit: MoveLimit) -> Station? {
   claim if @port() is some(other) and other != port { result?.port() == other }
   claim if @own_port(limit) != port { result?.own_port(limit) == @own_port(limit) }
 
-  if @port() == port { return @on_suspension(port, limit) }
-  if @is_at_home(port, limit) { Station { ..self, home: try @current } } else { self }
+  if @last_port() == port { return @on_suspension(port, limit) }
+  if @is_at_home(port, limit) { Station { ..self, home: u16(try @port()) } } else { self }
 }
 
 // A quick test, which is true of every station that the port would have to give up.
-pub fn Station.mentions(self, port: Port) -> Bool { @home == port or @port() == port }
+pub fn Station.mentions(self, port: Port) -> Bool { @home == port or @last_port() == port }
 
 fn Station.is_at_home(self, port: Port, limit: MoveLimit) -> Bool {
   claim result == (@own_port(limit) == port)
 
-  if @has_settled(limit) and @current is some(settled) { settled == port } else { @home == port }
+  if @has_settled(limit) and @current is :located(settled) {
+    settled == port
+  } else {
+    @home == port
+  }
 }
 
 fn Station.has_settled(self, limit: MoveLimit) -> Bool {
   @heard_at - @arrived_at >= limit.settle_time
 }
 
-fn Station.move_to(edit self, port: Port, now: Duration, limit: MoveLimit) -> Bool {
-  require @port() != port
+fn Station.count_move_to(edit self, port: Port, now: Duration, limit: MoveLimit) -> Bool {
+  require @last_port() != port
 
   if now - @arrived_at >= limit.settle_time { @moves = 0 }
 
   // Time alone doesn't make a port its home. If it did, a cable that echoed a quiet station's last
   // frame would become its home, and its real port would get the blame.
-  if @has_settled(limit) and @current is some(settled) { @home = settled }
+  if @has_settled(limit) and @current is :located(settled) { @home = settled }
 
   if port != @home and @moves >= limit.max_moves {
     @moves = 0  // The other ports start afresh once the offender is cut off.
@@ -159,7 +211,6 @@ fn Station.move_to(edit self, port: Port, now: Duration, limit: MoveLimit) -> Bo
   }
 
   @moves = @moves.saturating_add(1)  // No limit is higher, so counting on would change nothing.
-  @current = u16(port)
   @arrived_at = now
   true
 }

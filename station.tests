@@ -1,9 +1,9 @@
 const limit = MoveLimit { max_moves: 3, settle_time: 1s }
 
 // Hears the station on each port in turn, `gap` apart, and returns the first port that's blamed.
-fn Station.offender(edit self, ports: [Port], gap: Duration) -> Port? {
+fn Station.offender(edit self, ports: [Port], gap: Duration, may_learn: Bool = true) -> Port? {
   for port in ports {
-    if not @hear(port, @heard_at + gap, limit) { return port }
+    if not @hear(port, @heard_at + gap, limit, may_learn) { return port }
   }
 
   none
@@ -44,6 +44,28 @@ test "after one port is blamed, the next move isn't" {
 test "the highest limit is exact, even if the move that passes it is a move home" {
   highest = MoveLimit { ..limit, max_moves: 0xffff }
   var station = Station(0, 0s)
-  for move in 1..=0x1_0000 { expect station.hear(move % 2, 0s, highest) }
-  expect not station.hear(1, 0s, highest)
+  for move in 1..=0x1_0000 { expect station.hear(move % 2, 0s, highest, may_learn: true) }
+  expect not station.hear(1, 0s, highest, may_learn: true)
+}
+
+test "arriving on a port that may not learn is one move, however long it waits to be learned" {
+  var station = Station(0, 0s)
+  expect station.offender([1; 10], 1ms, may_learn: false) is none
+  expect station.port() is none and station.moves == 1
+  expect station.offender([1], 1ms) is none
+  expect station.port() == 1 and station.moves == 1
+}
+
+test "bouncing is caught even if neither port may learn" {
+  var station = Station(0, 0s)
+  expect station.offender([1, 0, 1, 0], 1ms, may_learn: false) is none
+  expect station.offender([1], 1ms, may_learn: false) == 1
+}
+
+test "a port only becomes a station's home once it has learned it" {
+  var station = Station(0, 0s)
+  is_learned = each(false, true)
+  expect station.offender([1, 1], 1s, may_learn: false) is none
+  expect station.offender([1], 1ms, may_learn: is_learned) is none
+  expect station.offender([0, 1, 0, 1, 0, 1], 1ms) == if is_learned { 0 } else { 1 }
 }

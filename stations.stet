@@ -100,7 +100,7 @@ pub inline fn Stations.learn(
   claim @count() == (old self).count() + Int(before is none and has_room)
   claim result == not (before is some(station) and station.blames(port, now, limit))
   claim @find(vlan, address) == match before {
-    some(station) => some(station.after_hearing(port, now, limit))
+    some(station) => some(station.after_hearing(port, now, limit, true))
     none => if has_room { some(Station(port, now)) } else { none }
   }
 
@@ -115,7 +115,7 @@ pub inline fn Stations.learn(
   id = station_id(vlan, address)
   if edit @entries.get(id) is some(known) {
     from = known.port()
-    if not known.hear(port, now, limit) { return false }
+    if not known.hear(port, now, limit, may_learn: true) { return false }
     @census.move(id, from, to: known.port())
     return true
   }
@@ -144,7 +144,7 @@ pub fn Stations.forget_port(edit self, network: Vlan, port: Port, limit: MoveLim
 
   @revise(
     vlan => vlan == network,
-    known => known.port() == port,
+    known => known.last_port() == port,
     known => known.on_suspension(port, limit),
   )
 }
