@@ -38,6 +38,9 @@ pub fn trunk(take vlans: List<Vlan>, native: Vlan? = none) -> Membership {
 
 pub type Period = Duration where it > 0s
 
+// A port stops learning once this many stations are located on it.
+pub type StationLimit = Int where it >= 0
+
 pub data Settings {
   // The most stations that the table holds. Its memory is all taken at the start.
   capacity: Size = 1024,
@@ -75,15 +78,16 @@ pub type Switch {
   settings: Settings,
   segments: Segments,
   stations: Stations,
-  down: List<Bool>,                // For each port.
-  suspensions: List<Suspensions>,  // For each port.
+  station_limits: List<StationLimit?>,  // For each port.
+  down: List<Bool>,                     // For each port.
+  suspensions: List<Suspensions>,       // For each port.
   // When each port's latest suspension began, so that a port with no trouble needs no search. It's
   // a list of its own, since a flood reads it for every port.
   latest_starts: List<Duration?>,
   pub readonly now: Duration = 0s,
 }
   claim 0s <= @stations.latest <= @now and @stations.capacity() == @settings.capacity
-  claim @down.size == @ports().size
+  claim @down.size == @ports().size and @station_limits.size == @ports().size
   claim @suspensions.size == @ports().size and @latest_starts.size == @ports().size
   claim every port, each in @suspensions { each.is_latest(@latest_starts[port]) }
   claim every port, each in @suspensions {
@@ -127,6 +131,7 @@ pub fn Switch.new(ports: [Membership], settings: Settings = Settings {}) -> Swit
     settings,
     segments: Segments(ports),
     stations: Stations(settings.capacity, ports.size),
+    station_limits: List<StationLimit?>.filled(ports.size, none),
     down: List.filled(ports.size, false),
     suspensions: ports.map(membership => Suspensions(membership)),
     latest_starts: List<Duration?>.filled(ports.size, none),
@@ -153,8 +158,29 @@ pub inline fn Switch.station_count_on(self, port: Port) -> Size {
   @stations.count_on(port)
 }
 
-// The port where a station was last heard, if it's in the table and that port hasn't since given it
-// up or been suspended in its network.
+pub fn Switch.station_limit(self, port: Port) -> StationLimit? {
+  require port < @port_count()
+
+  @station_limits[port]
+}
+
+// Gives a port a limit, or takes it away if that's none. Nobody is forgotten, even if the port
+// already has more stations than that.
+pub fn Switch.set_station_limit(edit self, port: Port, limit: StationLimit?) {
+  require port < @port_count()
+
+  @station_limits[port] = limit
+}
+
+inline fn Switch.may_learn(self, port: Port) -> Bool {
+  require port < @port_count()
+
+  limit = @station_limits[port] else return true
+  @station_count_on(port) < limit
+}
+
+// The port where a station was last heard, if it was learned there and that port hasn't since given
+// it up or been suspended in its network.
 pub fn Switch.locate(self, vlan: Vlan, address: Address) -> Port? {
   claim never panics
   claim result == @recall(vlan, address, @now)?.port()
@@ -524,7 +550,7 @@ pub inline fn Switch.receive<E>(
   if @is_suspended(port, vlan) { return :dropped(:suspended) }
 
   limit = @limit()
-  if not @stations.learn(vlan, incoming.source(), port, now, limit) {
+  if not @stations.learn(vlan, incoming.source(), port, now, limit, @may_learn(port)) {
     @suspend(port, vlan, limit)
     return :bounced
   }

@@ -5,6 +5,8 @@ const bob: Address = 0x02_00_00_00_00_0b
 const cat: Address = 0x02_00_00_00_00_0c
 const sam: Address = 0x02_00_00_00_00_0d
 const gil: Address = 0x02_00_00_00_00_0e
+const dan: Address = 0x02_00_00_00_00_0f
+const eve: Address = 0x02_00_00_00_00_10
 
 data Handled { outcome: Outcome, sent: List<(Port, List<u8>)> = [] }
 
@@ -734,4 +736,153 @@ test "a station whose location is unknown counts for no port" {
   expect switch.station_count() == 1 and switch.counts() == [0, 0, 0, 0, 0]
   switch.hear(bob, 1)
   expect switch.counts() == [0, 1, 0, 0, 0]
+}
+
+test "a port at its limit passes on a new sender's frames, but doesn't learn it" {
+  var switch = small_office()
+  expect switch.station_limit(1) is none and switch.station_count_on(1) == 0
+  switch.set_station_limit(1, 2)
+  for station in [bob, cat, dan] {
+    handled = switch.handle(1, frame(broadcast, station, "hi"))
+    expect handled.outcome == :flooded and handled.ports() == [0, 2, 4]
+  }
+
+  expect switch.station_count_on(1) == 2 and switch.station_count() == 2
+  switch.advance_to(1s)
+  expect switch.handle(0, frame(bob, ann, "hi")).outcome == :forwarded(1)
+  flood = switch.handle(0, frame(dan, ann, "hi"))
+  expect flood.outcome == :flooded and flood.ports() == [1, 2, 4]
+  expect switch.handle(1, frame(ann, dan, "hi")).outcome == :forwarded(0)
+  expect switch.locate(10, dan) is none
+}
+
+test "a port at its limit still hears its own stations, and has room as soon as one ages out" {
+  var switch = small_office()
+  switch.set_station_limit(1, 1)
+  for (now, station) in [(0s, bob), (200s, bob), (499s, cat)] {
+    switch.advance_to(now)
+    switch.hear(station, 1)
+  }
+
+  expect switch.locate(10, cat) is none
+  expect switch.receive(1, frame(broadcast, cat, "hi"), 500s, (_, _) => {}) == :flooded
+  expect switch.locate(10, cat) == 1 and switch.locate(10, bob) is none
+  expect switch.station_count_on(1) == 1
+}
+
+test "a trunk's networks share its limit, and flushing one makes room for another" {
+  var switch = small_office()
+  switch.set_station_limit(4, 2)
+  _ = switch.handle(4, frame(broadcast, sam, "hi", vlan: 10))
+  _ = switch.handle(4, frame(broadcast, sam, "hi", vlan: 20))
+  expect switch.station_count_on(4) == 2
+  _ = switch.handle(4, frame(broadcast, gil, "hi", vlan: 20))
+  expect switch.locate(20, gil) is none
+  switch.flush_port(4, 10)
+  expect switch.station_count_on(4) == 1
+  _ = switch.handle(4, frame(broadcast, gil, "hi", vlan: 20))
+  expect switch.locate(20, gil) == 4 and switch.station_count_on(4) == 2
+}
+
+test "a limit below a port's count forgets nobody, and can be taken away or raised" {
+  var switch = small_office()
+  for station in [bob, cat, dan] { switch.hear(station, 1) }
+  switch.set_station_limit(1, 1)
+  for station in [bob, cat, dan] { expect switch.locate(10, station) == 1 }
+  expect switch.station_count_on(1) == 3
+
+  switch.advance_to(1s)
+  for station in [bob, cat] { switch.hear(station, 2) }
+  expect switch.counts() == [0, 1, 2, 0, 0]
+  switch.hear(eve, 1)
+  expect switch.locate(10, eve) is none
+
+  limit: StationLimit? = each(none, 2, Int.max_value())
+  switch.set_station_limit(1, limit)
+  switch.hear(eve, 1)
+  expect switch.station_limit(1) == limit
+  expect switch.locate(10, eve) == 1 and switch.station_count_on(1) == 2
+}
+
+test "a port that's down can be given a limit, and keeps it through other changes" {
+  var switch = small_office()
+  switch.take_down(1)
+  switch.set_station_limit(1, 0)
+  switch.set_membership(1, access(20))
+  switch.bring_up(1)
+  switch.flush()
+  expect switch.station_limit(1) == 0
+  flood = switch.handle(1, frame(broadcast, bob, "hi"))
+  expect flood.outcome == :flooded and flood.ports() == [3, 4] and switch.station_count() == 0
+}
+
+test "an impostor's port is suspended whether or not it's at its limit, and keeps that limit" {
+  var switch = small_office()
+  limit = each(5, 1, 0)
+  switch.set_station_limit(1, limit)
+  switch.hear(bob, 1)
+  switch.take_turns(ann, 10, [0, 1], from: 1s, count: 8)
+  expect switch.is_suspended(1) and not switch.is_suspended(0)
+  expect switch.counts() == [1, 0, 0, 0, 0] and switch.station_limit(1) == limit
+}
+
+test "a guest with a limit can't crowd the staff out of the table" {
+  var switch = small_office()
+  switch.set_station_limit(3, 8)
+  for n in 0..2000 {
+    expect switch.handle(3, frame(broadcast, 0x06_00_00_00_00_00 + u64(n), "hi")).ports() == [4]
+  }
+
+  expect switch.station_count() == 8
+  for port in 0..5 { expect not switch.is_suspended(port) }
+  switch.advance_to(1s)
+  flood = switch.handle(0, frame(bob, ann, "hi"))
+  expect flood.outcome == :flooded and flood.ports() == [1, 2, 4]
+  expect switch.handle(1, frame(ann, bob, "hi")).outcome == :forwarded(0)
+  expect switch.handle(0, frame(bob, ann, "hi")).outcome == :forwarded(1)
+}
+
+test "a limit reserves no places in the table" {
+  var switch = small_office(Settings { capacity: 1 })
+  switch.set_station_limit(1, 1)
+  switch.hear(ann, 0)
+  switch.hear(bob, 1)
+  expect switch.counts() == [1, 0, 0, 0, 0]
+}
+
+// Ann has moved from port 0 to port 1, whose only place Bob had taken.
+fn after_ann_moves_to_a_full_port() -> Switch {
+  var switch = small_office()
+  switch.set_station_limit(1, 1)
+  switch.hear(bob, 1)
+  switch.hear(ann, 0)
+  switch.hear(ann, 1)
+  switch
+}
+
+test "frames for a station that moves to a port at its limit are flooded, and so reach it" {
+  var switch = after_ann_moves_to_a_full_port()
+  expect switch.locate(10, ann) is none
+  expect switch.counts() == [0, 1, 0, 0, 0] and switch.station_count() == 2
+  expect switch.handle(2, frame(ann, cat, "hi")).ports() == [0, 1, 4]
+}
+
+test "a busy station on a port at its limit isn't bouncing, and is learned once there's room" {
+  var switch = after_ann_moves_to_a_full_port()
+  for _ in 0..20 { switch.hear(ann, 1) }
+  switch.hear(bob, 2)
+  expect switch.locate(10, ann) is none
+  switch.hear(ann, 1)
+  expect switch.locate(10, ann) == 1 and switch.counts() == [0, 1, 1, 0, 0]
+}
+
+test "a station that wasn't learned keeps its place until it's silent or its home gives it up" {
+  var switch = after_ann_moves_to_a_full_port()
+  switch.advance_to(1m)
+  switch.hear(ann, 1)
+  switch.advance_to(5m)
+  if each(true, false) { switch.take_down(1) }
+  expect switch.station_count() == 1
+  if each(true, false) { switch.advance_to(6m) } else { switch.take_down(0) }
+  expect switch.station_count() == 0 and switch.counts() == [0, 0, 0, 0, 0]
 }

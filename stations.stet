@@ -82,6 +82,7 @@ pub inline fn Stations.locate(self, vlan: Vlan, address: Address) -> Port? {
 
 // Records that a station was heard on a port. A full table takes no new stations, so that a stream
 // of made-up addresses can't push out real ones, but it still follows those that move.
+// Unless `may_learn` is true, the port gains no station, whether new or moved.
 // Returns false if the address is bouncing, and this port is the offender.
 pub inline fn Stations.learn(
   edit self,
@@ -90,9 +91,10 @@ pub inline fn Stations.learn(
   port: Port,
   now: Duration,
   limit: MoveLimit,
+  may_learn: Bool,
 ) -> Bool {
   spec before = (old self).find(vlan, address)
-  spec has_room = (old self).count() < (old self).capacity()
+  spec has_room = may_learn and (old self).count() < (old self).capacity()
 
   proved require now >= @latest
   claim never panics
@@ -100,7 +102,7 @@ pub inline fn Stations.learn(
   claim @count() == (old self).count() + Int(before is none and has_room)
   claim result == not (before is some(station) and station.blames(port, now, limit))
   claim @find(vlan, address) == match before {
-    some(station) => some(station.after_hearing(port, now, limit, true))
+    some(station) => some(station.after_hearing(port, now, limit, may_learn))
     none => if has_room { some(Station(port, now)) } else { none }
   }
 
@@ -115,12 +117,12 @@ pub inline fn Stations.learn(
   id = station_id(vlan, address)
   if edit @entries.get(id) is some(known) {
     from = known.port()
-    if not known.hear(port, now, limit, may_learn: true) { return false }
+    if not known.hear(port, now, limit, may_learn) { return false }
     @census.move(id, from, to: known.port())
     return true
   }
 
-  if not @entries.is_full() {
+  if may_learn and not @entries.is_full() {
     @entries.add(id, Station(port, now))
     @agenda.add_newest(Reminder { id, heard_at: now })
     @census.move(id, from: none, to: port)

@@ -15,10 +15,11 @@ data Known {
   home: Int,
   moves: List<Duration>,
   is_cut_off: Bool = false,  // The port of its last frame has since been suspended, or given it up.
+  is_learned: Bool = true,   // The port of its last frame had it already, or was under its limit.
 }
 
 fn Known.location(self) -> Int? {
-  if @is_cut_off { none } else { @last.port }
+  if @is_cut_off or not @is_learned { none } else { @last.port }
 }
 
 data Suspension { port: Int, vlan: Int, at: Duration }
@@ -31,6 +32,7 @@ data Plain {
   known: List<Known> = [],
   suspensions: List<Suspension> = [],
   down: List<Int> = [],
+  limits: Map<Int, Int> = Map(),
 }
 
 fn Plain.carries(self, port: Int, vlan: Int) -> Bool {
@@ -49,8 +51,9 @@ fn Plain.count_on(self, port: Int) -> Int { @known.count(each => each.location()
 
 // Returns false if the port is to be suspended.
 fn Plain.learn(edit self, vlan: Int, address: [u8], heard: Heard) -> Bool {
+  is_at_limit = @limits.get(heard.port) is some(limit) and @count_on(heard.port) >= limit
   at = @find(vlan, address) else {
-    if @known.size < @settings.capacity {
+    if not is_at_limit and @known.size < @settings.capacity {
       @known.push(Known { vlan, address, first: heard, last: heard, home: heard.port, moves: [] })
     }
 
@@ -69,15 +72,21 @@ fn Plain.learn(edit self, vlan: Int, address: [u8], heard: Heard) -> Bool {
     known.first = heard
   }
 
+  known.is_learned = known.location() == heard.port or not is_at_limit
   known.last = heard
   known.is_cut_off = false
-  if known.first.at + @settings.settle_time <= heard.at { known.home = heard.port }
+  if known.is_learned and known.first.at + @settings.settle_time <= heard.at {
+    known.home = heard.port
+  }
+
   true
 }
 
 fn Plain.give_up(edit self, port: Int, vlan: Int) {
   @known.retain(each => {
-    not (each.vlan == vlan and each.home == port and (each.is_cut_off or each.last.port == port))
+    not (each.vlan == vlan
+      and each.home == port
+      and (each.location() is none or each.last.port == port))
   })
 
   for edit each in @known {
@@ -158,8 +167,14 @@ fn compare(
 
 fn compare_state(switch: Switch, plain: Plain) {
   expect switch.station_count() == plain.known.size
+  for known in plain.known {
+    address = concat([[u8(0), 0], known.address]).be64(0) else panic("an address has six bytes")
+    expect switch.locate(known.vlan, address) == known.location()
+  }
+
   for each in 0..plain.ports.size {
     expect switch.station_count_on(each) == plain.count_on(each)
+    expect switch.station_limit(each) == plain.limits.get(each)
     expect switch.untagged_on(each) == plain.ports[each].untagged
     expect switch.is_down(each) == plain.down.has(each)
     expect switch.is_suspended(each) == vlans.any(vlan => plain.is_suspended(each, vlan))
@@ -230,8 +245,20 @@ fn change_both(edit rng: random.Rng, edit switch: Switch, edit plain: Plain) {
   compare_state(switch, plain)
 }
 
+fn limit_both(edit rng: random.Rng, edit switch: Switch, edit plain: Plain) {
+  port = rng.below(plain.ports.size)
+  if rng.below(5) == 0 {
+    switch.set_station_limit(port, none)
+    _ = plain.limits.swap_remove(port)
+  } else {
+    limit = rng.below(4)
+    switch.set_station_limit(port, limit)
+    plain.limits[port] = limit
+  }
+}
+
 // Runs a random switch on random traffic and changes, and returns the outcomes.
-fn random_run(seed: u32) -> List<Outcome> {
+fn random_run(seed: u32, has_limits: Bool) -> List<Outcome> {
   var rng = random.new(seed)
   ports = List.filled_by(2 + rng.below(5), _ => random_port(edit rng))
   settings = Settings {
@@ -260,6 +287,7 @@ fn random_run(seed: u32) -> List<Outcome> {
     }
 
     while rng.below(100) < change_percent { change_both(edit rng, edit switch, edit plain) }
+    if has_limits and rng.below(8) == 0 { limit_both(edit rng, edit switch, edit plain) }
 
     bytes = random_frame(edit rng, stations)
     compare(edit switch, edit plain, port, bytes, now)
@@ -267,11 +295,16 @@ fn random_run(seed: u32) -> List<Outcome> {
 }
 
 test "the switch agrees with the plain version on random traffic" (seed: u32) {
-  expect random_run(seed).size == 200
+  expect random_run(seed, has_limits: false).size == 200
+}
+
+test "the switch agrees with the plain version while limits come and go" (seed: u32) {
+  expect random_run(seed, has_limits: true).size == 200
 }
 
 test "the random traffic reaches every outcome" {
-  outcomes = List.filled_by(20, seed => random_run(u32(seed))).flatten()
+  has_limits = each(false, true)
+  outcomes = List.filled_by(20, seed => random_run(u32(seed), has_limits)).flatten()
   expect outcomes.has(:forwarded(1)) and outcomes.has(:flooded) and outcomes.has(:bounced)
   for reason in netswitch.Reason.all { expect outcomes.has(:dropped(reason)) }
 }
