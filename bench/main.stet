@@ -1,6 +1,6 @@
 // Times the switch on 60-byte frames, each of which is copied to an output buffer.
 
-import netswitch { Address, Settings, Switch, access, broadcast, trunk }
+import netswitch { Address, Settings, StationLimit, Switch, access, broadcast, trunk }
 import random
 
 const frame_size = 60
@@ -34,9 +34,10 @@ fn run(edit switch: Switch, traffic: Traffic) -> Int {
   sent
 }
 
-// The first run fills the table, and the second is timed.
-fn time(name: Str, settings: Settings, traffic: Traffic) {
+// The first run fills the table, and the second is timed. Each station's port gets the `limit`.
+fn time(name: Str, settings: Settings, traffic: Traffic, limit: StationLimit? = none) {
   var switch = new_switch(settings)
+  for port in 0..station_ports { switch.set_station_limit(port, limit) }
   _ = run(edit switch, traffic)
   start = Clock.monotonic()
   sent = run(edit switch, traffic)
@@ -57,6 +58,7 @@ fn main() {
     senders = pick(edit rng, capacity)
     traffic = Traffic { senders, receivers: senders.reversed() }
     time("{capacity.with_commas()} known stations", Settings { capacity }, traffic)
+    time("  with limits", Settings { capacity }, traffic, capacity.ceil_div(station_ports))
   }
 
   unknown = List.filled(frames_per_run, u32(5000))
@@ -66,4 +68,5 @@ fn main() {
   senders = List.filled_by(frames_per_run, n => u32(n + 1))
   churn = Traffic { senders, receivers: senders.map(n => n - 1) }
   time("a new station in every frame", Settings { max_age: 1024us }, churn)
+  time("  with limits", Settings { max_age: 1024us }, churn, limit: 1024)
 }
