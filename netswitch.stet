@@ -87,6 +87,7 @@ pub type Switch {
   pub readonly now: Duration = 0s,
 }
   claim 0s <= @stations.latest <= @now and @stations.capacity() == @settings.capacity
+  claim @stations.port_count() == @ports().size
   claim @down.size == @ports().size and @station_limits.size == @ports().size
   claim @suspensions.size == @ports().size and @latest_starts.size == @ports().size
   claim every port, each in @suspensions { each.is_latest(@latest_starts[port]) }
@@ -116,6 +117,7 @@ pub type Switch {
   }
   claim every pub method except [set_membership] { @ports() == (old self).ports() }
   claim every pub method except [take_down, bring_up] { @down == old @down }
+  claim every pub method except [set_station_limit] { @station_limits == old @station_limits }
 
 // Makes a switch with one port for each item of `ports`, numbered from 0.
 pub fn Switch.new(ports: [Membership], settings: Settings = Settings {}) -> Switch {
@@ -123,6 +125,7 @@ pub fn Switch.new(ports: [Membership], settings: Settings = Settings {}) -> Swit
   claim result.ports() == ports and result.settings == settings and result.now == 0s
   claim result.has_sound_homes()
   claim every port in 0..ports.size { result.is_up(port) and not result.is_suspended(port) }
+  claim every port: Port { result.limit_of(port) is none }
   claim every vlan: Vlan {
     every address: Address { result.locate(vlan, address) is none }
   }
@@ -152,14 +155,20 @@ pub fn Switch.station_count(self) -> Size {
 }
 
 // How many stations are located on a port, in all of its networks together.
-pub inline fn Switch.station_count_on(self, port: Port) -> Size {
+pub inline fn Switch.station_count_on(self, port: Port) -> Int {
   require port < @port_count()
+  claim never allocates
+  claim never panics
+  claim result == @located_on(port) and result >= 0
 
   @stations.count_on(port)
 }
 
 pub fn Switch.station_limit(self, port: Port) -> StationLimit? {
   require port < @port_count()
+  claim never allocates
+  claim never panics
+  claim result == @limit_of(port)
 
   @station_limits[port]
 }
@@ -168,12 +177,19 @@ pub fn Switch.station_limit(self, port: Port) -> StationLimit? {
 // already has more stations than that.
 pub fn Switch.set_station_limit(edit self, port: Port, limit: StationLimit?) {
   require port < @port_count()
+  claim never allocates
+  claim never panics
+  claim identical(self, Switch { ..old self, station_limits: @station_limits })
+  claim every other: Port {
+    @limit_of(other) == if other == port { limit } else { (old self).limit_of(other) }
+  }
 
   @station_limits[port] = limit
 }
 
 inline fn Switch.may_learn(self, port: Port) -> Bool {
   require port < @port_count()
+  claim result == not @has_reached_limit(port)
 
   limit = @station_limits[port] else return true
   @station_count_on(port) < limit
@@ -459,9 +475,10 @@ pub inline fn Switch.receive<E>(
     }
   }
 
-  // Its sender is now known to be on this port, unless it's new and the table is full. Nothing else
-  // is learned, and a station is only forgotten if it's silent or its port has been suspended in
-  // its own network.
+  // Its sender is now known to be on this port, unless it's new and the table is full, or it
+  // wasn't here and the port has reached its limit. Then it's located nowhere. Nothing else is
+  // learned, and a station is only forgotten if it's silent or its port has been suspended in its
+  // own network.
   claim every vlan: Vlan {
     every address: Address {
       before = (old self).recall(vlan, address, now)
@@ -476,9 +493,24 @@ pub inline fn Switch.receive<E>(
       } else if bounces {
         after?.port() == before?.port() and after?.heard_at == before?.heard_at
       } else if after is some(known) {
-        known.port() == port and known.heard_at == now
+        known.last_port() == port
+          and known.heard_at == now
+          and (known.port() == port
+            or known.port() is none and before?.port() != port and @has_reached_limit(port))
       } else {
-        before is none and @is_full()
+        before is none and (@is_full() or @has_reached_limit(port))
+      }
+    }
+  }
+
+  // A port that's at or over its limit adds no station to the table, and gains none. Any that it
+  // does add or gain is part of its count, which is then still within the limit.
+  claim every vlan: Vlan {
+    every address: Address {
+      before = (old self).recall(vlan, address, now)
+      if @recall(vlan, address, now) is some(after)
+          and (before is none or before?.port() != port and after.port() == port) {
+        after.port() == port and if @limit_of(port) is some(most) { @located_on(port) <= most }
       }
     }
   }
@@ -490,7 +522,7 @@ pub inline fn Switch.receive<E>(
           and @recall(vlan, address, now) is some(after) {
         after == match (old self).recall(vlan, address, now) {
           none => Station(port, now)
-          some(before) => before.after_hearing(port, now, @move_limit(), true)
+          some(before) => before.after_hearing(port, now, @move_limit(), after.port() == port)
         }
       }
     }
@@ -505,7 +537,8 @@ pub inline fn Switch.receive<E>(
         @recall(vlan, address, now) is some(after)
           and (after.own_port(@move_limit()) == before.own_port(@move_limit())
             or after.own_port(@move_limit()) == port
-              and before.port() == port
+              and before.last_port() == port
+              and after.port() == port
               and now - before.arrived_at >= @settings.settle_time)
       }
     }

@@ -715,7 +715,7 @@ test "losing the network of a port's latest suspension leaves the earlier one it
   expect switch.suspended_networks(2) == []
 }
 
-fn Switch.counts(self) -> List<Size> {
+fn Switch.counts(self) -> List<Int> {
   List.filled_by(@port_count(), port => @station_count_on(port))
 }
 

@@ -45,18 +45,31 @@ internal spec fn Switch.recall(self, vlan: Vlan, address: Address, now: Duration
   if now - known.heard_at < @settings.max_age { known } else { none }
 }
 
-// Whether each station's home is up and in its network, though it may be suspended there.
+// Whether each station's home is up and in its network, though it may be suspended there. So is the
+// port where it was last heard, which may yet become its home.
 pub spec fn Switch.has_sound_homes(self) -> Bool {
   every vlan: Vlan {
     every address: Address {
       if @stations.find(vlan, address) is some(known) {
         @is_up_in(known.own_port(@move_limit()), vlan)
+          and if known.last_port() is some(port) { @is_up_in(port, vlan) }
       }
     }
   }
 }
 
 pub spec fn Switch.is_full(self) -> Bool { @station_count() == @settings.capacity }
+
+pub spec fn Switch.limit_of(self, port: Port) -> StationLimit? {
+  if port < @station_limits.size { @station_limits[port] } else { none }
+}
+
+// The number of stations that are located on a port.
+pub spec fn Switch.located_on(self, port: Port) -> Int { @stations.located_on(port) }
+
+pub spec fn Switch.has_reached_limit(self, port: Port) -> Bool {
+  @limit_of(port) is some(limit) and @located_on(port) >= limit
+}
 
 // Why a frame is turned away before the switch learns from it.
 pub spec fn Switch.refusal(self, port: Port, bytes: [u8], now: Duration) -> Reason? {

@@ -22,6 +22,15 @@ pub type Stations {
   claim every id: Id {
     if @entries.value_of(id) is some(station) { station.heard_at <= @latest }
   }
+  claim is_census_of(@census, @entries)
+  claim every method { @port_count() == (old self).port_count() }
+
+// Whether each station is counted for just the port where it's located.
+spec fn is_census_of(census: Census, entries: FixedMap<Station>) -> Bool {
+  opaque
+
+  every id: Id { census.port_of(id) == entries.value_of(id)?.port() }
+}
 
 // Whether each station has one reminder, which isn't later than when it was last heard.
 spec fn are_reminders_of(reminders: [Reminder], entries: FixedMap<Station>) -> Bool {
@@ -41,6 +50,11 @@ pub spec fn Stations.find(self, vlan: Vlan, address: Address) -> Station? {
 
 pub spec fn Stations.capacity(self) -> Int { @entries.capacity }
 
+pub spec fn Stations.port_count(self) -> Int { @census.port_count() }
+
+// The number of stations in the table that are located on a port. See `is_census_of`.
+pub spec fn Stations.located_on(self, port: Port) -> Int { @census.located_on(port) }
+
 fn station_id(vlan: Vlan, address: Address) -> Id {
   // Both can be read back from it, so no two stations share an entry.
   claim result / (1 << 48) == vlan and result % (1 << 48) == address
@@ -56,6 +70,7 @@ fn vlan_of(id: Id) -> Int {
 
 pub fn Stations.new(capacity: Size, port_count: Size) -> Stations {
   claim result.count() == 0 and result.capacity() == capacity and result.latest == 0s
+  claim result.port_count() == port_count
   claim every vlan: Vlan {
     every address: Address { result.find(vlan, address) is none }
   }
@@ -71,7 +86,13 @@ pub fn Stations.new(capacity: Size, port_count: Size) -> Stations {
 
 pub fn Stations.count(self) -> Size { @entries.size }
 
-pub inline fn Stations.count_on(self, port: Port) -> Size { @census.count_on(port) }
+pub inline fn Stations.count_on(self, port: Port) -> Int {
+  proved require port < @port_count()
+  claim never panics
+  claim result == @located_on(port)
+
+  @census.count_on(port)
+}
 
 pub inline fn Stations.locate(self, vlan: Vlan, address: Address) -> Port? {
   claim never panics
@@ -96,10 +117,13 @@ pub inline fn Stations.learn(
   spec before = (old self).find(vlan, address)
   spec has_room = may_learn and (old self).count() < (old self).capacity()
 
-  proved require now >= @latest
+  proved require now >= @latest and port < @port_count()
   claim never panics
   claim @latest == now and @capacity() == (old self).capacity()
   claim @count() == (old self).count() + Int(before is none and has_room)
+  claim @located_on(port)
+    == (old self).located_on(port)
+      + Int(before?.port() != port and @find(vlan, address)?.port() == port)
   claim result == not (before is some(station) and station.blames(port, now, limit))
   claim @find(vlan, address) == match before {
     some(station) => some(station.after_hearing(port, now, limit, may_learn))
@@ -215,6 +239,7 @@ fn Stations.revise(
     invariant @entries.capacity == old @entries.capacity and @agenda.capacity() == @entries.capacity
     invariant @agenda.reminders().size == listed.size
     invariant every later in at..listed.size { @agenda.reminders()[later] == listed[later] }
+    invariant is_census_of(@census, @entries) and @census.port_count() == (old self).port_count()
     invariant are_reminders_or_canceled(@agenda.reminders(), @entries)
     invariant every id: Id {
       before = (old @entries).value_of(id)
@@ -231,16 +256,11 @@ fn Stations.revise(
     prove listed[..at].count(each => each.id == id) == 0
     prove @entries.value_of(id) == (old @entries).value_of(id)
     if not is_affected(vlan_of(id)) { continue }
-    edit known = @entries.get(id) else panic("each reminder has a station")
+    known = entry_for(@entries, id)
     if not is_picked(known) { continue }
-    if revised(known) is some(kept) {
-      @census.move(id, from: known.port(), to: kept.port())
-      known = kept
-    } else {
-      @census.move(id, from: known.port(), to: none)
-      @entries.remove(id)
-      @agenda.cancel(at)
-    }
+    kept = revised(known)
+    update(edit @entries, edit @census, id, known, kept)
+    if kept is none { @agenda.cancel(at) }
   }
 
   @agenda.remove_canceled()
@@ -311,12 +331,44 @@ fn Stations.review_oldest(edit self, id: Id, cutoff: Duration) {
   if known.heard_at > cutoff {
     @agenda.postpone_oldest(known.heard_at)
   } else {
-    @census.move(id, from: known.port(), to: none)
-    @entries.remove(id)
+    update(edit @entries, edit @census, id, known, none)
     @agenda.remove_oldest()
   }
 }
 
+// Replaces a station with `kept`, or removes it if that's none, and keeps the census in step. The
+// station may lose its location, but can't get another.
+fn update(
+  edit entries: FixedMap<Station>,
+  edit census: Census,
+  id: Id,
+  known: Station,
+  kept: Station?,
+) {
+  proved require is_census_of(census, entries) and entries.value_of(id) == known
+  proved require kept?.port() is none or kept?.port() == known.port()
+  claim never panics
+  claim is_census_of(census, entries) and census.port_count() == (old census).port_count()
+  claim entries.size == old entries.size - Int(kept is none)
+    and entries.capacity == old entries.capacity
+  claim entries.value_of(id) == kept
+  claim every other: Id {
+    other == id or entries.value_of(other) == (old entries).value_of(other)
+  }
+
+  census.move(id, from: known.port(), to: kept?.port())
+  if kept is some(station) {
+    edit entry = entries.get(id) else panic("the station is in the table")
+    entry = station
+  } else {
+    entries.remove(id)
+  }
+}
+
 fn entry_for(entries: FixedMap<Station>, id: Id) -> Station {
+  proved require entries.value_of(id) is not none
+  claim never panics
+  claim entries.value_of(id) == result
+
   entries.get(id) else panic("each reminder has a station")
 }

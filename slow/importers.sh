@@ -60,9 +60,21 @@ fn replug(edit switch: Switch, port: Port) {
   switch.flush(switch.untagged_on(port))
 }
 
+fn toggle_limit(edit switch: Switch, port: Port) {
+  claim never allocates
+
+  if port >= switch.port_count() { return }
+  if switch.station_limit(port) is none {
+    switch.set_station_limit(port, switch.station_count_on(port))
+  } else {
+    switch.set_station_limit(port, none)
+  }
+}
+
 fn main() {
   var switch = Switch([access(10), trunk([10])]), buffer = [u8(0); 64]
   replug(edit switch, 1)
+  toggle_limit(edit switch, 0)
   if switch.port_count() > 1 { switch.set_membership(1, trunk([20], native: 10)) }
   deliver(edit switch, 0, frame(broadcast, 2, "hi"), edit buffer)
 }
