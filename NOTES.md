@@ -92,7 +92,7 @@
   on any other sender's frames, but doesn't learn that sender, even one that's at home there.
   - A new address stays out of the table, and so isn't watched for bouncing.
   - A station in the table loses its location, so frames for it are flooded. It keeps its place and
-    its home, and doesn't age out while it's heard.
+    its home, and doesn't age out while it's heard. A frame that it sends to itself goes nowhere.
   - Its arrival counts as a move, and can get the port suspended. Its further frames there don't,
     and nor does being learned there once there's room.
   - The port only becomes its home once it has learned it, but the settle time runs from its arrival.

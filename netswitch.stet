@@ -466,6 +466,10 @@ pub inline fn Switch.receive<E>(
       result == :dropped(reason)
     } else if bounces {
       result == :bounced
+    } else if wire.destination(bytes) == wire.source(bytes)
+        and network is some(vlan)
+        and @recall(vlan, wire.source(bytes), now) is not none {
+      result == :dropped(:same_port)
     } else {
       @network_of(port, bytes) is some(vlan)
         and result == match @locate(vlan, wire.destination(bytes)) {
@@ -598,7 +602,7 @@ inline fn Switch.forward<E>(
   incoming: Frame,
   send: fn(Port, Frame) fails E,
 ) -> Outcome fails E {
-  spec location = @locate(vlan, incoming.destination())
+  spec location = @stations.route(vlan, incoming.destination(), incoming.source())
 
   proved require @is_member(port, vlan)
   claim before Switch.transmit(_, exit, network) { exit != port and network == vlan }
@@ -638,7 +642,7 @@ inline fn Switch.forward<E>(
   }
 
   // A group address is never learned, so it's flooded as an unknown station's is.
-  if @stations.locate(vlan, incoming.destination()) is some(exit) {
+  if @stations.route(vlan, incoming.destination(), incoming.source()) is some(exit) {
     if exit == port { return :dropped(:same_port) }
     @transmit(exit, vlan, incoming, send)
     return :forwarded(exit)

@@ -886,3 +886,15 @@ test "a station that wasn't learned keeps its place until it's silent or its hom
   if each(true, false) { switch.advance_to(6m) } else { switch.take_down(0) }
   expect switch.station_count() == 0 and switch.counts() == [0, 0, 0, 0, 0]
 }
+
+test "a station's frame to itself goes nowhere, even from a port that doesn't learn it" {
+  var switch = small_office()
+  switch.set_station_limit(1, 0)
+  switch.hear(ann, 0)
+  for _ in 0..2 {
+    expect switch.handle(1, frame(ann, ann, "hi")) == dropped(:same_port)
+  }
+
+  // A sender that isn't in the table is unknown, just as when the table is full.
+  expect switch.handle(1, frame(bob, bob, "hi")).ports() == [0, 2, 4]
+}

@@ -101,6 +101,16 @@ pub inline fn Stations.locate(self, vlan: Vlan, address: Address) -> Port? {
   (try @entries.get(station_id(vlan, address))).port()
 }
 
+// The port that a frame is for, or none if it's to be flooded. A station that sends to itself has
+// just shown where it is, even if it wasn't learned there.
+pub inline fn Stations.route(self, vlan: Vlan, to: Address, from: Address) -> Port? {
+  claim never panics
+  claim result == if to == from { @find(vlan, to)?.last_port() } else { @find(vlan, to)?.port() }
+
+  known = try @entries.get(station_id(vlan, to))
+  if to == from { known.last_port() } else { known.port() }
+}
+
 // Records that a station was heard on a port. A full table takes no new stations, so that a stream
 // of made-up addresses can't push out real ones, but it still follows those that move.
 // Unless `may_learn` is true, the port gains no station, whether new or moved.
@@ -214,8 +224,9 @@ pub fn Stations.flush(edit self, network: Vlan?) {
 // forgotten if that's none. Lookups take most of the time in a large table, so there's only one
 // pass of them, and none for the other networks.
 //
-// `revised` has to leave `heard_at` alone, which the proof sees in each caller's closure. Saying so
-// in a `proved require` stops an importer that has `must not panic` from releasing.
+// `revised` has to leave `heard_at` alone, and give no station a new location, which the proof sees
+// in each caller's closure. Saying so in a `proved require` stops an importer that has
+// `must not panic` from releasing.
 fn Stations.revise(
   edit self,
   is_affected: pure fn(Int) -> Bool,

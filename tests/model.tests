@@ -134,6 +134,11 @@ fn Plain.receive(edit self, port: Int, bytes: [u8], now: Duration) -> Handled {
     return Handled { outcome: :bounced }
   }
 
+  // A known station's frame may only go where it was last heard, and for its sender that's here.
+  if bytes[..6] == bytes[6..12] and @find(vlan, bytes[6..12]) is not none {
+    return Handled { outcome: :dropped(:same_port) }
+  }
+
   target = if @find(vlan, bytes[..6]) is some(at) { @known[at].location() } else { none }
   if target == port { return Handled { outcome: :dropped(:same_port) } }
 
