@@ -96,6 +96,7 @@
   - Its arrival counts as a move, and can get the port suspended. Its further frames there don't,
     and nor does being learned there once there's room.
   - The port only becomes its home once it has learned it, but the settle time runs from its arrival.
+- A trunk's networks share its limit, so one of them can use it all up.
 - Room on a port comes free as soon as a station stops being located there. Whoever sends next gets
   it.
 - Setting a limit forgets nobody, and reserves no places in the table. A port keeps its limit through

@@ -3,8 +3,8 @@ A learning Ethernet switch for simulated networks. It learns where stations are 
 addresses, floods frames for unknown ones, and forgets those that fall silent. It keeps virtual
 networks (802.1Q VLANs) apart, adds and strips tags on trunks, and suspends a port that keeps
 taking an address away from where it lives, in that network alone. While it runs, you can take ports
-down, move them to other networks and flush its table. You give it the frames and the time, and it
-reaches nothing by itself.
+down, move them to other networks, limit how many stations they learn and flush its table. You give
+it the frames and the time, and it reaches nothing by itself.
 
 Add it to your project with `stet add PATH local/netswitch`, where PATH is this folder.
 
@@ -40,6 +40,8 @@ switches together.
 | `receive(port, bytes, now, send)` | Calls `send` for each port that the frame leaves by. Returns `:forwarded(port)`, `:flooded`, `:dropped(reason)`, or `:bounced` if the frame got its port suspended in its network. |
 | `advance_to(now)` | Lets time pass without a frame. |
 | `locate(vlan, address)`, `station_count()` | Read the table. |
+| `station_count_on(port)` | How many stations are located on a port, in all of its networks together. |
+| `set_station_limit(port, limit)`, `station_limit(port)` | Set or read a port's limit, which is 0 or more stations, or `none`. Ports start with `none`. |
 | `is_suspended(port, vlan)`, `resume(port, vlan)` | Read or end a port's suspension in one network. |
 | `is_suspended(port)`, `resume(port)` | Ask whether a port is suspended in any network, or end all of its suspensions. |
 | `take_down(port)`, `bring_up(port)`, `is_down(port)` | Pull a port's cable, plug it back in, or ask which it is. A port that goes down gives up its stations, and carries nothing in or out. Its suspensions run on. |
@@ -57,12 +59,16 @@ A change takes effect at once, as of the switch's latest time. When a port *give
 those with no other port are forgotten. One that's at home elsewhere only loses its location, and
 one that's located elsewhere gets that port as its home.
 
+A port whose count is at or over its limit learns no more stations, but still passes their frames
+on. If a station in the table moves to such a port, its location becomes unknown, so frames for it
+are flooded. It keeps its place and its home, and is still watched for bouncing.
+
 | Setting | Default | What it means |
 |-|-|-|
 | `capacity` | 1,024 | The stations that the table holds, at 144 to 272 bytes each, all taken at the start. |
 | `max_age` | 5m | A station that's silent for this long is forgotten. |
 | `max_moves` | 5 | A station may move this often in a row. Then a port that takes it from its home is suspended. |
-| `settle_time` | 1s | Staying put for this long starts the count again. A port where the station is still heard by then becomes its home, which starts as the port where it was first heard. |
+| `settle_time` | 1s | Staying put for this long starts the count again. A port that has learned the station, and still hears it by then, becomes its home, which starts as the port where it was first heard. |
 | `suspension_time` | 1m | How long a port carries nothing in or out in a network, from when it's suspended there. |
 
 Room for suspensions is taken when a port is given its membership: about 64 bytes for each port, and
@@ -79,7 +85,9 @@ network until the suspensions end.
 - A suspension ends by itself, even if the loop is still there.
 - Taking a port down tells no other switch, so take down both ends of a cable, and flush the rest.
 - An address that doesn't fit in the table isn't watched for bouncing. The networks share the table,
-  so one of them can fill it.
+  so one of them can fill it, unless its port has a limit.
+- Two limited ports of one network can still fill the table by working together, since a station
+  that one learns and the other takes away keeps its place, and counts for neither.
 - The hash has no secret, so addresses that are chosen to collide may be slow.
 
 NOTES.md has the finer rules.
@@ -88,7 +96,7 @@ NOTES.md has the finer rules.
 bench/main.stet times 60-byte frames between random stations, including their copy to a buffer. On
 one x86-64 core, a frame took about 23 ns with 1,024 stations, 35 ns with 65,536 and 100 ns with a
 million. A flood took 7 ns for each port. Suspending a port visits every station in the table,
-which took 37 ms for a million.
+which took 37 ms for a million. Giving the ports limits made no difference that could be measured.
 
 Taking a port down, a new membership and a flush each visit every station in the table once, and no
 other port. On a slower machine, with 65,536 ports, a change took at most 0.1 ms with 1,024
@@ -117,27 +125,38 @@ networks, and whose port is up and isn't suspended in that network, or about to 
 
 **The table** (`receive` and `advance_to` in netswitch.stet).
 - After a sound frame, its sender is known to be on that frame's port, unless it's new and the table
-  is full. Then it stays unknown, so frames for it are flooded.
+  is full, or it wasn't on that port and the port has reached its limit. Then it's unknown, so
+  frames for it are flooded.
 - No frame adds or moves any other station, such as the same address in another network.
 - A station is forgotten when it has been silent for `max_age` or its port is suspended in its
   network, and otherwise only by one of the changes below. Its place is then free. But if the
   suspended port wasn't its home, it keeps its place and its home, and only where it is now is
   forgotten.
 
+**Ports' limits** (`receive` and `set_station_limit`, `Stations` in stations.stet, and census.stet).
+- A port's count is always the number of stations that are located on it.
+- A frame only adds a station to the table, or moves one to its port, if that port's count is then
+  still within its limit. So a port that's at or over its limit does neither.
+- Ports start with no limit. Only `set_station_limit` changes one, and it changes nothing else.
+- `station_limit` and `station_count_on` answer truly. None of the three calls allocates, or panics
+  on a port that the switch has.
+
 **Bouncing** (`receive`, `hear` in station.stet, and `fight` in proved.stet).
 - A port is suspended exactly when it tries to take a station that isn't at home there, and that has
   already moved `max_moves` times in a row. It's suspended in that station's network, for
-  `suspension_time` from then, or until it's resumed or loses that network.
+  `suspension_time` from then, or until it's resumed or loses that network. That holds at its limit
+  too, and a frame from the port where the station was last heard never counts as a move.
 - Trouble in one network doesn't reach another. A frame starts, ends or lengthens no suspension in
   any other network, and the stations there keep their locations, homes and counts of moves until
   they age out.
 - `resume` ends just the suspensions that it's asked to, and `is_suspended` answers truly. No port
   is suspended in a network that it doesn't carry.
 - Until a station is forgotten or its home gives it up, its home only changes if it's heard on
-  another port twice, at least the settle time apart, and nowhere else in between. Suspending
-  another port never costs it that home.
+  another port twice, at least the settle time apart, and nowhere else in between, and is then
+  located there. Suspending another port never costs it that home.
 - If a station at home and one intruder take turns to use its address, faster than the settle time,
-  the intruder's port is blamed within `max_moves + 2` frames, and never the station's.
+  the intruder's port is blamed within `max_moves + 2` frames, and never the station's, whether or
+  not either port is at its limit.
 
 **Changes** (`Switch`, `take_down`, `bring_up`, `set_membership` and the flushes in netswitch.stet).
 - No station is ever located or at home on a port that's down, or isn't now in its network.
@@ -166,15 +185,17 @@ however many suspensions there are, unless your `send` does.
 
 ## What's checked at run time
 That you give a switch at most 65,536 ports, name only ports that it has, never turn time back, keep
-networks, addresses and settings in range, and give `write_to` enough room. Each of those is a panic.
+networks, addresses, limits and settings in range, and give `write_to` enough room. Each of those is
+a panic.
 
 ## What's only tested
 - Whole networks: what stations receive in random networks of switches, and that a storm in a loop
   of cables dies out without a station's port being suspended, if the tables have room and no
   suspension ends meanwhile. Also that a backup link takes over after a flush.
 - That changing all 65,536 ports of a switch with an empty table takes less than 10 seconds.
+- That a million addresses on a port with a limit of 500,000 take less than 10 seconds.
 - That over many frames, each network works just as it would with the switch to itself, if the
-  table has room.
+  table has room and no port has a limit. A trunk's networks share its limit.
 - That a port only has room for suspensions in the networks that it carries.
 - Building a frame with `frame`, and reading one's `ethertype` and `payload`.
 - That addresses which are numbered in steps spread out over the table, so that lookups stay short.
