@@ -82,7 +82,6 @@ fn Census.add(edit self, id: Id, port: Port) {
     @port_of(other) == if other == id { some(port) } else { (old self).port_of(other) }
   }
 
-  proof one_more(@locations, id, port)
   proof counts_fit(@locations, port)
   @counts[port] += 1
   @locations = proof_only(@locations.with_entry(id, port))
@@ -100,25 +99,8 @@ fn Census.remove(edit self, id: Id, port: Port) {
     @port_of(other) == if other == id { none } else { (old self).port_of(other) }
   }
 
-  proof one_fewer(@locations, id, port)
   @counts[port] -= 1
   @locations = proof_only(@locations.without(id))
-}
-
-proof fn one_more(locations: SpecMap<Id, Port>, id: Id, port: Port) {
-  require not locations.has(id)
-  claim every other: Int {
-    number_on(locations.with_entry(id, port), other)
-      == number_on(locations, other) + Int(other == port)
-  }
-}
-
-proof fn one_fewer(locations: SpecMap<Id, Port>, id: Id, port: Port) {
-  require locations.get(id) == port
-  claim number_on(locations, port) > 0
-  claim every other: Int {
-    number_on(locations.without(id), other) == number_on(locations, other) - Int(other == port)
-  }
 }
 
 proof fn counts_fit(locations: SpecMap<Id, Port>, port: Port) {
