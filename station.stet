@@ -19,6 +19,12 @@ pub type Station {
   home: u16,  // It only catches up with settling at the next move, so see `own_port`.
 }
 
+// `port` for a `proved require`. An importer can't take it that ordinary code returns, so a call of
+// that there would stop one that has `must not panic` from releasing.
+pub spec fn Station.location(self) -> Port? {
+  if @current is :located(port) { Port(port) } else { none }
+}
+
 // The port that's spared: the last one where it was still being heard after the settle time.
 pub spec fn Station.own_port(self, limit: MoveLimit) -> Port {
   if @heard_at - @arrived_at >= limit.settle_time { @port() else @home } else { @home }
@@ -51,6 +57,8 @@ pub fn Station.new(port: Port, now: Duration) -> Station {
 
 // Where it's located, which is where frames for it go.
 pub fn Station.port(self) -> Port? {
+  claim result == @location()
+
   if @current is :located(port) { Port(port) } else { none }
 }
 

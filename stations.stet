@@ -29,7 +29,7 @@ pub type Stations {
 spec fn is_census_of(census: Census, entries: FixedMap<Station>) -> Bool {
   opaque
 
-  every id: Id { census.port_of(id) == entries.value_of(id)?.port() }
+  every id: Id { census.port_of(id) == entries.value_of(id)?.location() }
 }
 
 // Whether each station has one reminder, which isn't later than when it was last heard.
@@ -357,7 +357,7 @@ fn update(
   kept: Station?,
 ) {
   proved require is_census_of(census, entries) and entries.value_of(id) == known
-  proved require kept?.port() is none or kept?.port() == known.port()
+  proved require kept?.location() is none or kept?.location() == known.location()
   claim never panics
   claim is_census_of(census, entries) and census.port_count() == (old census).port_count()
   claim entries.size == old entries.size - Int(kept is none)
