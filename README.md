@@ -96,7 +96,8 @@ NOTES.md has the finer rules.
 bench/main.stet times 60-byte frames between random stations, including their copy to a buffer. On
 one x86-64 core, a frame took about 23 ns with 1,024 stations, 35 ns with 65,536 and 100 ns with a
 million. A flood took 7 ns for each port. Suspending a port visits every station in the table,
-which took 37 ms for a million. Giving the ports limits made no difference that could be measured.
+which took 37 ms for a million. Those times are from before ports had counts and limits, which made
+a frame about 8% slower with 1,024 stations. Setting the limits adds little or nothing to that.
 
 Taking a port down, a new membership and a flush each visit every station in the table once, and no
 other port. On a slower machine, with 65,536 ports, a change took at most 0.1 ms with 1,024
@@ -194,6 +195,7 @@ a panic.
   suspension ends meanwhile. Also that a backup link takes over after a flush.
 - That changing all 65,536 ports of a switch with an empty table takes less than 10 seconds.
 - That a million addresses on a port with a limit of 500,000 take less than 10 seconds.
+- That a switch that's never given a limit answers just as it did before there were limits.
 - That over many frames, each network works just as it would with the switch to itself, if the
   table has room and no port has a limit. A trunk's networks share its limit.
 - That a port only has room for suspensions in the networks that it carries.
@@ -202,5 +204,5 @@ a panic.
   Ones that are chosen to collide don't.
 
 The tests also compare the switch with a plain version on random traffic and changes, run a table of
-a million stations, suspend all but one of 65,536 ports, and release the example above in a project
-of its own.
+a million stations, suspend all but one of 65,536 ports, release the example above in a project of
+its own, and prove a small importer that must not panic.
