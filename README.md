@@ -74,20 +74,21 @@ are flooded. It keeps its place and its home, and is still watched for bouncing.
 Room for suspensions is taken when a port is given its membership: about 64 bytes for each port, and
 24 for each network that it carries.
 
-Suspension stops a storm in a loop of cables, if the table has room for its sender and the frame
-goes both ways round, in less than `settle_time` and `max_age`. But it isn't a spanning tree:
-stations get duplicates first, and it often cuts more cables than it had to, which splits the
-network until the suspensions end.
+Suspension stops a storm in a loop of cables, if its sender is in the table and the frame goes both
+ways round, in less than `settle_time` and `max_age`. But it isn't a spanning tree: stations get
+duplicates first, and it often cuts more cables than it had to, which splits the network until the
+suspensions end.
 
 ## Limits
 - The home port is spared, even if an impostor has become the home.
 - Bouncing that's slower than `settle_time` isn't caught.
 - A suspension ends by itself, even if the loop is still there.
 - Taking a port down tells no other switch, so take down both ends of a cable, and flush the rest.
-- An address that doesn't fit in the table isn't watched for bouncing. The networks share the table,
-  so one of them can fill it, unless its port has a limit.
-- Two limited ports of one network can still fill the table by working together, since a station
-  that one learns and the other takes away keeps its place, and counts for neither.
+- An address that a full table or a port's limit keeps out of the table isn't watched for bouncing,
+  so its storm may never end.
+- The networks share the table, so one of them can fill it. Limits don't always prevent that: a port
+  at its limit can use addresses that another port has learned, which then keep their places and
+  count for neither port.
 - The hash has no secret, so addresses that are chosen to collide may be slow.
 
 NOTES.md has the finer rules.
@@ -105,9 +106,11 @@ stations, 3 ms with 65,536, and 40 to 60 ms with a million. Making those switche
 and 45 to 65 ms.
 
 ## What's proved
-These hold for any ports, settings and bytes, after any earlier frames and changes. A *sound* frame
-is one that has a whole header, one station's source address, at most one tag and one of its port's
-networks, and whose port is up and isn't suspended in that network, or about to be.
+These hold for any ports, settings and bytes, after any earlier frames and changes.
+
+A station is *known* while `locate` gives a port for it. A frame is *sound* if it has a whole
+header, one station's source address and at most one tag, and enters a port that's up and carries
+its network. The port mustn't be suspended in that network, already or by this frame.
 
 **What leaves.** These are about the port and the bytes that `send` gets (`relay` in proved.stet).
 - A frame never leaves by the port that it entered, or twice by another. The lowest port is first.
@@ -125,9 +128,9 @@ networks, and whose port is up and isn't suspended in that network, or about to 
 - If `send` fails, so does `receive`, and nothing more is sent. It fails for no other reason.
 
 **The table** (`receive` and `advance_to` in netswitch.stet).
-- After a sound frame, its sender is known to be on that frame's port, unless it's new and the table
-  is full, or it wasn't on that port and the port has reached its limit. Then it's unknown, so
-  frames for it are flooded.
+- After a sound frame, its sender is known to be on that frame's port. But a new sender stays
+  unknown if the table is full, and one that wasn't on that port is unknown if the port is at or
+  over its limit.
 - No frame adds or moves any other station, such as the same address in another network.
 - A station is forgotten when it has been silent for `max_age` or its port is suspended in its
   network, and otherwise only by one of the changes below. Its place is then free. But if the
@@ -136,28 +139,30 @@ networks, and whose port is up and isn't suspended in that network, or about to 
 
 **Ports' limits** (`receive` and `set_station_limit`, `Stations` in stations.stet, and census.stet).
 - A port's count is always the number of stations that are located on it.
-- A frame only adds a station to the table, or moves one to its port, if that port's count is then
-  still within its limit. So a port that's at or over its limit does neither.
+- A port that's at or over its limit adds no station to the table, and no station becomes located
+  on it.
 - Ports start with no limit. Only `set_station_limit` changes one, and it changes nothing else.
 - `station_limit` and `station_count_on` answer truly. None of the three calls allocates, or panics
   on a port that the switch has.
 
 **Bouncing** (`receive`, `hear` in station.stet, and `fight` in proved.stet).
-- A port is suspended exactly when it tries to take a station that isn't at home there, and that has
-  already moved `max_moves` times in a row. It's suspended in that station's network, for
-  `suspension_time` from then, or until it's resumed or loses that network. That holds at its limit
-  too, and a frame from the port where the station was last heard never counts as a move.
-- Trouble in one network doesn't reach another. A frame starts, ends or lengthens no suspension in
-  any other network, and the stations there keep their locations, homes and counts of moves until
-  they age out.
+- A port is suspended exactly when it tries to take a station in the table that isn't at home there,
+  and that has already moved `max_moves` times in a row. That holds for a port at its limit too.
+- The suspension is in that station's network. It lasts for `suspension_time`, or until the port is
+  resumed or loses that network.
+- A frame from the port where a station was last heard isn't a move, unless that port has since been
+  suspended in the station's network or has given the station up.
+- A frame starts, ends or lengthens no suspension in any other network. The stations there keep
+  their locations, homes and counts of moves until they age out. But one network can still use up
+  the table, or a trunk's limit, so that another's new stations aren't learned.
 - `resume` ends just the suspensions that it's asked to, and `is_suspended` answers truly. No port
   is suspended in a network that it doesn't carry.
 - Until a station is forgotten or its home gives it up, its home only changes if it's heard on
   another port twice, at least the settle time apart, and nowhere else in between, and is then
   located there. Suspending another port never costs it that home.
-- If a station at home and one intruder take turns to use its address, faster than the settle time,
-  the intruder's port is blamed within `max_moves + 2` frames, and never the station's, whether or
-  not either port is at its limit.
+- Say that a station is located at its home, and then it and one intruder take turns to use its
+  address, faster than `settle_time` and `max_age`. The intruder's port is blamed within
+  `max_moves + 2` frames, and never the station's, even if either port is at its limit.
 
 **Changes** (`Switch`, `take_down`, `bring_up`, `set_membership` and the flushes in netswitch.stet).
 - No station is ever located or at home on a port that's down, or isn't now in its network.
@@ -173,13 +178,16 @@ networks, and whose port is up and isn't suspended in that network, or about to 
 however many suspensions there are, unless your `send` does.
 
 ### Where the proofs stop
-- The terms that the claims use are defined in wire.stet and rules.stet. A mistake in those would be
-  in the proofs too, so the tests' plain version of the switch shares nothing with them.
+- The terms that the claims use are defined in wire.stet, rules.stet and station.stet. A mistake in
+  those would be in the proofs too, so the tests' plain version of the switch shares none of them.
 - The claims about `send` are proved for one that passes each frame's bytes to cables that may
   refuse it. Yours may still panic, or never return.
 - They're about one switch. A frame stays in its network on the next one if both ends of the cable
   have the same membership. Nothing can tell if you cable `access(10)` to `access(20)`.
-- A home is the switch's best guess at a station's real port. NOTES.md says when it's wrong.
+- The rules about bouncing spare a station's home, which is only the switch's best guess at its real
+  port. A port that's at its limit doesn't become the home of a sender that it can't learn. So an
+  impostor or a loop of cables can get that port suspended, which cuts off all of its stations in
+  that network. REVIEWS.md has examples, and NOTES.md has the other ways that the guess goes wrong.
 - Making a switch can panic or run out of memory, if its `capacity` is huge or its ports carry a
   huge number of networks. 65,536 trunks of 4,094 networks each take 6.4 GB. `set_membership` can
   run out of memory too.
@@ -192,7 +200,8 @@ a panic.
 ## What's only tested
 - Whole networks: what stations receive in random networks of switches, and that a storm in a loop
   of cables dies out without a station's port being suspended, if the tables have room and no
-  suspension ends meanwhile. Also that a backup link takes over after a flush.
+  suspension ends meanwhile. Also that a backup link takes over after a flush. No port has a limit
+  in these tests.
 - That changing all 65,536 ports of a switch with an empty table takes less than 10 seconds.
 - That a million addresses on a port with a limit of 500,000 take less than 10 seconds.
 - That a switch that's never given a limit answers just as it did before there were limits.
