@@ -4,14 +4,14 @@
 import netswitch { Address, Membership, Port, Settings, Switch, Vlan, access, broadcast, trunk }
 import random
 
-data Socket { switch: Int, port: Port }
-data Host { socket: Socket, vlan: Vlan }
-data Network { switches: List<Switch>, cables: Map<Socket, Socket>, hosts: List<Host> }
+pub data Socket { switch: Int, port: Port }
+pub data Host { socket: Socket, vlan: Vlan }
+pub data Network { switches: List<Switch>, cables: Map<Socket, Socket>, hosts: List<Host> }
 
 // What came out at a host.
-data Arrival { host: Int, bytes: List<u8> }
+pub data Arrival { host: Int, bytes: List<u8> }
 
-fn address_of(host: Int) -> Address { 0x02_00_00_00_00_00 + u64(host) }
+pub fn address_of(host: Int) -> Address { 0x02_00_00_00_00_00 + u64(host) }
 
 // A random tree of switches with hosts in three networks. Each extra cable closes a loop.
 fn random_network(edit rng: random.Rng, capacity: Size, extra_cables: Int) -> Network {

@@ -1,0 +1,85 @@
+// Runs networks that have loops, over cables that take time, so that stations can send while
+// earlier frames are still circling.
+
+import netswitch { Address, Outcome, Switch, access, broadcast, frame }
+import ./network { Arrival, Host, Network, Socket, address_of }
+
+// A frame that's on a cable, and where and when it comes out.
+data InFlight { at: Duration, socket: Socket, bytes: List<u8> }
+
+data Bounce { at: Duration, socket: Socket }
+
+data Run {
+  network: Network,
+  delays: Map<Socket, Duration> = Map(),  // Of the cable from each socket, if that isn't 1 ms.
+  in_flight: List<InFlight> = [],         // In the order of arrival, and then of sending.
+  arrivals: List<Arrival> = [],
+  bounces: List<Bounce> = [],
+}
+
+fn Run.handle(edit self, socket: Socket, bytes: [u8], now: Duration) -> Outcome {
+  var sent = List<(Socket, List<u8>)>()
+  outcome = @network.switches[socket.switch].receive(socket.port, bytes, now, (port, outgoing) => {
+    sent.push((Socket { ..socket, port }, outgoing.bytes()))
+  })
+
+  if outcome == :bounced { @bounces.push(Bounce { at: now, socket }) }
+  for (exit, outgoing) in sent {
+    if @network.cables.get(exit) is some(far_end) {
+      at = now + (@delays.get(exit) else 1ms)
+      position = @in_flight.partition_point(each => each.at <= at)
+      @in_flight.insert(position, InFlight { at, socket: far_end, bytes: outgoing })
+    }
+
+    if @network.hosts.find_where(each => each.socket == exit) is some(host) {
+      @arrivals.push(Arrival { host, bytes: outgoing })
+    }
+  }
+
+  outcome
+}
+
+fn Run.advance_to(edit self, now: Duration) {
+  while @in_flight.first()?.at is some(at) and at <= now {
+    next = @in_flight.remove(0)
+    _ = @handle(next.socket, next.bytes, at)
+  }
+
+  for edit switch in @network.switches { switch.advance_to(now) }
+}
+
+// The payload is the time, which tells a host's frames apart.
+fn message(from: Int, to: Address, now: Duration) -> List<u8> {
+  frame(to, address_of(from), "{now}")
+}
+
+fn Run.send(edit self, from: Int, to: Address, now: Duration) -> Outcome {
+  @advance_to(now)
+  socket = @network.hosts[from].socket
+  @handle(socket, message(from, to, now), now)
+}
+
+const ann = 0
+const bob = 1
+
+fn on_port(port: Int) -> Socket { Socket { switch: 0, port } }
+
+// Ann is on port 0, Bob is on port 1, and ports 2 and 3 are cabled together.
+fn the_loop() -> Run {
+  Run {
+    network: Network {
+      switches: [Switch(List.filled(4, access(10)))],
+      cables: Map.of_pairs([(on_port(2), on_port(3)), (on_port(3), on_port(2))]),
+      hosts: [Host { socket: on_port(0), vlan: 10 }, Host { socket: on_port(1), vlan: 10 }],
+    },
+  }
+}
+
+test "replies that go into a loop get the loop cut, and not their sender's port" {
+  var run = the_loop()
+  _ = run.send(ann, address_of(bob), 0s)
+  for now in [1500us, 2000ms, 2100ms, 2200ms, 2300ms] { _ = run.send(bob, address_of(ann), now) }
+  run.advance_to(3s)
+  expect run.bounces.map(each => each.socket.port >= 2) == [true]
+  expect run.in_flight == []
+}
