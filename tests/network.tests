@@ -14,7 +14,7 @@ pub data Arrival { host: Int, bytes: List<u8> }
 pub fn address_of(host: Int) -> Address { 0x02_00_00_00_00_00 + u64(host) }
 
 // A random tree of switches with hosts in three networks. Each extra cable closes a loop.
-fn random_network(edit rng: random.Rng, capacity: Size, extra_cables: Int) -> Network {
+pub fn random_network(edit rng: random.Rng, capacity: Size, extra_cables: Int) -> Network {
   count = 1 + rng.below(4)
   var ports = List.filled(count, List<Membership>()), cables = Map<Socket, Socket>()
   for cable in 1..count + extra_cables {

@@ -2,7 +2,8 @@
 // earlier frames are still circling.
 
 import netswitch { Address, Outcome, Switch, access, broadcast, frame }
-import ./network { Arrival, Host, Network, Socket, address_of }
+import random
+import ./network { Arrival, Host, Network, Socket, address_of, random_network }
 
 // A frame that's on a cable, and where and when it comes out.
 data InFlight { at: Duration, socket: Socket, bytes: List<u8> }
@@ -82,4 +83,45 @@ test "replies that go into a loop get the loop cut, and not their sender's port"
   run.advance_to(3s)
   expect run.bounces.map(each => each.socket.port >= 2) == [true]
   expect run.in_flight == []
+}
+
+// A random network with loops, whose cables take from 0.1 to 5 ms.
+fn random_run(edit rng: random.Rng) -> Run {
+  extra_cables = 1 + rng.below(3)
+  network = random_network(edit rng, capacity: 9, extra_cables)
+  delays = Map.of(network.cables.keys(), socket => (socket, (1 + rng.below(50)) * 100us))
+  Run { network, delays }
+}
+
+// Who sends a frame to whom, or to everyone if `to` is none.
+data Talk { from: Int, to: Int?, at: Duration }
+
+fn Talk.address(self) -> Address { @to.map(host => address_of(host)) else broadcast }
+
+// The hosts of one network talk, and often answer at once. It ends before any suspension does.
+fn random_talk(edit rng: random.Rng, network: Network) -> List<Talk> {
+  all = List.filled_by(network.hosts.size, host => host)
+  hosts = all.filter(host => network.hosts[host].vlan == network.hosts[0].vlan)
+  var talk = List<Talk>(), at = 0s
+  for _ in 0..20 {
+    at += [500us, 1500us, 4ms, 100ms, 100ms, 1100ms][rng.below(6)]
+    (from, to) = (hosts[rng.below(hosts.size)], hosts[rng.below(hosts.size)])
+    if talk.last() is some(request) and request.to is some(replier) and rng.below(3) > 0 {
+      talk.push(Talk { from: replier, to: request.from, at })
+    } else {
+      talk.push(Talk { from, to: if from == to { none } else { to }, at })
+    }
+  }
+
+  talk
+}
+
+test "whatever stations send in a network with loops, only cables get suspended" (seed: u32) {
+  var rng = random.new(seed)
+  var run = random_run(edit rng)
+  for talk in random_talk(edit rng, run.network) {
+    _ = run.send(talk.from, talk.address(), talk.at)
+  }
+
+  for bounce in run.bounces { expect run.network.cables.has(bounce.socket) }
 }
