@@ -53,15 +53,18 @@
 - A frame with two tags is dropped, since stripping the first would put it in the second's network.
   Only 0x8100 marks a tag, so 0x88a8 is an ordinary EtherType.
 - A frame can be any size from its header up, and isn't padded.
+- A station's first home is the first port to learn it. Another port becomes its home once it has
+  learned it, and still hears it the maximum age after its arrival.
 - A bouncing address's home port is spared, and a port that takes it away is the offender. That
-  holds even if an impostor has become the home, by using the address first, or twice a settle time
-  apart while its owner was silent.
+  holds even if an impostor has become the home, by using the address first, or for the maximum age
+  while its owner was silent.
 - The thresholds are settings, with the defaults that README.md gives. Any pause of `settle_time`
   starts the count of moves again, so slower bouncing isn't caught. By default, an impostor who
   answers each frame of a station that sends less than once a second is never suspended.
 - A suspension ends by itself, even if the loop is still there. A broadcast that's on its way just
   then may go only one way round, and circle until another gets the loop cut. Meanwhile it looks
-  like a station that has moved, so its sender's real port may later be blamed.
+  like a station that has moved, so if its sender is silent for the maximum age, its real port may
+  later be blamed.
 - The frame that gets a port suspended is dropped. Its station stays where it was, and its count of
   moves starts again.
 - A port is suspended only in the network where the address bounced, for tagged and untagged frames
@@ -95,7 +98,7 @@
     its home, and doesn't age out while it's heard. A frame that it sends to itself goes nowhere.
   - Its arrival counts as a move, and can get the port suspended. Its further frames there don't,
     and nor does being learned there once there's room.
-  - The port only becomes its home once it has learned it, but the settle time runs from its arrival.
+  - The port only becomes its home once it has learned it, but the maximum age runs from its arrival.
 - A trunk's networks share its limit, so one of them can use it all up.
 - Room on a port comes free as soon as a station stops being located there. Whoever sends next gets
   it.

@@ -44,13 +44,13 @@ pub type StationLimit = Int where it >= 0
 pub data Settings {
   // The most stations that the table holds. Its memory is all taken at the start.
   capacity: Size = 1024,
-  // A station is forgotten once it has been silent for this long.
+  // A station is forgotten once it has been silent for this long. One that moves keeps its old
+  // home for this long.
   max_age: Period = 5m,
   // A station may move this many times in a row. After that, a port that takes its address away
-  // from where it last settled is suspended.
+  // from its home is suspended.
   max_moves: u16 = 5,
-  // Staying on a port for this long starts the count of moves again. A station that's still being
-  // heard there by then has settled.
+  // Staying on a port for this long starts the count of moves again.
   settle_time: Period = 1s,
   // How long a port stays out of use in a network where it's suspended.
   suspension_time: Period = 1m,
@@ -252,9 +252,9 @@ pub fn Switch.resume(edit self, port: Port, vlan: Vlan? = none) {
 
 // Frames for the network's stations on this port are flooded from now on, in case there's another
 // way to them.
-fn Switch.suspend(edit self, port: Port, vlan: Vlan, limit: MoveLimit) {
+fn Switch.suspend(edit self, port: Port, vlan: Vlan) {
   require port < @port_count()
-  proved require @is_member(port, vlan) and limit == @move_limit()
+  proved require @is_member(port, vlan)
   claim never panics
   claim every other: Port {
     every id: Vlan {
@@ -270,14 +270,13 @@ fn Switch.suspend(edit self, port: Port, vlan: Vlan, limit: MoveLimit) {
   claim every id: Vlan {
     every address: Address {
       before = (old @stations).find(id, address)
-      @stations.find(id, address)
-        == if id == vlan { before?.after_losing(port, limit) } else { before }
+      @stations.find(id, address) == if id == vlan { before?.after_losing(port) } else { before }
     }
   }
 
   @suspensions[port].set(vlan, @now)
   @latest_starts[port] = @suspensions[port].latest_start()
-  @stations.forget_port(vlan, port, limit)
+  @stations.forget_port(vlan, port)
 }
 
 pub inline fn Switch.is_down(self, port: Port) -> Bool {
@@ -299,8 +298,7 @@ pub fn Switch.take_down(edit self, port: Port) {
   claim if (old self).is_up(port) {
     every vlan: Vlan {
       every address: Address {
-        @stations.find(vlan, address)
-          == (old @stations).find(vlan, address)?.after_giving_up(port, @move_limit())
+        @stations.find(vlan, address) == (old @stations).find(vlan, address)?.after_giving_up(port)
       }
     }
   } else {
@@ -360,16 +358,15 @@ pub fn Switch.set_membership(edit self, port: Port, membership: Membership) {
         before = (old @stations).find(vlan, address)
         is_lost = (old self).is_member(port, vlan) and not membership.carries(vlan)
         @stations.find(vlan, address)
-          == if is_lost { before?.after_giving_up(port, @move_limit()) } else { before }
+          == if is_lost { before?.after_giving_up(port) } else { before }
       }
     }
   }
 
-  limit = @limit()
   @segments.set_membership(port, membership)
   @suspensions[port].set_membership(membership)
   @latest_starts[port] = @suspensions[port].latest_start()
-  @stations.give_up(port, limit, id => Vlan.of(id) is some(vlan) and not @segments.has(vlan, port))
+  @stations.give_up(port, id => Vlan.of(id) is some(vlan) and not @segments.has(vlan, port))
 }
 
 // Forgets every station of `vlan`, even one whose location is unknown. Without a `vlan`, it empties
@@ -400,7 +397,7 @@ pub fn Switch.flush_port(edit self, port: Port, vlan: Vlan? = none) {
         before = (old @stations).find(id, address)
         @stations.find(id, address)
           == if @is_member(port, id) and (vlan is none or vlan == id) {
-            before?.after_giving_up(port, @move_limit())
+            before?.after_giving_up(port)
           } else {
             before
           }
@@ -408,11 +405,15 @@ pub fn Switch.flush_port(edit self, port: Port, vlan: Vlan? = none) {
     }
   }
 
-  @stations.give_up(port, @limit(), id => vlan is none or vlan == id)
+  @stations.give_up(port, id => vlan is none or vlan == id)
 }
 
 fn Switch.limit(self) -> MoveLimit {
-  MoveLimit { max_moves: @settings.max_moves, settle_time: @settings.settle_time }
+  MoveLimit {
+    max_moves: @settings.max_moves,
+    settle_time: @settings.settle_time,
+    max_age: @settings.max_age,
+  }
 }
 
 // Lets time pass without a frame. `receive` does this too, so it's only needed before a query.
@@ -488,12 +489,7 @@ pub inline fn Switch.receive<E>(
       before = (old self).recall(vlan, address, now)
       after = @recall(vlan, address, now)
       if not (old self).is_from(port, bytes, now, vlan, address) {
-        after
-          == if bounces and vlan == network {
-            before?.after_losing(port, @move_limit())
-          } else {
-            before
-          }
+        after == if bounces and vlan == network { before?.after_losing(port) } else { before }
       } else if bounces {
         after?.port() == before?.port() and after?.heard_at == before?.heard_at
       } else if after is some(known) {
@@ -533,17 +529,16 @@ pub inline fn Switch.receive<E>(
   }
 
   // Whatever happens on this port, a station that's at home on another one keeps that home, unless
-  // it has now been on this one for the whole settle time.
+  // it has now been on this one for the maximum age.
   claim every vlan: Vlan {
     every address: Address {
-      if (old self).recall(vlan, address, now) is some(before)
-          and before.own_port(@move_limit()) != port {
+      if (old self).recall(vlan, address, now) is some(before) and before.home != port {
         @recall(vlan, address, now) is some(after)
-          and (after.own_port(@move_limit()) == before.own_port(@move_limit())
-            or after.own_port(@move_limit()) == port
+          and (after.home == before.home
+            or after.home == port
               and before.last_port() == port
               and after.port() == port
-              and now - before.arrived_at >= @settings.settle_time)
+              and now - before.arrived_at >= @settings.max_age)
       }
     }
   }
@@ -586,9 +581,8 @@ pub inline fn Switch.receive<E>(
   if @is_down(port) { return :dropped(:down) }
   if @is_suspended(port, vlan) { return :dropped(:suspended) }
 
-  limit = @limit()
-  if not @stations.learn(vlan, incoming.source(), port, now, limit, @may_learn(port)) {
-    @suspend(port, vlan, limit)
+  if not @stations.learn(vlan, incoming.source(), port, now, @limit(), @may_learn(port)) {
+    @suspend(port, vlan)
     return :bounced
   }
 

@@ -305,17 +305,17 @@ test "a port can be resumed early, and suspended again" {
 
 // Ann is on port 0, in the staff's network 10, and ports 1 and 3 are in the guests' network 20. Sam
 // (10) and Gil (20) are behind the trunk, port 2. An impostor on port 1 becomes Gil's home, so the
-// trunk is the offender, at 4.006 s.
+// trunk is the offender, at 304.006 s.
 fn after_guests_trouble(native: Vlan? = none) -> Switch {
   var switch = Switch([access(10), access(20), trunk([10, 20], native), access(20)])
-  expect switch.handle(2, frame(broadcast, sam, "hi", vlan: 10)).ports() == [0]
   expect switch.handle(2, frame(broadcast, gil, "hi", vlan: 20)).ports() == [1, 3]
-  for now in [2s, 3s] {
+  for now in [2s, 200s, 302s] {
     switch.advance_to(now)
     switch.hear(gil, 1)
   }
 
-  switch.take_turns(gil, 20, [2, 1], from: 4s, count: 7)
+  expect switch.handle(2, frame(broadcast, sam, "hi", vlan: 10)).ports() == [0]
+  switch.take_turns(gil, 20, [2, 1], from: 304s, count: 7)
   switch
 }
 
@@ -324,7 +324,7 @@ test "a guest who gets a trunk suspended doesn't cut off the staff" {
   expect switch.is_suspended(2) and switch.is_suspended(2, 20)
   expect not switch.is_suspended(2, 10) and not switch.is_suspended(2, 30)
   expect switch.locate(10, sam) == 2
-  switch.advance_to(5s)
+  switch.advance_to(305s)
   expect switch.handle(0, frame(sam, ann, "hi"))
     == Handled { outcome: :forwarded(2), sent: [(2, frame(sam, ann, "hi", vlan: 10))] }
   expect switch.handle(2, frame(ann, sam, "hi", vlan: 10))
@@ -333,7 +333,7 @@ test "a guest who gets a trunk suspended doesn't cut off the staff" {
 
 test "a trunk carries nothing in or out in the network where it's suspended" {
   var switch = after_guests_trouble()
-  switch.advance_to(5s)
+  switch.advance_to(305s)
   expect switch.handle(1, frame(broadcast, cat, "hi")).ports() == [3]
   expect switch.handle(0, frame(broadcast, ann, "hi")).ports() == [2]
   expect switch.handle(2, frame(broadcast, bob, "hi", vlan: 20)) == dropped(:suspended)
@@ -343,7 +343,7 @@ test "a trunk carries nothing in or out in the network where it's suspended" {
 
 test "a suspension in a trunk's native network covers its frames, tagged or not" {
   var switch = after_guests_trouble(native: 20)
-  switch.advance_to(5s)
+  switch.advance_to(305s)
   for bytes in [frame(broadcast, ann, "hi"), with_tag(0), with_tag(20)] {
     expect switch.handle(2, bytes) == dropped(:suspended)
   }
@@ -366,10 +366,10 @@ test "a suspension leaves the homes and moves of another network's stations alon
   switch.take_turns(ann, 10, [0, 1], from: 8ms, count: 2)
 }
 
-// The staff then have trouble of their own, which gets the trunk suspended at 10.007 s.
+// The staff then have trouble of their own, which gets the trunk suspended at 310.007 s.
 fn after_trouble_in_both() -> Switch {
   var switch = after_guests_trouble()
-  switch.take_turns(ann, 10, [0, 2], from: 10s, count: 8)
+  switch.take_turns(ann, 10, [0, 2], from: 310s, count: 8)
   switch
 }
 
@@ -381,14 +381,14 @@ fn Switch.suspended_networks(self, port: Port) -> List<Vlan> {
 
 test "each of a port's suspensions lasts from its own start" {
   var switch = after_trouble_in_both()
-  switch.advance_to(64_005ms)
+  switch.advance_to(364_005ms)
   expect switch.suspended_networks(2) == [10, 20]
-  for now in [64_006ms, 70_006ms] {
+  for now in [364_006ms, 370_006ms] {
     switch.advance_to(now)
     expect switch.suspended_networks(2) == [10]
   }
 
-  switch.advance_to(70_007ms)
+  switch.advance_to(370_007ms)
   expect switch.suspended_networks(2) == []
 }
 
@@ -398,7 +398,7 @@ test "resuming a port in one network leaves its other suspensions" {
   expect switch.suspended_networks(2) == [10, 20]
   switch.resume(2, 20)
   expect switch.suspended_networks(2) == [10]
-  switch.advance_to(11s)
+  switch.advance_to(311s)
   expect switch.handle(1, frame(broadcast, cat, "hi")).ports() == [2, 3]
 }
 
@@ -406,7 +406,7 @@ test "resuming a port's latest suspension leaves the earlier one its own time" {
   var switch = after_trouble_in_both()
   switch.resume(2, 10)
   expect switch.suspended_networks(2) == [20]
-  switch.advance_to(64_006ms)
+  switch.advance_to(364_006ms)
   expect switch.suspended_networks(2) == []
 }
 
@@ -572,9 +572,11 @@ test "flushing a port doesn't end its suspension" {
 test "a station that has settled on a new port is that port's to give up, and not the old one's" {
   var switch = small_office()
   switch.hear(bob, 1)
-  switch.hear(bob, 2)
-  switch.advance_to(1s)
-  switch.hear(bob, 2)
+  for now in [0s, 1m, 5m] {
+    switch.advance_to(now)
+    switch.hear(bob, 2)
+  }
+
   if each(true, false) { switch.flush_port(1) }
   expect switch.locate(10, bob) == 2
   switch.flush_port(2)
@@ -711,7 +713,7 @@ test "losing the network of a port's latest suspension leaves the earlier one it
   var switch = after_trouble_in_both()
   switch.set_membership(2, trunk([30, 20, 1, 20]))
   expect switch.suspended_networks(2) == [20]
-  switch.advance_to(64_006ms)
+  switch.advance_to(364_006ms)
   expect switch.suspended_networks(2) == []
 }
 
@@ -897,4 +899,31 @@ test "a station's frame to itself goes nowhere, even from a port that doesn't le
 
   // A sender that isn't in the table is unknown, just as when the table is full.
   expect switch.handle(1, frame(bob, bob, "hi")).ports() == [0, 2, 4]
+}
+
+fn plain_switch() -> Switch { Switch(List.filled(4, access(10))) }
+
+fn Switch.hear_at(edit self, station: Address, port: Port, now: Duration) {
+  @advance_to(now)
+  @hear(station, port)
+}
+
+// Bob is on port 1 at 0 s, and then talks on port 2 every second.
+fn after_bob_is_replugged(last_second: Int) -> Switch {
+  var switch = plain_switch()
+  switch.hear(bob, 1)
+  for second in 1..=last_second { switch.hear_at(bob, 2, second * 1s) }
+  switch
+}
+
+test "a re-plugged station keeps its old home for the maximum age" {
+  var switch = after_bob_is_replugged(last_second: 300)
+  switch.take_turns(bob, 10, [1, 2], from: 300_100ms, count: 6)
+  expect switch.is_suspended(2) and not switch.is_suspended(1)
+}
+
+test "a re-plugged station's new port is its home after the maximum age" {
+  var switch = after_bob_is_replugged(last_second: 301)
+  switch.take_turns(bob, 10, [1, 2], from: 301_100ms, count: 7)
+  expect switch.is_suspended(1) and not switch.is_suspended(2)
 }

@@ -148,8 +148,9 @@ pub fn fight(
   limit: MoveLimit,
   may_learn: [Bool],
 ) -> Port? {
-  proved require station.port() == station.own_port(limit) and station.port() != intruder
+  proved require station.port() == Port(station.home) and station.port() != intruder
   require gaps.all(gap => 0s <= gap < limit.settle_time), may_learn.size == gaps.size
+  require limit.max_age > 0s
 
   // The station's own port is never blamed, and the intruder's soon is.
   claim result is none or result == intruder
@@ -157,7 +158,7 @@ pub fn fight(
 
   own = station.port() else panic("it starts on its own port")
   for turn, gap in gaps {
-    invariant station.own_port(limit) == own
+    invariant Port(station.home) == own
       and station.last_port() == if turn % 2 == 0 { own } else { intruder }
     invariant turn == 0
       or station.moves >= min(turn, 0xffff) and station.arrived_at == station.heard_at

@@ -51,8 +51,7 @@ pub spec fn Switch.has_sound_homes(self) -> Bool {
   every vlan: Vlan {
     every address: Address {
       if @stations.find(vlan, address) is some(known) {
-        @is_up_in(known.own_port(@move_limit()), vlan)
-          and if known.last_port() is some(port) { @is_up_in(port, vlan) }
+        @is_up_in(known.home, vlan) and if known.last_port() is some(port) { @is_up_in(port, vlan) }
       }
     }
   }
@@ -104,5 +103,9 @@ pub spec fn Switch.bounces(self, port: Port, bytes: [u8], now: Duration) -> Bool
 }
 
 internal spec fn Switch.move_limit(self) -> MoveLimit {
-  MoveLimit { max_moves: @settings.max_moves, settle_time: @settings.settle_time }
+  MoveLimit {
+    max_moves: @settings.max_moves,
+    settle_time: @settings.settle_time,
+    max_age: @settings.max_age,
+  }
 }

@@ -2,7 +2,7 @@
 
 import ./segments { Port }
 
-pub data MoveLimit { max_moves: u16, settle_time: Duration }
+pub data MoveLimit { max_moves: u16, settle_time: Duration, max_age: Duration }
 
 // Where a station was last heard.
 type Whereabouts =
@@ -15,19 +15,14 @@ pub type Station {
   pub readonly heard_at: Duration,
   pub readonly arrived_at: Duration,  // When it was first heard on `current` after being elsewhere.
   pub readonly moves: u16,            // Its moves since it last stayed put for the settle time.
+  pub readonly home: u16,             // The port that's spared if its address bounces.
   current: Whereabouts,
-  home: u16,  // It only catches up with settling at the next move, so see `own_port`.
 }
 
 // `port` for a `proved require`. An importer can't take it that ordinary code returns, so a call of
 // that there would stop one that has `must not panic` from releasing.
 pub spec fn Station.location(self) -> Port? {
   if @current is :located(port) { Port(port) } else { none }
-}
-
-// The port that's spared: the last one where it was still being heard after the settle time.
-pub spec fn Station.own_port(self, limit: MoveLimit) -> Port {
-  if @heard_at - @arrived_at >= limit.settle_time { @port() else @home } else { @home }
 }
 
 // The moves that count against it at this time.
@@ -37,7 +32,7 @@ pub spec fn Station.recent_moves(self, now: Duration, limit: MoveLimit) -> Int {
 
 // Whether a frame with this station's address would make an offender of the port that it entered.
 pub spec fn Station.blames(self, port: Port, now: Duration, limit: MoveLimit) -> Bool {
-  @last_port() != port and port != @own_port(limit) and @recent_moves(now, limit) >= limit.max_moves
+  @last_port() != port and port != @home and @recent_moves(now, limit) >= limit.max_moves
 }
 
 pub fn Station.new(port: Port, now: Duration) -> Station {
@@ -50,8 +45,8 @@ pub fn Station.new(port: Port, now: Duration) -> Station {
     heard_at: now,
     arrived_at: now,
     moves: 0,
-    current: :located(u16(port)),
     home: u16(port),
+    current: :located(u16(port)),
   }
 }
 
@@ -100,15 +95,13 @@ pub inline fn Station.hear(
     @port() != port and port != @home and old @moves >= limit.max_moves
   }
 
-  // Its own port only changes when it has been heard on another for the whole settle time.
-  claim if now >= old @heard_at {
-    @own_port(limit)
-      == if @heard_at - @arrived_at >= limit.settle_time and @port() is some(settled) {
-        settled
-      } else {
-        (old self).own_port(limit)
-      }
-  }
+  // Its home only changes when a port that has learned it hears it the maximum age after it came.
+  claim @home
+    == if result and @port() == port and now - @arrived_at >= limit.max_age {
+      port
+    } else {
+      Port(old @home)
+    }
 
   // Each move is counted, and starts the settle time again.
   claim if result and (old self).last_port() != port {
@@ -125,6 +118,11 @@ pub inline fn Station.hear(
     if @last_port() != port and not @count_move_to(port, now, limit) { return false }
     @current = if may_learn { :located(u16(port)) } else { :unlearned(u16(port)) }
   }
+
+  // Time alone doesn't make a port its home. If it did, a cable that echoed a quiet station's last
+  // frame would become its home, and its real port would get the blame. Nor is the settle time
+  // enough, since a frame can circle in a loop for as long as its destination is remembered.
+  if @port() == port and now - @arrived_at >= limit.max_age { @home = u16(port) }
 
   @heard_at = now
   true
@@ -145,74 +143,55 @@ pub spec fn Station.after_hearing(
 
 // What's left of it once a port has been suspended. If its address had only strayed there, its home
 // has to be remembered, or the next port to echo the address would take that over.
-pub spec fn Station.after_losing(self, port: Port, limit: MoveLimit) -> Station? {
-  claim if result is some(kept) { kept.own_port(limit) == @own_port(limit) }
+pub spec fn Station.after_losing(self, port: Port) -> Station? {
+  claim if result is some(kept) { kept.home == @home }
 
   if @last_port() != port { return self }
-  if @own_port(limit) == port { none } else { Station { ..self, current: :lost } }
+  if @home == port { none } else { Station { ..self, current: :lost } }
 }
 
 // What's left of it once a port has given up its stations.
-pub spec fn Station.after_giving_up(self, port: Port, limit: MoveLimit) -> Station? {
-  if @own_port(limit) != port { return @after_losing(port, limit) }
+pub spec fn Station.after_giving_up(self, port: Port) -> Station? {
+  if @home != port { return @after_losing(port) }
   if @current is :located(other) and other != port { Station { ..self, home: other } } else { none }
 }
 
 // Returns none if the station is to be forgotten.
-pub fn Station.on_suspension(self, port: Port, limit: MoveLimit) -> Station? {
+pub fn Station.on_suspension(self, port: Port) -> Station? {
   claim never panics
-  claim result == @after_losing(port, limit)
+  claim result == @after_losing(port)
 
   if @last_port() != port { return self }
-  if @is_at_home(port, limit) { none } else { Station { ..self, current: :lost } }
+  if @home == port { none } else { Station { ..self, current: :lost } }
 }
 
 // Returns none if the station is to be forgotten.
-pub fn Station.given_up_by(self, port: Port, limit: MoveLimit) -> Station? {
+pub fn Station.given_up_by(self, port: Port) -> Station? {
   claim never panics
-  claim result == @after_giving_up(port, limit)
+  claim result == @after_giving_up(port)
 
   // One that's kept has no tie to the port, and is neither younger nor freer to move than it was.
   claim if result is some(kept) {
     kept.last_port() != port
-      and kept.own_port(limit) != port
+      and kept.home != port
       and (kept.moves, kept.heard_at, kept.arrived_at) == (@moves, @heard_at, @arrived_at)
   }
 
   // No other port loses a station, or a station's home.
   claim if @port() is some(other) and other != port { result?.port() == other }
-  claim if @own_port(limit) != port { result?.own_port(limit) == @own_port(limit) }
+  claim if @home != port { result?.home == @home }
 
-  if @last_port() == port { return @on_suspension(port, limit) }
-  if @is_at_home(port, limit) { Station { ..self, home: u16(try @port()) } } else { self }
+  if @last_port() == port { return @on_suspension(port) }
+  if @home == port { Station { ..self, home: u16(try @port()) } } else { self }
 }
 
 // A quick test, which is true of every station that the port would have to give up.
 pub fn Station.mentions(self, port: Port) -> Bool { @home == port or @last_port() == port }
 
-fn Station.is_at_home(self, port: Port, limit: MoveLimit) -> Bool {
-  claim result == (@own_port(limit) == port)
-
-  if @has_settled(limit) and @current is :located(settled) {
-    settled == port
-  } else {
-    @home == port
-  }
-}
-
-fn Station.has_settled(self, limit: MoveLimit) -> Bool {
-  @heard_at - @arrived_at >= limit.settle_time
-}
-
 fn Station.count_move_to(edit self, port: Port, now: Duration, limit: MoveLimit) -> Bool {
   require @last_port() != port
 
   if now - @arrived_at >= limit.settle_time { @moves = 0 }
-
-  // Time alone doesn't make a port its home. If it did, a cable that echoed a quiet station's last
-  // frame would become its home, and its real port would get the blame.
-  if @has_settled(limit) and @current is :located(settled) { @home = settled }
-
   if port != @home and @moves >= limit.max_moves {
     @moves = 0  // The other ports start afresh once the offender is cut off.
     return false

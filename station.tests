@@ -1,4 +1,4 @@
-const limit = MoveLimit { max_moves: 3, settle_time: 1s }
+const limit = MoveLimit { max_moves: 3, settle_time: 1s, max_age: 5m }
 
 // Hears the station on each port in turn, `gap` apart, and returns the first port that's blamed.
 fn Station.offender(edit self, ports: [Port], gap: Duration, may_learn: Bool = true) -> Port? {
@@ -22,16 +22,17 @@ test "staying put for the settle time starts the count again" {
   expect fast.offender(ports, 1s - 1us) == 1
 }
 
-test "the port where a station has settled is the one that's spared" {
+test "the port that still hears a station the maximum age after it came is the one that's spared" {
   var station = Station(0, 0s)
-  expect station.offender([1, 1], 1s) is none
-  expect station.offender([0, 1, 0, 1, 0, 1], 1ms) == 0
+  stay = each(1s, 5m - 2us, 5m)
+  expect station.offender([1, 1, 1], stay / 2) is none
+  expect station.offender([0, 1, 0, 1, 0, 1], 1ms) == if stay == 5m { 0 } else { 1 }
 }
 
 test "a port that echoes a quiet station doesn't become its home" {
   var station = Station(0, 0s)
   expect station.offender([1], 1ms) is none
-  expect station.offender([0], 1m) is none
+  expect station.offender([0], each(1m, 5m)) is none
   expect station.offender([1, 0, 1, 0, 1], 1ms) == 1
 }
 
@@ -65,7 +66,7 @@ test "bouncing is caught even if neither port may learn" {
 test "a port only becomes a station's home once it has learned it" {
   var station = Station(0, 0s)
   is_learned = each(false, true)
-  expect station.offender([1, 1], 1s, may_learn: false) is none
+  expect station.offender([1, 1, 1], 150s, may_learn: false) is none
   expect station.offender([1], 1ms, may_learn: is_learned) is none
   expect station.offender([0, 1, 0, 1, 0, 1], 1ms) == if is_learned { 0 } else { 1 }
 }

@@ -167,43 +167,36 @@ pub inline fn Stations.learn(
 
 // Forgets that any station of one network is on this port. One that's at home elsewhere keeps its
 // entry. It looks at each reminder in the agenda.
-pub fn Stations.forget_port(edit self, network: Vlan, port: Port, limit: MoveLimit) {
+pub fn Stations.forget_port(edit self, network: Vlan, port: Port) {
   claim never panics
   claim @latest == old @latest and @capacity() == (old self).capacity()
   claim every vlan: Vlan {
     every address: Address {
       before = (old self).find(vlan, address)
-      @find(vlan, address)
-        == if vlan == network { before?.after_losing(port, limit) } else { before }
+      @find(vlan, address) == if vlan == network { before?.after_losing(port) } else { before }
     }
   }
 
   @revise(
     vlan => vlan == network,
     known => known.last_port() == port,
-    known => known.on_suspension(port, limit),
+    known => known.on_suspension(port),
   )
 }
 
 // Makes a port give up its stations, in the networks for which `is_affected` is true. It takes no
 // longer for many networks than for one.
-pub fn Stations.give_up(
-  edit self,
-  port: Port,
-  limit: MoveLimit,
-  is_affected: pure fn(Int) -> Bool,
-) {
+pub fn Stations.give_up(edit self, port: Port, is_affected: pure fn(Int) -> Bool) {
   claim never panics
   claim @latest == old @latest and @capacity() == (old self).capacity()
   claim every vlan: Vlan {
     every address: Address {
       before = (old self).find(vlan, address)
-      @find(vlan, address)
-        == if is_affected(vlan) { before?.after_giving_up(port, limit) } else { before }
+      @find(vlan, address) == if is_affected(vlan) { before?.after_giving_up(port) } else { before }
     }
   }
 
-  @revise(is_affected, known => known.mentions(port), known => known.given_up_by(port, limit))
+  @revise(is_affected, known => known.mentions(port), known => known.given_up_by(port))
 }
 
 // Forgets every station of one network, or of them all.

@@ -75,9 +75,7 @@ fn Plain.learn(edit self, vlan: Int, address: [u8], heard: Heard) -> Bool {
   known.is_learned = known.location() == heard.port or not is_at_limit
   known.last = heard
   known.is_cut_off = false
-  if known.is_learned and known.first.at + @settings.settle_time <= heard.at {
-    known.home = heard.port
-  }
+  if known.is_learned and known.first.at + @settings.max_age <= heard.at { known.home = heard.port }
 
   true
 }
