@@ -85,6 +85,19 @@ test "replies that go into a loop get the loop cut, and not their sender's port"
   expect run.in_flight == []
 }
 
+// How many copies of one frame have come out at a host.
+fn Run.copies_at(self, host: Int, bytes: [u8]) -> Int {
+  @arrivals.count(each => each.host == host and each.bytes == bytes)
+}
+
+test "a station can be reached after its broadcast's storm has been stopped" {
+  var run = the_loop()
+  _ = run.send(ann, broadcast, 0s)
+  _ = run.send(bob, address_of(ann), 2s)
+  run.advance_to(3s)
+  expect run.copies_at(ann, message(bob, address_of(ann), 2s)) == 1
+}
+
 // A random network with loops, whose cables take from 0.1 to 5 ms.
 fn random_run(edit rng: random.Rng) -> Run {
   extra_cables = 1 + rng.below(3)
