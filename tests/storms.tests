@@ -138,3 +138,17 @@ test "whatever stations send in a network with loops, only cables get suspended"
 
   for bounce in run.bounces { expect run.network.cables.has(bounce.socket) }
 }
+
+// Suspensions may split the network, but they can't come between the stations of one switch.
+test "stations on one switch reach each other, during a storm and after it" (seed: u32) {
+  var rng = random.new(seed)
+  var run = random_run(edit rng)
+  for talk in random_talk(edit rng, run.network) {
+    _ = run.send(talk.from, talk.address(), talk.at)
+    to = talk.to else continue
+    hosts = run.network.hosts
+    if hosts[talk.from].socket.switch == hosts[to].socket.switch {
+      expect run.copies_at(to, message(talk.from, talk.address(), talk.at)) == 1
+    }
+  }
+}
