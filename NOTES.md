@@ -1,6 +1,11 @@
 # Notes
 
 ## Open questions
+- Should a frame that circles only one way be stopped? In a loop through several switches, one that
+  floods a frame and one that forwards it can keep it going, while each hears its sender on one port
+  alone. Nothing bounces, and after the settle time the sender is located in the loop, so frames for
+  it are lost until it sends again. About 1 in 1,000 of the tests' random networks with loops does
+  this. The switch can't tell it from a station that has moved, so it's left as the ticket has it.
 - What should become of a station in the table that's heard on another port, which is at its limit?
   The ticket only says that it isn't learned there. Leaving it where it was would break rule 3, and
   forgetting it would break rule 5. So its location becomes unknown, and it keeps its place. The
@@ -55,6 +60,10 @@
 - A frame can be any size from its header up, and isn't padded.
 - A station's first home is the first port to learn it. Another port becomes its home once it has
   learned it, and still hears it the maximum age after its arrival.
+- Away from its home, a frame locates a station only if it brings it there after a settle time of
+  silence, or comes at least a settle time after it arrived. Until then its location is unknown, as
+  on a port that's at its limit. A frame that's dropped without teaching anything doesn't break the
+  silence.
 - A bouncing address's home port is spared, and a port that takes it away is the offender. That
   holds even if an impostor has become the home, by using the address first, or for the maximum age
   while its owner was silent.

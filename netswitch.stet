@@ -50,7 +50,8 @@ pub data Settings {
   // A station may move this many times in a row. After that, a port that takes its address away
   // from its home is suspended.
   max_moves: u16 = 5,
-  // Staying on a port for this long starts the count of moves again.
+  // Staying on a port for this long starts the count of moves again. Away from its home, a
+  // station is only located if it was silent for this long before it came, or has stayed this long.
   settle_time: Period = 1s,
   // How long a port stays out of use in a network where it's suspended.
   suspension_time: Period = 1m,
@@ -481,9 +482,9 @@ pub inline fn Switch.receive<E>(
   }
 
   // Its sender is now known to be on this port, unless it's new and the table is full, or it
-  // wasn't here and the port has reached its limit. Then it's located nowhere. Nothing else is
-  // learned, and a station is only forgotten if it's silent or its port has been suspended in its
-  // own network.
+  // wasn't here and either the port has reached its limit or the frame is hurried. Then it's
+  // located nowhere. Nothing else is learned, and a station is only forgotten if it's silent or its
+  // port has been suspended in its own network.
   claim every vlan: Vlan {
     every address: Address {
       before = (old self).recall(vlan, address, now)
@@ -493,10 +494,13 @@ pub inline fn Switch.receive<E>(
       } else if bounces {
         after?.port() == before?.port() and after?.heard_at == before?.heard_at
       } else if after is some(known) {
+        is_hurried = before is some(earlier) and earlier.is_hurried(port, now, @move_limit())
         known.last_port() == port
           and known.heard_at == now
           and (known.port() == port
-            or known.port() is none and before?.port() != port and @has_reached_limit(port))
+            or known.port() is none
+              and before?.port() != port
+              and (@has_reached_limit(port) or is_hurried))
       } else {
         before is none and (@is_full() or @has_reached_limit(port))
       }

@@ -31,6 +31,11 @@ fn Switch.hear(edit self, station: Address, port: Port) {
   expect @handle(port, frame(broadcast, station, "hi")).outcome == :flooded
 }
 
+fn Switch.hear_at(edit self, station: Address, port: Port, now: Duration) {
+  @advance_to(now)
+  @hear(station, port)
+}
+
 // A broadcast from Ann, with any 16 bits as its tag.
 fn with_tag(tag: u16) -> List<u8> {
   frame(broadcast, ann, concat([tag.be_bytes(), u16(0x88b5).be_bytes(), "hi"]), ethertype: 0x8100)
@@ -144,6 +149,7 @@ test "a full table floods for new stations, and still follows the ones that it h
   var switch = office(Settings { capacity: 1 })
   switch.hear(ann, 0)
   switch.hear(bob, 1)
+  switch.advance_to(1s)
   expect switch.handle(2, frame(bob, ann, "hi")).ports() == [0, 1, 4, 5]
   expect switch.handle(1, frame(ann, bob, "hi")).ports() == [2]
   expect switch.station_count() == 1
@@ -273,14 +279,14 @@ test "a station's own port is still spared after a port that had its address is 
 test "a station that had strayed to a suspended port is flooded to, until it's heard or ages out" {
   var switch = office()
   switch.hear(bob, 2)
-  switch.hear(bob, 1)
+  switch.hear_at(bob, 1, 1s)
   switch.bounce_ann()
   expect switch.handle(0, frame(bob, ann, "hi")).ports() == [2, 4, 5]
-  switch.advance_to(1m)
+  switch.advance_to(61s)
   expect switch.handle(0, frame(bob, ann, "hi")).ports() == [1, 2, 4, 5]
 
   var later = copy switch
-  later.advance_to(5m)
+  later.advance_to(301s)
   expect switch.station_count() == 2 and later.station_count() == 1
 
   port: Port = each(1, 2)
@@ -355,15 +361,19 @@ test "a suspension in a trunk's native network covers its frames, tagged or not"
 test "a suspension leaves the homes and moves of another network's stations alone" {
   var switch = Switch([trunk([10, 20]), trunk([10, 20])])
 
-  // In network 10, Sam is at home on port 1, and Ann has strayed there from port 0 three times.
+  // In network 10, Sam is at home on port 1, and Bob has moved there from port 0. Ann has strayed
+  // there three times.
+  _ = switch.handle(0, frame(broadcast, bob, "hi", vlan: 10))
+  switch.advance_to(1s)
+  _ = switch.handle(1, frame(broadcast, bob, "hi", vlan: 10))
   _ = switch.handle(1, frame(broadcast, sam, "hi", vlan: 10))
   for port in [0, 1, 0, 1, 0, 1] {
     _ = switch.handle(port, frame(broadcast, ann, "hi", vlan: 10))
   }
 
-  switch.take_turns(ann, 20, [0, 1], from: 0s, count: 8)
-  expect switch.locate(10, sam) == 1 and switch.locate(10, ann) == 1
-  switch.take_turns(ann, 10, [0, 1], from: 8ms, count: 2)
+  switch.take_turns(ann, 20, [0, 1], from: 1s, count: 8)
+  expect switch.locate(10, sam) == 1 and switch.locate(10, bob) == 1
+  switch.take_turns(ann, 10, [0, 1], from: 1008ms, count: 2)
 }
 
 // The staff then have trouble of their own, which gets the trunk suspended at 310.007 s.
@@ -538,7 +548,7 @@ test "flushing the whole table leaves nobody, and frees their places at once" {
 test "a flush forgets a station whose location is unknown, and ends no suspension" {
   var switch = small_office()
   switch.hear(bob, 2)
-  switch.hear(bob, 1)
+  switch.hear_at(bob, 1, 1s)
   switch.bounce_ann()
   expect switch.locate(10, bob) is none and switch.station_count() == 2
   if each(true, false) { switch.flush() } else { switch.flush(10) }
@@ -611,8 +621,7 @@ test "a port that's down carries nothing and learns nothing, until it's brought 
 fn after_bob_strays() -> Switch {
   var switch = small_office()
   switch.hear(bob, 1)
-  switch.advance_to(1ms)
-  switch.hear(bob, 2)
+  switch.hear_at(bob, 2, 1s)
   switch
 }
 
@@ -629,7 +638,7 @@ test "a station whose home goes down is at home where it is, and keeps its count
   switch.take_down(1)
   switch.bring_up(1)
   expect switch.locate(10, bob) == 2
-  switch.take_turns(bob, 10, [1, 2], from: 2ms, count: 5)
+  switch.take_turns(bob, 10, [1, 2], from: 1001ms, count: 5)
   expect switch.is_suspended(1) and not switch.is_suspended(2)
 }
 
@@ -724,11 +733,11 @@ fn Switch.counts(self) -> List<Int> {
 test "a port's count covers all of its networks, and follows moves, flushes and ageing" {
   var switch = with_three_stations()
   expect switch.counts() == [1, 0, 0, 0, 2]
-  switch.hear(sam, 0)
+  switch.hear_at(sam, 0, 1s)
   expect switch.counts() == [2, 0, 0, 0, 1]
   switch.flush(20)
   expect switch.counts() == [2, 0, 0, 0, 0]
-  switch.advance_to(5m)
+  switch.advance_to(301s)
   expect switch.counts() == [0, 0, 0, 0, 0]
 }
 
@@ -858,7 +867,7 @@ fn after_ann_moves_to_a_full_port() -> Switch {
   switch.set_station_limit(1, 1)
   switch.hear(bob, 1)
   switch.hear(ann, 0)
-  switch.hear(ann, 1)
+  switch.hear_at(ann, 1, 1s)
   switch
 }
 
@@ -872,7 +881,7 @@ test "frames for a station that moves to a port at its limit are flooded, and so
 test "a busy station on a port at its limit isn't bouncing, and is learned once there's room" {
   var switch = after_ann_moves_to_a_full_port()
   for _ in 0..20 { switch.hear(ann, 1) }
-  switch.hear(bob, 2)
+  switch.hear_at(bob, 2, 2s)
   expect switch.locate(10, ann) is none
   switch.hear(ann, 1)
   expect switch.locate(10, ann) == 1 and switch.counts() == [0, 1, 1, 0, 0]
@@ -893,6 +902,7 @@ test "a station's frame to itself goes nowhere, even from a port that doesn't le
   var switch = small_office()
   switch.set_station_limit(1, 0)
   switch.hear(ann, 0)
+  switch.advance_to(each(0s, 1s))
   for _ in 0..2 {
     expect switch.handle(1, frame(ann, ann, "hi")) == dropped(:same_port)
   }
@@ -902,11 +912,6 @@ test "a station's frame to itself goes nowhere, even from a port that doesn't le
 }
 
 fn plain_switch() -> Switch { Switch(List.filled(4, access(10))) }
-
-fn Switch.hear_at(edit self, station: Address, port: Port, now: Duration) {
-  @advance_to(now)
-  @hear(station, port)
-}
 
 // Bob is on port 1 at 0 s, and then talks on port 2 every second.
 fn after_bob_is_replugged(last_second: Int) -> Switch {
@@ -926,4 +931,43 @@ test "a re-plugged station's new port is its home after the maximum age" {
   var switch = after_bob_is_replugged(last_second: 301)
   switch.take_turns(bob, 10, [1, 2], from: 301_100ms, count: 7)
   expect switch.is_suspended(1) and not switch.is_suspended(2)
+}
+
+test "a station that moves after a settle time of silence is located at once" {
+  var switch = plain_switch()
+  switch.hear(bob, 1)
+  for now in [1s, 1001ms] {
+    switch.hear_at(bob, 2, now)
+    expect switch.locate(10, bob) == 2
+  }
+
+  switch.hear_at(bob, 1, 1002ms)
+  expect switch.locate(10, bob) == 1
+}
+
+test "a station that moves in a hurry is unknown until a frame a settle time after it came" {
+  var switch = plain_switch()
+  for now in [0s, 10s] { switch.hear_at(bob, 1, now) }
+  for now in [10_999ms, 11_998ms] {
+    switch.hear_at(bob, 2, now)
+    expect switch.locate(10, bob) is none
+  }
+
+  switch.hear_at(bob, 2, 11_999ms)
+  expect switch.locate(10, bob) == 2
+}
+
+test "a station that moves in a hurry and sends to itself isn't flooded to" {
+  var switch = plain_switch()
+  switch.hear(bob, 1)
+  expect switch.handle(2, frame(bob, bob, "hi")) == dropped(:same_port)
+}
+
+test "a station whose location is unknown after a hurried move is forgotten with its home" {
+  var switch = plain_switch()
+  for port in [1, 2] { switch.hear(bob, port) }
+  switch.take_down(1)
+  expect switch.station_count() == 0
+  switch.hear(bob, 2)
+  expect switch.locate(10, bob) == 2
 }

@@ -7,7 +7,7 @@ pub data MoveLimit { max_moves: u16, settle_time: Duration, max_age: Duration }
 // Where a station was last heard.
 type Whereabouts =
   | located(u16)
-  | unlearned(u16)  // That port was at its limit. It's kept so that more frames there aren't moves.
+  | unlearned(u16)  // It was hurried, or the port was at its limit. More frames there aren't moves.
   | lost            // That port was since suspended, or gave it up.
 
 // The fields are narrow so that a station and its key take 32 bytes, which is half a cache line.
@@ -33,6 +33,14 @@ pub spec fn Station.recent_moves(self, now: Duration, limit: MoveLimit) -> Int {
 // Whether a frame with this station's address would make an offender of the port that it entered.
 pub spec fn Station.blames(self, port: Port, now: Duration, limit: MoveLimit) -> Bool {
   @last_port() != port and port != @home and @recent_moves(now, limit) >= limit.max_moves
+}
+
+// Whether a frame comes too soon to show that the station is on a port away from its home. It may
+// only be an echo from a loop of cables.
+pub spec fn Station.is_hurried(self, port: Port, now: Duration, limit: MoveLimit) -> Bool {
+  comes_after_silence = @last_port() != port and now - @heard_at >= limit.settle_time
+  has_stayed = @last_port() == port and now - @arrived_at >= limit.settle_time
+  port != @home and not comes_after_silence and not has_stayed
 }
 
 pub fn Station.new(port: Port, now: Duration) -> Station {
@@ -66,8 +74,8 @@ pub fn Station.last_port(self) -> Port? {
 }
 
 // Records a frame from this station. Returns false if that would be one move too many, and then
-// the station stays where it was, and `port` is the offender. A port that may not learn still takes
-// the station from where it was, or frames for it would go to a port that it has left.
+// the station stays where it was, and `port` is the offender. A frame that doesn't locate it still
+// takes it from where it was, or frames for it would go to a port that it has left.
 pub inline fn Station.hear(
   edit self,
   port: Port,
@@ -85,9 +93,11 @@ pub inline fn Station.hear(
     @current == old @current and @heard_at == old @heard_at
   }
 
-  // It's located there if it already was or the port may learn, and otherwise nowhere.
+  // It's located there if it already was, or if the port may learn and the frame isn't hurried.
+  // Otherwise it's located nowhere.
   claim if result {
-    @port() == if may_learn or (old self).port() == port { some(port) } else { none }
+    is_learned = may_learn and not (old self).is_hurried(port, now, limit)
+    @port() == if is_learned or (old self).port() == port { some(port) } else { none }
   }
 
   // A port is never blamed for a station that's on it, or that's at home there.
@@ -115,8 +125,11 @@ pub inline fn Station.hear(
   claim if not result { @moves == 0 and @arrived_at == old @arrived_at }
 
   if @port() != port {
-    if @last_port() != port and not @count_move_to(port, now, limit) { return false }
-    @current = if may_learn { :located(u16(port)) } else { :unlearned(u16(port)) }
+    is_move = @last_port() != port
+    if is_move and not @count_move_to(port, now, limit) { return false }
+    waited = now - if is_move { @heard_at } else { @arrived_at }
+    is_learned = may_learn and (port == @home or waited >= limit.settle_time)
+    @current = if is_learned { :located(u16(port)) } else { :unlearned(u16(port)) }
   }
 
   // Time alone doesn't make a port its home. If it did, a cable that echoed a quiet station's last

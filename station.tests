@@ -12,7 +12,14 @@ fn Station.offender(edit self, ports: [Port], gap: Duration, may_learn: Bool = t
 test "a station may move max_moves times in a row, and no more" {
   var station = Station(0, 0s)
   expect station.offender([1, 1, 2, 3], 1ms) is none
-  expect station.offender([4], 1ms) == 4 and station.port() == 3
+  expect station.offender([4], 1ms) == 4 and station.last_port() == 3
+}
+
+test "a station stays located where it was when another port is blamed" {
+  var station = Station(0, 0s)
+  strict = MoveLimit { ..limit, max_moves: 1 }
+  expect station.hear(1, 1s, strict, may_learn: true)
+  expect not station.hear(2, 1001ms, strict, may_learn: true) and station.port() == 1
 }
 
 test "staying put for the settle time starts the count again" {
@@ -53,7 +60,7 @@ test "arriving on a port that may not learn is one move, however long it waits t
   var station = Station(0, 0s)
   expect station.offender([1; 10], 1ms, may_learn: false) is none
   expect station.port() is none and station.moves == 1
-  expect station.offender([1], 1ms) is none
+  expect station.offender([1], 1s) is none
   expect station.port() == 1 and station.moves == 1
 }
 

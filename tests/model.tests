@@ -15,7 +15,7 @@ data Known {
   home: Int,
   moves: List<Duration>,
   is_cut_off: Bool = false,  // The port of its last frame has since been suspended, or given it up.
-  is_learned: Bool = true,   // The port of its last frame had it already, or was under its limit.
+  is_learned: Bool = true,   // The port of its last frame had it already, or learned it then.
 }
 
 fn Known.location(self) -> Int? {
@@ -61,6 +61,7 @@ fn Plain.learn(edit self, vlan: Int, address: [u8], heard: Heard) -> Bool {
   }
 
   edit known = @known[at]
+  var is_after_silence = false
   if known.is_cut_off or heard.port != known.last.port {
     if known.moves.all(move => move + @settings.settle_time <= heard.at) { known.moves.clear() }
     if heard.port != known.home and known.moves.size >= @settings.max_moves {
@@ -70,9 +71,12 @@ fn Plain.learn(edit self, vlan: Int, address: [u8], heard: Heard) -> Bool {
 
     known.moves.push(heard.at)
     known.first = heard
+    is_after_silence = known.last.at + @settings.settle_time <= heard.at
   }
 
-  known.is_learned = known.location() == heard.port or not is_at_limit
+  has_stayed = known.first.at + @settings.settle_time <= heard.at
+  is_believed = heard.port == known.home or is_after_silence or has_stayed
+  known.is_learned = known.location() == heard.port or is_believed and not is_at_limit
   known.last = heard
   known.is_cut_off = false
   if known.is_learned and known.first.at + @settings.max_age <= heard.at { known.home = heard.port }

@@ -1,19 +1,21 @@
 // Runs networks that have loops, over cables that take time, so that stations can send while
 // earlier frames are still circling.
 
-import netswitch { Address, Outcome, Switch, access, broadcast, frame }
+import netswitch { Address, Outcome, Settings, Switch, access, broadcast, frame }
 import random
 import ./network { Arrival, Host, Network, Socket, address_of, random_network }
 
 // A frame that's on a cable, and where and when it comes out.
 data InFlight { at: Duration, socket: Socket, bytes: List<u8> }
 
+data Heard { at: Duration, socket: Socket, from: Address }
 data Bounce { at: Duration, socket: Socket }
 
 data Run {
   network: Network,
   delays: Map<Socket, Duration> = Map(),  // Of the cable from each socket, if that isn't 1 ms.
   in_flight: List<InFlight> = [],         // In the order of arrival, and then of sending.
+  heard: List<Heard> = [],
   arrivals: List<Arrival> = [],
   bounces: List<Bounce> = [],
 }
@@ -24,6 +26,8 @@ fn Run.handle(edit self, socket: Socket, bytes: [u8], now: Duration) -> Outcome 
     sent.push((Socket { ..socket, port }, outgoing.bytes()))
   })
 
+  from = netswitch.parse(bytes)?.source() else panic("hosts send whole frames")
+  @heard.push(Heard { at: now, socket, from })
   if outcome == :bounced { @bounces.push(Bounce { at: now, socket }) }
   for (exit, outgoing) in sent {
     if @network.cables.get(exit) is some(far_end) {
@@ -76,26 +80,43 @@ fn the_loop() -> Run {
   }
 }
 
-test "replies that go into a loop get the loop cut, and not their sender's port" {
-  var run = the_loop()
-  _ = run.send(ann, address_of(bob), 0s)
-  for now in [1500us, 2000ms, 2100ms, 2200ms, 2300ms] { _ = run.send(bob, address_of(ann), now) }
-  run.advance_to(3s)
-  expect run.bounces.map(each => each.socket.port >= 2) == [true]
-  expect run.in_flight == []
-}
-
 // How many copies of one frame have come out at a host.
 fn Run.copies_at(self, host: Int, bytes: [u8]) -> Int {
   @arrivals.count(each => each.host == host and each.bytes == bytes)
 }
 
+test "replies that go into a loop get the loop cut, and not their sender's port" {
+  var run = the_loop()
+  _ = run.send(ann, address_of(bob), 0s)
+  expect run.send(bob, address_of(ann), 1500us) == :flooded
+  run.advance_to(5500us)
+  expect run.in_flight == []
+
+  later = [2000ms, 2100ms, 2200ms, 2300ms]
+  for now in later { expect run.send(bob, address_of(ann), now) == :flooded }
+  run.advance_to(10m)
+  for now in later {
+    expect run.copies_at(ann, message(bob, address_of(ann), now)) == 1
+  }
+
+  expect run.bounces == [Bounce { at: 4500us, socket: on_port(2) }]
+  expect run.in_flight == []
+}
+
 test "a station can be reached after its broadcast's storm has been stopped" {
   var run = the_loop()
   _ = run.send(ann, broadcast, 0s)
-  _ = run.send(bob, address_of(ann), 2s)
-  run.advance_to(3s)
+  run.advance_to(1s)
+  expect run.bounces == [Bounce { at: 3ms, socket: on_port(2) }]
+  expect run.network.switches[0].locate(10, address_of(ann)) is none
+  expect run.network.switches[0].station_count() == 1
+
+  // It's flooded to port 3 too, whose cable comes out at port 2.
+  expect run.send(bob, address_of(ann), 2s) == :flooded
+  expect run.in_flight.map(each => each.socket) == [on_port(2)]
+  expect run.send(ann, address_of(bob), 3s) == :forwarded(1)
   expect run.copies_at(ann, message(bob, address_of(ann), 2s)) == 1
+  expect run.network.switches[0].locate(10, address_of(ann)) == 0
 }
 
 // A random network with loops, whose cables take from 0.1 to 5 ms.
@@ -139,16 +160,40 @@ test "whatever stations send in a network with loops, only cables get suspended"
   for bounce in run.bounces { expect run.network.cables.has(bounce.socket) }
 }
 
-// Suspensions may split the network, but they can't come between the stations of one switch.
-test "stations on one switch reach each other, during a storm and after it" (seed: u32) {
-  var rng = random.new(seed)
+// Whether one of a host's frames has come round to its switch a settle time after it sent its last.
+// That's just how it would look if the host had moved.
+fn Run.has_late_echo(self, host: Int) -> Bool {
+  own = @network.hosts[host].socket
+  heard = @heard.filter(each => each.socket.switch == own.switch and each.from == address_of(host))
+  sent = heard.last_where(each => each.socket == own) else return false
+  heard.any(each => each.at - sent.at >= Settings {}.settle_time)
+}
+
+// Returns how many frames were left unchecked, because their station had had a late echo.
+fn expect_neighbors_to_meet(seed: u32) -> Int {
+  var rng = random.new(seed), unchecked = 0
   var run = random_run(edit rng)
+  hosts = copy run.network.hosts
   for talk in random_talk(edit rng, run.network) {
     _ = run.send(talk.from, talk.address(), talk.at)
     to = talk.to else continue
-    hosts = run.network.hosts
-    if hosts[talk.from].socket.switch == hosts[to].socket.switch {
+    if hosts[talk.from].socket.switch != hosts[to].socket.switch { continue }
+    if run.has_late_echo(to) {
+      unchecked += 1
+    } else {
       expect run.copies_at(to, message(talk.from, talk.address(), talk.at)) == 1
     }
   }
+
+  unchecked
+}
+
+// Suspensions may split the network, but they can't come between the stations of one switch.
+test "stations on one switch reach each other, during a storm and after it" (seed: u32) {
+  _ = expect_neighbors_to_meet(seed)
+}
+
+test "a late echo is rare, though a frame can circle one way through several switches" {
+  expect List.filled_by(200, seed => expect_neighbors_to_meet(u32(seed))).sum() == 0
+  expect expect_neighbors_to_meet(2_867_272_470) > 0
 }
