@@ -971,3 +971,15 @@ test "a station whose location is unknown after a hurried move is forgotten with
   switch.hear(bob, 2)
   expect switch.locate(10, bob) == 2
 }
+
+test "two limited ports can't fill the table by passing addresses between them" {
+  var switch = plain_switch()
+  for port in [1, 2] { switch.set_station_limit(port, 1) }
+  for n in 0..2000 {
+    for port in [1, 2] { switch.hear(0x06_00_00_00_00_00 + u64(n), port) }
+  }
+
+  expect switch.station_count() == 2 and switch.counts() == [0, 1, 1, 0]
+  switch.hear(ann, 0)
+  expect switch.locate(10, ann) == 0
+}
