@@ -6,11 +6,6 @@
   alone. Nothing bounces, and after the settle time the sender is located in the loop, so frames for
   it are lost until it sends again. About 1 in 1,000 of the tests' random networks with loops does
   this. The switch can't tell it from a station that has moved, so it's left as the ticket has it.
-- What should become of a station in the table that's heard on another port, which is at its limit?
-  The ticket only says that it isn't learned there. Leaving it where it was would break rule 3, and
-  forgetting it would break rule 5. So its location becomes unknown, and it keeps its place. The
-  price is that two limited ports of one network can still fill the table together: one learns each
-  address, and the other takes it off the first one's count.
 
 ## Rules that must always hold
 1. A frame never leaves by the port that it entered.
@@ -32,7 +27,8 @@
     membership may allocate.
 12. However many addresses it makes up, a port that's at or over its limit adds no station to the
     table.
-13. A port's count is always the number of stations that are located on it, in all of its networks.
+13. A port's count is always the number of stations that are located or at home on it, each once, in
+    all of its networks. It never rises while the port is at or over its limit.
 14. A switch that's never given a limit answers as if there were no such thing as limits.
 
 ## Other rules
@@ -109,8 +105,8 @@
     and nor does being learned there once there's room.
   - The port only becomes its home once it has learned it, but the maximum age runs from its arrival.
 - A trunk's networks share its limit, so one of them can use it all up.
-- Room on a port comes free as soon as a station stops being located there. Whoever sends next gets
-  it.
+- Room on a port comes free as soon as a station is neither located nor at home there, so one that
+  moves away keeps it until it has a new home or is forgotten. Whoever sends next gets it.
 - Setting a limit forgets nobody, and reserves no places in the table. A port keeps its limit through
   every other change and through suspensions, and can be given one while it's down.
 - Limits and counts mustn't make frames much slower, however large the table is.

@@ -1,5 +1,5 @@
-// How many stations are located on each port. It's told of every change, so that a count never
-// needs a search of the table.
+// How many stations are located or at home on each port. It's told of every change, so that a count
+// never needs a search of the table.
 
 import ./fixed_map { Id }
 import ./segments { Port }
@@ -7,105 +7,124 @@ import ./segments { Port }
 // A station's id is a network's 12 bits and an address's 48, which is why no count can overflow.
 const id_count = 1 << 60
 
-pub type Census { counts: List<Int>, locations: ProofOnly<SpecMap<Id, Port>> }
-  claim are_counts_of(@counts, @locations)
+// The ports that count a station. Most often they're the same one, which counts it once.
+pub data Ties { home: Port, location: Port? }
 
-spec fn are_counts_of(counts: [Int], locations: SpecMap<Id, Port>) -> Bool {
-  opaque
-
-  (every id, port in locations { id < id_count and port < counts.size })
-    and every port, count in counts { count == number_on(locations, port) }
+pub spec fn is_tied(ties: Ties?, port: Int) -> Bool {
+  ties is some(each) and (each.home == port or each.location is some(at) and at == port)
 }
 
-spec fn number_on(locations: SpecMap<Id, Port>, port: Int) -> Int {
+pub spec fn Ties.are_within(self, port_count: Int) -> Bool {
+  @home < port_count and if @location is some(port) { port < port_count }
+}
+
+pub type Census { counts: List<Int>, stations: ProofOnly<SpecMap<Id, Ties>> }
+  claim are_counts_of(@counts, @stations)
+
+spec fn are_counts_of(counts: [Int], stations: SpecMap<Id, Ties>) -> Bool {
+  opaque
+
+  (every id, ties in stations { id < id_count and ties.are_within(counts.size) })
+    and every port, count in counts { count == number_on(stations, port) }
+}
+
+spec fn number_on(stations: SpecMap<Id, Ties>, port: Int) -> Int {
   opaque
 
   claim result >= 0
 
-  locations.entry_list().count(each => each.value == port)
+  stations.entry_list().count(each => is_tied(each.value, port))
 }
 
 pub spec fn Census.port_count(self) -> Int { @counts.size }
 
-// The port that a station is counted for.
-pub spec fn Census.port_of(self, id: Id) -> Port? {
+// The ports that a station is counted for.
+pub spec fn Census.ties_of(self, id: Id) -> Ties? {
   opaque
 
-  claim if result is some(port) { port < @port_count() }
+  claim if result is some(ties) { ties.are_within(@port_count()) }
 
-  @locations.get(id)
+  @stations.get(id)
 }
 
-// The number of stations whose `port_of` is this port.
-pub spec fn Census.located_on(self, port: Port) -> Int { number_on(@locations, port) }
+// The number of stations whose `ties_of` has this port.
+pub spec fn Census.tied_to(self, port: Port) -> Int { number_on(@stations, port) }
 
 pub fn Census.new(port_count: Size) -> Census {
   claim result.port_count() == port_count
-  claim every id: Id { result.port_of(id) is none }
+  claim every id: Id { result.ties_of(id) is none }
 
-  Census { counts: List.filled(port_count, 0), locations: proof_only(SpecMap<Id, Port>()) }
+  Census { counts: List.filled(port_count, 0), stations: proof_only(SpecMap<Id, Ties>()) }
 }
 
 pub inline fn Census.count_on(self, port: Port) -> Int {
   require port < @counts.size
   claim never panics
-  claim result == @located_on(port)
+  claim result == @tied_to(port)
 
   @counts[port]
 }
 
-// A station's port is none while its location is unknown, or it isn't in the table.
-pub inline fn Census.move(edit self, id: Id, from: Port?, to: Port?) {
-  proved require @port_of(id) == from
-  proved require if to is some(port) { port < @port_count() and (from == to or id < id_count) }
+// A station's ties are none while it isn't in the table.
+pub inline fn Census.move(edit self, id: Id, from: Ties?, to: Ties?) {
+  proved require @ties_of(id) == from
+  proved require if to is some(ties) {
+    ties.are_within(@port_count()) and (from == to or id < id_count)
+  }
+
   claim never panics
   claim @port_count() == (old self).port_count()
-  claim if to is some(port) {
-    @located_on(port) == (old self).located_on(port) + Int(from != to)
+  claim every port: Port {
+    @tied_to(port) == (old self).tied_to(port) - Int(is_tied(from, port)) + Int(is_tied(to, port))
   }
 
   claim every other: Id {
-    @port_of(other) == if other == id { to } else { (old self).port_of(other) }
+    @ties_of(other) == if other == id { to } else { (old self).ties_of(other) }
   }
 
   if from == to { return }
-  if from is some(port) { @remove(id, port) }
-  if to is some(port) { @add(id, port) }
+  if from is some(ties) { @remove(id, ties) }
+  if to is some(ties) { @add(id, ties) }
 }
 
-fn Census.add(edit self, id: Id, port: Port) {
-  proved require @port_of(id) is none and port < @port_count() and id < id_count
+fn Census.add(edit self, id: Id, ties: Ties) {
+  proved require @ties_of(id) is none and ties.are_within(@port_count()) and id < id_count
   claim never panics
   claim @port_count() == (old self).port_count()
-  claim @located_on(port) == (old self).located_on(port) + 1
-  claim every other: Id {
-    @port_of(other) == if other == id { some(port) } else { (old self).port_of(other) }
-  }
-
-  proof counts_fit(@locations, port)
-  @counts[port] += 1
-  @locations = proof_only(@locations.with_entry(id, port))
-}
-
-fn Census.remove(edit self, id: Id, port: Port) {
-  proved require @port_of(id) == port
-  claim never panics
-  claim @port_count() == (old self).port_count()
-  claim every other: Port {
-    other == port or @located_on(other) == (old self).located_on(other)
+  claim every port: Port {
+    @tied_to(port) == (old self).tied_to(port) + Int(is_tied(ties, port))
   }
 
   claim every other: Id {
-    @port_of(other) == if other == id { none } else { (old self).port_of(other) }
+    @ties_of(other) == if other == id { some(ties) } else { (old self).ties_of(other) }
   }
 
-  @counts[port] -= 1
-  @locations = proof_only(@locations.without(id))
+  proof counts_fit(@stations)
+  @counts[ties.home] += 1
+  if ties.location is some(port) and port != ties.home { @counts[port] += 1 }
+  @stations = proof_only(@stations.with_entry(id, ties))
 }
 
-proof fn counts_fit(locations: SpecMap<Id, Port>, port: Port) {
-  require every id, _ in locations { id < id_count }
-  claim number_on(locations, port) <= id_count
+fn Census.remove(edit self, id: Id, ties: Ties) {
+  proved require @ties_of(id) == ties
+  claim never panics
+  claim @port_count() == (old self).port_count()
+  claim every port: Port {
+    @tied_to(port) == (old self).tied_to(port) - Int(is_tied(ties, port))
+  }
 
-  pigeonhole_in_range(locations.keys(), id => Int(id), 0, id_count)
+  claim every other: Id {
+    @ties_of(other) == if other == id { none } else { (old self).ties_of(other) }
+  }
+
+  @counts[ties.home] -= 1
+  if ties.location is some(port) and port != ties.home { @counts[port] -= 1 }
+  @stations = proof_only(@stations.without(id))
+}
+
+proof fn counts_fit(stations: SpecMap<Id, Ties>) {
+  require every id, _ in stations { id < id_count }
+  claim every port: Port { number_on(stations, port) <= id_count }
+
+  pigeonhole_in_range(stations.keys(), id => Int(id), 0, id_count)
 }

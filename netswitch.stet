@@ -38,7 +38,7 @@ pub fn trunk(take vlans: List<Vlan>, native: Vlan? = none) -> Membership {
 
 pub type Period = Duration where it > 0s
 
-// A port stops learning once this many stations are located on it.
+// A port stops learning once this many stations are located or at home on it.
 pub type StationLimit = Int where it >= 0
 
 pub data Settings {
@@ -155,12 +155,12 @@ pub fn Switch.station_count(self) -> Size {
   @stations.count()
 }
 
-// How many stations are located on a port, in all of its networks together.
+// How many stations are located or at home on a port, in all of its networks together.
 pub inline fn Switch.station_count_on(self, port: Port) -> Int {
   require port < @port_count()
   claim never allocates
   claim never panics
-  claim result == @located_on(port) and result >= 0
+  claim result == @tied_to(port) and result >= 0
 
   @stations.count_on(port)
 }
@@ -514,7 +514,7 @@ pub inline fn Switch.receive<E>(
       before = (old self).recall(vlan, address, now)
       if @recall(vlan, address, now) is some(after)
           and (before is none or before?.port() != port and after.port() == port) {
-        after.port() == port and if @limit_of(port) is some(most) { @located_on(port) <= most }
+        after.port() == port and if @limit_of(port) is some(most) { @tied_to(port) <= most }
       }
     }
   }

@@ -734,17 +734,17 @@ test "a port's count covers all of its networks, and follows moves, flushes and 
   var switch = with_three_stations()
   expect switch.counts() == [1, 0, 0, 0, 2]
   switch.hear_at(sam, 0, 1s)
-  expect switch.counts() == [2, 0, 0, 0, 1]
+  expect switch.counts() == [2, 0, 0, 0, 2]
   switch.flush(20)
-  expect switch.counts() == [2, 0, 0, 0, 0]
+  expect switch.counts() == [2, 0, 0, 0, 1]
   switch.advance_to(301s)
   expect switch.counts() == [0, 0, 0, 0, 0]
 }
 
-test "a station whose location is unknown counts for no port" {
+test "a station whose location is unknown counts for its home alone" {
   var switch = after_bob_strays()
   switch.take_down(2)
-  expect switch.station_count() == 1 and switch.counts() == [0, 0, 0, 0, 0]
+  expect switch.station_count() == 1 and switch.counts() == [0, 1, 0, 0, 0]
   switch.hear(bob, 1)
   expect switch.counts() == [0, 1, 0, 0, 0]
 }
@@ -802,8 +802,11 @@ test "a limit below a port's count forgets nobody, and can be taken away or rais
   for station in [bob, cat, dan] { expect switch.locate(10, station) == 1 }
   expect switch.station_count_on(1) == 3
 
-  switch.advance_to(1s)
-  for station in [bob, cat] { switch.hear(station, 2) }
+  for now in [1s, 200s, 301s] {
+    for station in [bob, cat] { switch.hear_at(station, 2, now) }
+    switch.hear(dan, 1)
+  }
+
   expect switch.counts() == [0, 1, 2, 0, 0]
   switch.hear(eve, 1)
   expect switch.locate(10, eve) is none
@@ -874,17 +877,20 @@ fn after_ann_moves_to_a_full_port() -> Switch {
 test "frames for a station that moves to a port at its limit are flooded, and so reach it" {
   var switch = after_ann_moves_to_a_full_port()
   expect switch.locate(10, ann) is none
-  expect switch.counts() == [0, 1, 0, 0, 0] and switch.station_count() == 2
+  expect switch.counts() == [1, 1, 0, 0, 0] and switch.station_count() == 2
   expect switch.handle(2, frame(ann, cat, "hi")).ports() == [0, 1, 4]
 }
 
 test "a busy station on a port at its limit isn't bouncing, and is learned once there's room" {
   var switch = after_ann_moves_to_a_full_port()
   for _ in 0..20 { switch.hear(ann, 1) }
-  switch.hear_at(bob, 2, 2s)
+  switch.hear_at(ann, 1, 200s)
+
+  // Bob ages out.
+  switch.advance_to(5m)
   expect switch.locate(10, ann) is none
   switch.hear(ann, 1)
-  expect switch.locate(10, ann) == 1 and switch.counts() == [0, 1, 1, 0, 0]
+  expect switch.locate(10, ann) == 1 and switch.counts() == [1, 1, 0, 0, 0]
 }
 
 test "a station that wasn't learned keeps its place until it's silent or its home gives it up" {
@@ -923,12 +929,14 @@ fn after_bob_is_replugged(last_second: Int) -> Switch {
 
 test "a re-plugged station keeps its old home for the maximum age" {
   var switch = after_bob_is_replugged(last_second: 300)
+  expect switch.counts() == [0, 1, 1, 0]
   switch.take_turns(bob, 10, [1, 2], from: 300_100ms, count: 6)
   expect switch.is_suspended(2) and not switch.is_suspended(1)
 }
 
 test "a re-plugged station's new port is its home after the maximum age" {
   var switch = after_bob_is_replugged(last_second: 301)
+  expect switch.counts() == [0, 0, 1, 0]
   switch.take_turns(bob, 10, [1, 2], from: 301_100ms, count: 7)
   expect switch.is_suspended(1) and not switch.is_suspended(2)
 }
@@ -938,11 +946,11 @@ test "a station that moves after a settle time of silence is located at once" {
   switch.hear(bob, 1)
   for now in [1s, 1001ms] {
     switch.hear_at(bob, 2, now)
-    expect switch.locate(10, bob) == 2
+    expect switch.locate(10, bob) == 2 and switch.counts() == [0, 1, 1, 0]
   }
 
   switch.hear_at(bob, 1, 1002ms)
-  expect switch.locate(10, bob) == 1
+  expect switch.locate(10, bob) == 1 and switch.counts() == [0, 1, 0, 0]
 }
 
 test "a station that moves in a hurry is unknown until a frame a settle time after it came" {
@@ -950,11 +958,11 @@ test "a station that moves in a hurry is unknown until a frame a settle time aft
   for now in [0s, 10s] { switch.hear_at(bob, 1, now) }
   for now in [10_999ms, 11_998ms] {
     switch.hear_at(bob, 2, now)
-    expect switch.locate(10, bob) is none
+    expect switch.locate(10, bob) is none and switch.counts() == [0, 1, 0, 0]
   }
 
   switch.hear_at(bob, 2, 11_999ms)
-  expect switch.locate(10, bob) == 2
+  expect switch.locate(10, bob) == 2 and switch.counts() == [0, 1, 1, 0]
 }
 
 test "a station that moves in a hurry and sends to itself isn't flooded to" {
@@ -982,4 +990,25 @@ test "two limited ports can't fill the table by passing addresses between them" 
   expect switch.station_count() == 2 and switch.counts() == [0, 1, 1, 0]
   switch.hear(ann, 0)
   expect switch.locate(10, ann) == 0
+}
+
+test "a station that moves away keeps its room, until its home gives it up" {
+  var switch = plain_switch()
+  switch.set_station_limit(1, 1)
+  switch.hear(bob, 1)
+  switch.hear_at(bob, 2, 1s)
+  switch.hear_at(cat, 1, 2s)
+  expect switch.locate(10, cat) is none
+  switch.flush_port(1)
+  expect switch.locate(10, bob) == 2 and switch.counts() == [0, 0, 1, 0]
+  switch.hear_at(cat, 1, 3s)
+  expect switch.locate(10, cat) == 1
+}
+
+test "a suspended port still counts a station that's at home there and was last heard elsewhere" {
+  var switch = plain_switch()
+  switch.hear(bob, 1)
+  switch.hear_at(bob, 2, 1s)
+  switch.bounce_ann()
+  expect switch.is_suspended(1) and switch.counts() == [1, 1, 1, 0]
 }

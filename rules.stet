@@ -63,11 +63,11 @@ pub spec fn Switch.limit_of(self, port: Port) -> StationLimit? {
   if port < @station_limits.size { @station_limits[port] } else { none }
 }
 
-// The number of stations that are located on a port.
-pub spec fn Switch.located_on(self, port: Port) -> Int { @stations.located_on(port) }
+// The number of stations that are located or at home on a port.
+pub spec fn Switch.tied_to(self, port: Port) -> Int { @stations.tied_to(port) }
 
 pub spec fn Switch.has_reached_limit(self, port: Port) -> Bool {
-  @limit_of(port) is some(limit) and @located_on(port) >= limit
+  @limit_of(port) is some(limit) and @tied_to(port) >= limit
 }
 
 // Why a frame is turned away before the switch learns from it.

@@ -1,5 +1,6 @@
 // What the switch knows about one station, and the rule that tells moving from bouncing.
 
+import ./census { Ties }
 import ./segments { Port }
 
 pub data MoveLimit { max_moves: u16, settle_time: Duration, max_age: Duration }
@@ -19,11 +20,14 @@ pub type Station {
   current: Whereabouts,
 }
 
-// `port` for a `proved require`. An importer can't take it that ordinary code returns, so a call of
+// `ties` for a `proved require`. An importer can't take it that ordinary code returns, so a call of
 // that there would stop one that has `must not panic` from releasing.
-pub spec fn Station.location(self) -> Port? {
-  if @current is :located(port) { Port(port) } else { none }
+pub spec fn Station.home_and_location(self) -> Ties {
+  Ties { home: Port(@home), location: if @current is :located(port) { Port(port) } else { none } }
 }
+
+// Whether it's located or at home on a port.
+pub spec fn Station.is_tied_to(self, port: Port) -> Bool { @port() == port or @home == port }
 
 // The moves that count against it at this time.
 pub spec fn Station.recent_moves(self, now: Duration, limit: MoveLimit) -> Int {
@@ -60,9 +64,14 @@ pub fn Station.new(port: Port, now: Duration) -> Station {
 
 // Where it's located, which is where frames for it go.
 pub fn Station.port(self) -> Port? {
-  claim result == @location()
-
   if @current is :located(port) { Port(port) } else { none }
+}
+
+// The ports that count it.
+pub fn Station.ties(self) -> Ties {
+  claim result == @home_and_location()
+
+  Ties { home: Port(@home), location: @port() }
 }
 
 // Where it was last heard, whether or not it was learned there.

@@ -1,7 +1,7 @@
 // Where each station was last heard. The same address in two networks is two stations.
 
 import ./agenda { Agenda, Reminder, canceled }
-import ./census { Census }
+import ./census { Census, is_tied }
 import ./fixed_map { FixedMap, Id }
 import ./frames { Address, Vlan }
 import ./segments { Port }
@@ -25,11 +25,13 @@ pub type Stations {
   claim is_census_of(@census, @entries)
   claim every method { @port_count() == (old self).port_count() }
 
-// Whether each station is counted for just the port where it's located.
+// Whether each station is counted for just the ports where it's located or at home.
 spec fn is_census_of(census: Census, entries: FixedMap<Station>) -> Bool {
   opaque
 
-  every id: Id { census.port_of(id) == entries.value_of(id)?.location() }
+  every id: Id {
+    census.ties_of(id) == entries.value_of(id)?.home_and_location()
+  }
 }
 
 // Whether each station has one reminder, which isn't later than when it was last heard.
@@ -52,8 +54,8 @@ pub spec fn Stations.capacity(self) -> Int { @entries.capacity }
 
 pub spec fn Stations.port_count(self) -> Int { @census.port_count() }
 
-// The number of stations in the table that are located on a port. See `is_census_of`.
-pub spec fn Stations.located_on(self, port: Port) -> Int { @census.located_on(port) }
+// The number of stations in the table that are located or at home on a port. See `is_census_of`.
+pub spec fn Stations.tied_to(self, port: Port) -> Int { @census.tied_to(port) }
 
 fn station_id(vlan: Vlan, address: Address) -> Id {
   // Both can be read back from it, so no two stations share an entry.
@@ -89,7 +91,7 @@ pub fn Stations.count(self) -> Size { @entries.size }
 pub inline fn Stations.count_on(self, port: Port) -> Int {
   proved require port < @port_count()
   claim never panics
-  claim result == @located_on(port)
+  claim result == @tied_to(port)
 
   @census.count_on(port)
 }
@@ -131,9 +133,13 @@ pub inline fn Stations.learn(
   claim never panics
   claim @latest == now and @capacity() == (old self).capacity()
   claim @count() == (old self).count() + Int(before is none and has_room)
-  claim @located_on(port)
-    == (old self).located_on(port)
-      + Int(before?.port() != port and @find(vlan, address)?.port() == port)
+  claim every other: Port {
+    @tied_to(other)
+      == (old self).tied_to(other)
+        - Int(before?.is_tied_to(other) == true)
+        + Int(@find(vlan, address)?.is_tied_to(other) == true)
+  }
+
   claim result == not (before is some(station) and station.blames(port, now, limit))
   claim @find(vlan, address) == match before {
     some(station) => some(station.after_hearing(port, now, limit, may_learn))
@@ -150,16 +156,17 @@ pub inline fn Stations.learn(
   @latest = proof_only(now)
   id = station_id(vlan, address)
   if edit @entries.get(id) is some(known) {
-    from = known.port()
+    from = known.ties()
     if not known.hear(port, now, limit, may_learn) { return false }
-    @census.move(id, from, to: known.port())
+    @census.move(id, from, to: known.ties())
     return true
   }
 
   if may_learn and not @entries.is_full() {
-    @entries.add(id, Station(port, now))
+    station = Station(port, now)
+    @entries.add(id, station)
     @agenda.add_newest(Reminder { id, heard_at: now })
-    @census.move(id, from: none, to: port)
+    @census.move(id, from: none, to: station.ties())
   }
 
   true
@@ -217,7 +224,7 @@ pub fn Stations.flush(edit self, network: Vlan?) {
 // forgotten if that's none. Lookups take most of the time in a large table, so there's only one
 // pass of them, and none for the other networks.
 //
-// `revised` has to leave `heard_at` alone, and give no station a new location, which the proof sees
+// `revised` has to leave `heard_at` alone, and tie no station to a new port, which the proof sees
 // in each caller's closure. Saying so in a `proved require` stops an importer that has
 // `must not panic` from releasing.
 fn Stations.revise(
@@ -341,7 +348,7 @@ fn Stations.review_oldest(edit self, id: Id, cutoff: Duration) {
 }
 
 // Replaces a station with `kept`, or removes it if that's none, and keeps the census in step. The
-// station may lose its location, but can't get another.
+// station may lose a tie to a port, but can't gain one.
 fn update(
   edit entries: FixedMap<Station>,
   edit census: Census,
@@ -350,7 +357,11 @@ fn update(
   kept: Station?,
 ) {
   proved require is_census_of(census, entries) and entries.value_of(id) == known
-  proved require kept?.location() is none or kept?.location() == known.location()
+  proved require if kept?.home_and_location() is some(ties) {
+    is_tied(known.home_and_location(), ties.home)
+      and if ties.location is some(port) { is_tied(known.home_and_location(), port) }
+  }
+
   claim never panics
   claim is_census_of(census, entries) and census.port_count() == (old census).port_count()
   claim entries.size == old entries.size - Int(kept is none)
@@ -360,7 +371,7 @@ fn update(
     other == id or entries.value_of(other) == (old entries).value_of(other)
   }
 
-  census.move(id, from: known.port(), to: kept?.port())
+  census.move(id, from: known.ties(), to: kept?.ties())
   if kept is some(station) {
     edit entry = entries.get(id) else panic("the station is in the table")
     entry = station

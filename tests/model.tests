@@ -47,7 +47,9 @@ fn Plain.find(self, vlan: Int, address: [u8]) -> Int? {
   @known.find_where(each => each.vlan == vlan and each.address == address)
 }
 
-fn Plain.count_on(self, port: Int) -> Int { @known.count(each => each.location() == port) }
+fn Plain.count_on(self, port: Int) -> Int {
+  @known.count(each => each.location() == port or each.home == port)
+}
 
 // Returns false if the port is to be suspended.
 fn Plain.learn(edit self, vlan: Int, address: [u8], heard: Heard) -> Bool {
