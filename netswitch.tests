@@ -1012,3 +1012,15 @@ test "a suspended port still counts a station that's at home there and was last 
   switch.bounce_ann()
   expect switch.is_suspended(1) and switch.counts() == [1, 1, 1, 0]
 }
+
+test "a forged frame doesn't keep a station off its home, even if that's over its limit" {
+  var switch = plain_switch()
+  for station in [bob, cat, dan] { switch.hear(station, 1) }
+  switch.set_station_limit(1, 1)
+  switch.set_station_limit(2, 0)
+  switch.hear_at(bob, 2, 1s)
+  expect switch.locate(10, bob) is none and switch.counts() == [0, 3, 0, 0]
+  switch.hear_at(bob, 1, 2s)
+  expect switch.locate(10, bob) == 1 and switch.counts() == [0, 3, 0, 0]
+  expect switch.handle(0, frame(bob, ann, "hi")).outcome == :forwarded(1)
+}
