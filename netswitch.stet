@@ -519,6 +519,17 @@ pub inline fn Switch.receive<E>(
     }
   }
 
+  // Nothing that other ports have sent, and no limit, can keep a station from being found at home.
+  claim every vlan: Vlan {
+    every address: Address {
+      if (old self).is_from(port, bytes, now, vlan, address)
+          and (old self).recall(vlan, address, now) is some(before)
+          and before.home == port {
+        not bounces and @recall(vlan, address, now)?.port() == port
+      }
+    }
+  }
+
   // The bounce rule sees each of a station's frames, with the switch's settings.
   claim every vlan: Vlan {
     every address: Address {
