@@ -96,8 +96,9 @@
   suspension.
 - Changing one port mustn't cost as much as making a switch with many ports again. It may visit
   every station.
-- A port that's at or over its limit hears the stations that are located on it as usual. It passes
-  on any other sender's frames, but doesn't learn that sender, even one that's at home there.
+- A frame that's accepted on a station's home locates it there at once, whatever that port's limit.
+- A port that's at or over its limit hears the stations that are located or at home on it as usual.
+  It passes on any other sender's frames, but doesn't learn that sender.
   - A new address stays out of the table, and so isn't watched for bouncing.
   - A station in the table loses its location, so frames for it are flooded. It keeps its place and
     its home, and doesn't age out while it's heard. A frame that it sends to itself goes nowhere.

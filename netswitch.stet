@@ -482,9 +482,9 @@ pub inline fn Switch.receive<E>(
   }
 
   // Its sender is now known to be on this port, unless it's new and the table is full, or it
-  // wasn't here and either the port has reached its limit or the frame is hurried. Then it's
-  // located nowhere. Nothing else is learned, and a station is only forgotten if it's silent or its
-  // port has been suspended in its own network.
+  // wasn't located or at home here and either the port has reached its limit or the frame is
+  // hurried. Then it's located nowhere. Nothing else is learned, and a station is only forgotten if
+  // it's silent or its port has been suspended in its own network.
   claim every vlan: Vlan {
     every address: Address {
       before = (old self).recall(vlan, address, now)
@@ -499,7 +499,7 @@ pub inline fn Switch.receive<E>(
           and known.heard_at == now
           and (known.port() == port
             or known.port() is none
-              and before?.port() != port
+              and before?.is_tied_to(port) == false
               and (@has_reached_limit(port) or is_hurried))
       } else {
         before is none and (@is_full() or @has_reached_limit(port))
@@ -513,7 +513,7 @@ pub inline fn Switch.receive<E>(
     every address: Address {
       before = (old self).recall(vlan, address, now)
       if @recall(vlan, address, now) is some(after)
-          and (before is none or before?.port() != port and after.port() == port) {
+          and (before is none or before?.is_tied_to(port) == false and after.is_tied_to(port)) {
         after.port() == port and if @limit_of(port) is some(most) { @tied_to(port) <= most }
       }
     }

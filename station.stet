@@ -102,11 +102,11 @@ pub inline fn Station.hear(
     @current == old @current and @heard_at == old @heard_at
   }
 
-  // It's located there if it already was, or if the port may learn and the frame isn't hurried.
-  // Otherwise it's located nowhere.
+  // It's located there if it already was, if that's its home, or if the port may learn and the
+  // frame isn't hurried. Otherwise it's located nowhere.
   claim if result {
     is_learned = may_learn and not (old self).is_hurried(port, now, limit)
-    @port() == if is_learned or (old self).port() == port { some(port) } else { none }
+    @port() == if is_learned or (old self).is_tied_to(port) { some(port) } else { none }
   }
 
   // A port is never blamed for a station that's on it, or that's at home there.
@@ -137,7 +137,7 @@ pub inline fn Station.hear(
     is_move = @last_port() != port
     if is_move and not @count_move_to(port, now, limit) { return false }
     waited = now - if is_move { @heard_at } else { @arrived_at }
-    is_learned = may_learn and (port == @home or waited >= limit.settle_time)
+    is_learned = port == @home or may_learn and waited >= limit.settle_time
     @current = if is_learned { :located(u16(port)) } else { :unlearned(u16(port)) }
   }
 

@@ -115,7 +115,7 @@ pub inline fn Stations.route(self, vlan: Vlan, to: Address, from: Address) -> Po
 
 // Records that a station was heard on a port. A full table takes no new stations, so that a stream
 // of made-up addresses can't push out real ones, but it still follows those that move.
-// Unless `may_learn` is true, the port gains no station, whether new or moved.
+// Unless `may_learn` is true, the port gains no station that it doesn't already count.
 // Returns false if the address is bouncing, and this port is the offender.
 pub inline fn Stations.learn(
   edit self,

@@ -77,8 +77,8 @@ fn Plain.learn(edit self, vlan: Int, address: [u8], heard: Heard) -> Bool {
   }
 
   has_stayed = known.first.at + @settings.settle_time <= heard.at
-  is_believed = heard.port == known.home or is_after_silence or has_stayed
-  known.is_learned = known.location() == heard.port or is_believed and not is_at_limit
+  is_counted = heard.port == known.home or known.location() == heard.port
+  known.is_learned = is_counted or (is_after_silence or has_stayed) and not is_at_limit
   known.last = heard
   known.is_cut_off = false
   if known.is_learned and known.first.at + @settings.max_age <= heard.at { known.home = heard.port }
