@@ -116,6 +116,12 @@ pub type Switch {
   claim every pub method {
     @settings == old @settings and @ports().size == (old self).ports().size
   }
+  // A port's count never rises while it's at or over its limit.
+  claim every pub method {
+    every port: Port {
+      if (old self).has_reached_limit(port) { @tied_to(port) <= (old self).tied_to(port) }
+    }
+  }
   claim every pub method except [set_membership] { @ports() == (old self).ports() }
   claim every pub method except [take_down, bring_up] { @down == old @down }
   claim every pub method except [set_station_limit] { @station_limits == old @station_limits }
@@ -275,6 +281,8 @@ fn Switch.suspend(edit self, port: Port, vlan: Vlan) {
     }
   }
 
+  claim every other: Port { @tied_to(other) <= (old self).tied_to(other) }
+
   @suspensions[port].set(vlan, @now)
   @latest_starts[port] = @suspensions[port].latest_start()
   @stations.forget_port(vlan, port)
@@ -428,6 +436,8 @@ pub inline fn Switch.advance_to(edit self, now: Duration) {
       @stations.find(vlan, address) == (old self).recall(vlan, address, now)
     }
   }
+
+  claim every port: Port { @tied_to(port) <= (old self).tied_to(port) }
 
   @now = now
   @stations.forget_silent(now - @settings.max_age)

@@ -138,34 +138,36 @@ pub fn receive_into(
   })
 }
 
-// An intruder and a station on its own port take turns to use the station's address, each within
-// the settle time of the other. Returns the first port that's blamed. `may_learn` says whether
-// each turn's port is under its limit.
+// A station's address is heard on each of `ports` in turn. Every frame is a move, within the settle
+// time of the one before. Returns the first port that's blamed. `may_learn` says whether each
+// turn's port is under its limit.
 pub fn fight(
   edit station: Station,
-  intruder: Port,
+  ports: [Port],
   gaps: [Duration],
   limit: MoveLimit,
   may_learn: [Bool],
 ) -> Port? {
-  proved require station.port() == Port(station.home) and station.port() != intruder
-  require gaps.all(gap => 0s <= gap < limit.settle_time), may_learn.size == gaps.size
-  require limit.max_age > 0s
+  proved require every turn, port in ports {
+    if turn == 0 { station.last_port() != port } else { ports[turn - 1] != port }
+  }
 
-  // The station's own port is never blamed, and the intruder's soon is.
-  claim result is none or result == intruder
-  claim if gaps.size >= Int(limit.max_moves) + 2 { result == intruder }
+  require gaps.all(gap => 0s <= gap < limit.settle_time)
+  require gaps.size == ports.size, may_learn.size == ports.size, limit.max_age > 0s
 
-  own = station.port() else panic("it starts on its own port")
-  for turn, gap in gaps {
-    invariant Port(station.home) == own
-      and station.last_port() == if turn % 2 == 0 { own } else { intruder }
+  // Its home is never blamed, and another of those ports soon is.
+  claim if result is some(blamed) { blamed != (old station).home and ports.has(blamed) }
+  claim if ports.size >= Int(limit.max_moves) + 2 { result is not none }
+
+  for turn, port in ports {
+    invariant station.home == (old station).home
+    invariant station.last_port()
+      == if turn == 0 { (old station).last_port() } else { some(ports[turn - 1]) }
     invariant turn == 0
       or station.moves >= min(turn, 0xffff) and station.arrived_at == station.heard_at
-    invariant turn <= Int(limit.max_moves) + Int(turn % 2 == 0)
+    invariant turn <= Int(limit.max_moves) + Int(station.last_port() == Port(station.home))
 
-    port = if turn % 2 == 0 { intruder } else { own }
-    if not station.hear(port, station.heard_at + gap, limit, may_learn[turn]) { return port }
+    if not station.hear(port, station.heard_at + gaps[turn], limit, may_learn[turn]) { return port }
   }
 
   none

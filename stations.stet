@@ -34,6 +34,10 @@ spec fn is_census_of(census: Census, entries: FixedMap<Station>) -> Bool {
   }
 }
 
+spec fn no_count_rose(before: Census, after: Census) -> Bool {
+  every port: Port { after.tied_to(port) <= before.tied_to(port) }
+}
+
 // Whether each station has one reminder, which isn't later than when it was last heard.
 spec fn are_reminders_of(reminders: [Reminder], entries: FixedMap<Station>) -> Bool {
   reminders.size == entries.size
@@ -177,6 +181,7 @@ pub inline fn Stations.learn(
 pub fn Stations.forget_port(edit self, network: Vlan, port: Port) {
   claim never panics
   claim @latest == old @latest and @capacity() == (old self).capacity()
+  claim no_count_rose(old @census, @census)
   claim every vlan: Vlan {
     every address: Address {
       before = (old self).find(vlan, address)
@@ -196,6 +201,7 @@ pub fn Stations.forget_port(edit self, network: Vlan, port: Port) {
 pub fn Stations.give_up(edit self, port: Port, is_affected: pure fn(Int) -> Bool) {
   claim never panics
   claim @latest == old @latest and @capacity() == (old self).capacity()
+  claim no_count_rose(old @census, @census)
   claim every vlan: Vlan {
     every address: Address {
       before = (old self).find(vlan, address)
@@ -210,6 +216,7 @@ pub fn Stations.give_up(edit self, port: Port, is_affected: pure fn(Int) -> Bool
 pub fn Stations.flush(edit self, network: Vlan?) {
   claim never panics
   claim @latest == old @latest and @capacity() == (old self).capacity()
+  claim no_count_rose(old @census, @census)
   claim every vlan: Vlan {
     every address: Address {
       @find(vlan, address)
@@ -235,6 +242,7 @@ fn Stations.revise(
 ) {
   claim never panics
   claim @latest == old @latest and @capacity() == (old self).capacity()
+  claim no_count_rose(old @census, @census)
   claim every id: Id {
     before = (old @entries).value_of(id)
     @entries.value_of(id)
@@ -251,6 +259,7 @@ fn Stations.revise(
     invariant @agenda.reminders().size == listed.size
     invariant every later in at..listed.size { @agenda.reminders()[later] == listed[later] }
     invariant is_census_of(@census, @entries) and @census.port_count() == (old self).port_count()
+    invariant no_count_rose(old @census, @census)
     invariant are_reminders_or_canceled(@agenda.reminders(), @entries)
     invariant every id: Id {
       before = (old @entries).value_of(id)
@@ -295,6 +304,7 @@ pub inline fn Stations.forget_silent(edit self, cutoff: Duration) {
   claim never panics
   claim terminates
   claim @latest == old @latest and @capacity() == (old self).capacity()
+  claim no_count_rose(old @census, @census)
   claim every vlan: Vlan {
     every address: Address {
       before = (old self).find(vlan, address)
@@ -304,6 +314,7 @@ pub inline fn Stations.forget_silent(edit self, cutoff: Duration) {
 
   while @agenda.oldest() is some(reminder) and reminder.heard_at <= cutoff {
     invariant only_lost_silent(old @entries, @entries, cutoff)
+    invariant no_count_rose(old @census, @census)
     decreases @due_count(cutoff)
 
     @review_oldest(reminder.id, cutoff)
@@ -335,6 +346,7 @@ fn Stations.review_oldest(edit self, id: Id, cutoff: Duration) {
     and oldest.heard_at <= cutoff
   claim never panics
   claim @latest == old @latest and @capacity() == (old self).capacity()
+  claim no_count_rose(old @census, @census)
   claim only_lost_silent(old @entries, @entries, cutoff)
   claim @due_count(cutoff) < (old self).due_count(cutoff)
 
@@ -366,6 +378,7 @@ fn update(
   claim is_census_of(census, entries) and census.port_count() == (old census).port_count()
   claim entries.size == old entries.size - Int(kept is none)
     and entries.capacity == old entries.capacity
+  claim no_count_rose(old census, census)
   claim entries.value_of(id) == kept
   claim every other: Id {
     other == id or entries.value_of(other) == (old entries).value_of(other)
