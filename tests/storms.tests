@@ -70,10 +70,10 @@ const bob = 1
 fn on_port(port: Int) -> Socket { Socket { switch: 0, port } }
 
 // Ann is on port 0, Bob is on port 1, and ports 2 and 3 are cabled together.
-fn the_loop() -> Run {
+fn the_loop(settings: Settings = Settings {}) -> Run {
   Run {
     network: Network {
-      switches: [Switch(List.filled(4, access(10)))],
+      switches: [Switch(List.filled(4, access(10)), settings)],
       cables: Map.of_pairs([(on_port(2), on_port(3)), (on_port(3), on_port(2))]),
       hosts: [Host { socket: on_port(0), vlan: 10 }, Host { socket: on_port(1), vlan: 10 }],
     },
@@ -117,6 +117,33 @@ test "a station can be reached after its broadcast's storm has been stopped" {
   expect run.send(ann, address_of(bob), 3s) == :forwarded(1)
   expect run.copies_at(ann, message(bob, address_of(ann), 2s)) == 1
   expect run.network.switches[0].locate(10, address_of(ann)) == 0
+}
+
+test "a flush during a storm can make the loop a station's home, and get its own port suspended" {
+  var run = the_loop()
+  _ = run.send(ann, broadcast, 0s)
+  run.advance_to(500us)
+  run.network.switches[0].flush()
+  expect run.send(ann, broadcast, 3500us) == :bounced
+  run.advance_to(1s)
+  expect run.bounces
+    == [Bounce { at: 3500us, socket: on_port(0) }, Bounce { at: 6ms, socket: on_port(2) }]
+}
+
+test "a full table can make the loop a station's home" {
+  var run = the_loop(Settings { capacity: 1 })
+
+  // Bob has the only place, until just before Ann's first echo.
+  _ = run.send(bob, address_of(bob), 500us)
+  _ = run.send(ann, broadcast, 5m)
+  expect run.send(ann, broadcast, 5m + 3500us) == :bounced
+}
+
+test "a limit can make the loop a station's home" {
+  var run = the_loop()
+  run.network.switches[0].set_station_limit(0, 0)
+  _ = run.send(ann, broadcast, 0s)
+  expect run.send(ann, broadcast, 3500us) == :bounced
 }
 
 // A random network with loops, whose cables take from 0.1 to 5 ms.
