@@ -6,6 +6,8 @@
   alone. Nothing bounces, and after the settle time the sender is located in the loop, so frames for
   it are lost until it sends again. About 1 in 1,000 of the tests' random networks with loops does
   this. The switch can't tell it from a station that has moved, so it's left as the ticket has it.
+- May a change cost more than making the switch again, if it brings in thousands of new networks? A
+  rule below says not, but on 65,536 ports it does (README.md, Speed). No ticket has covered it.
 
 ## Rules that must always hold
 1. A frame never leaves by the port that it entered.
@@ -54,12 +56,10 @@
 - A frame with two tags is dropped, since stripping the first would put it in the second's network.
   Only 0x8100 marks a tag, so 0x88a8 is an ordinary EtherType.
 - A frame can be any size from its header up, and isn't padded.
-- A station's first home is the first port to learn it. Another port becomes its home once it has
-  learned it, and still hears it the maximum age after its arrival.
-- Away from its home, a frame locates a station only if it brings it there after a settle time of
-  silence, or comes at least a settle time after it arrived. Until then its location is unknown, as
-  on a port that's at its limit. A frame that's dropped without teaching anything doesn't break the
-  silence.
+- A hurried move counts as a move, and can get its port suspended. The station's further frames there
+  aren't moves. Until one locates it, it's treated as on a port that's at its limit, so it's
+  forgotten if its home gives it up.
+- A frame that teaches nothing, such as one that bounces, doesn't break a station's silence.
 - A bouncing address's home port is spared, and a port that takes it away is the offender. That
   holds even if an impostor has become the home, by using the address first, or for the maximum age
   while its owner was silent.
@@ -76,7 +76,8 @@
   alike. It may be suspended in any number of its networks, and each lasts from its own start.
 - That network's stations on the port are forgotten. One that was last heard there but has its home
   elsewhere keeps that home, and its place in the table. It counts as unknown until it's heard
-  again, and that counts as a move.
+  again, and that counts as a move. One that's at home there, but was last heard elsewhere, stays
+  as it is, and still counts for the suspended port.
 - Memory for suspensions grows only with the networks that each port carries.
 - A port is never suspended in a network that it doesn't carry. Resuming it in a network where it
   isn't suspended does nothing.
@@ -96,7 +97,6 @@
   suspension.
 - Changing one port mustn't cost as much as making a switch with many ports again. It may visit
   every station.
-- A frame that's accepted on a station's home locates it there at once, whatever that port's limit.
 - A port that's at or over its limit hears the stations that are located or at home on it as usual.
   It passes on any other sender's frames, but doesn't learn that sender.
   - A new address stays out of the table, and so isn't watched for bouncing.

@@ -40,7 +40,7 @@ switches together.
 | `receive(port, bytes, now, send)` | Calls `send` for each port that the frame leaves by. Returns `:forwarded(port)`, `:flooded`, `:dropped(reason)`, or `:bounced` if the frame got its port suspended in its network. |
 | `advance_to(now)` | Lets time pass without a frame. |
 | `locate(vlan, address)`, `station_count()` | Read the table. |
-| `station_count_on(port)` | How many stations are located on a port, in all of its networks together. |
+| `station_count_on(port)` | How many stations are located or at home on a port, each once, in all of its networks together. |
 | `set_station_limit(port, limit)`, `station_limit(port)` | Set or read a port's limit, which is 0 or more stations, or `none`. Ports start with `none`. |
 | `is_suspended(port, vlan)`, `resume(port, vlan)` | Read or end a port's suspension in one network. |
 | `is_suspended(port)`, `resume(port)` | Ask whether a port is suspended in any network, or end all of its suspensions. |
@@ -55,20 +55,30 @@ switches together.
 own buffer with `write_to`. Frames have no preamble or checksum. `now` is the time since the
 simulation began. A time that goes backward, or a port that the switch doesn't have, is a panic.
 
+A station's *home* is the port that's spared if its address bounces. It starts as the first port to
+learn the address. Another port becomes the home once it has learned the station, and still hears it
+`max_age` after it arrived. So a re-plugged station keeps its old home for `max_age`.
+
+A frame that's accepted on a station's home locates it there at once. On another port it might be an
+echo from a loop, so it only locates the station if it brings it there after `settle_time` of
+silence, or comes at least `settle_time` after it arrived. Any other is *hurried*. It leaves the
+station's location unknown, so frames for it are flooded.
+
 A change takes effect at once, as of the switch's latest time. When a port *gives up* its stations,
 those with no other port are forgotten. One that's at home elsewhere only loses its location, and
 one that's located elsewhere gets that port as its home.
 
 A port whose count is at or over its limit learns no more stations, but still passes their frames
 on. If a station in the table moves to such a port, its location becomes unknown, so frames for it
-are flooded. It keeps its place and its home, and is still watched for bouncing.
+are flooded. It keeps its place and its home, and is still watched for bouncing. A station that
+moves away keeps its room on its home until it has a new one or is forgotten.
 
 | Setting | Default | What it means |
 |-|-|-|
 | `capacity` | 1,024 | The stations that the table holds, at 144 to 272 bytes each, all taken at the start. |
-| `max_age` | 5m | A station that's silent for this long is forgotten. |
+| `max_age` | 5m | A station that's silent for this long is forgotten. One that moves keeps its old home for this long. |
 | `max_moves` | 5 | A station may move this often in a row. Then a port that takes it from its home is suspended. |
-| `settle_time` | 1s | Staying put for this long starts the count again. A port that has learned the station, and still hears it by then, becomes its home, which starts as the port where it was first heard. |
+| `settle_time` | 1s | Staying put for this long starts the count again. It's also the wait that tells a move from a hurried one. |
 | `suspension_time` | 1m | How long a port carries nothing in or out in a network, from when it's suspended there. |
 
 Room for suspensions is taken when a port is given its membership: about 64 bytes for each port, and
@@ -81,14 +91,21 @@ suspensions end.
 
 ## Limits
 - The home port is spared, even if an impostor has become the home.
+- A flush, a full table or a limit can make the wrong port a station's first home, and so get its
+  real port suspended. That happens if the first frame that's learned is an echo or an impostor's.
+- A re-plugged station keeps its old home for `max_age`. If its address bounces meanwhile, its new
+  port is the one that's suspended.
+- A frame can circle one way through several switches, and nothing then bounces. After `settle_time`
+  its sender is located in the loop, and frames for it are lost until it sends again. If it stays
+  silent for `max_age`, the loop becomes its home.
 - Bouncing that's slower than `settle_time` isn't caught.
 - A suspension ends by itself, even if the loop is still there.
 - Taking a port down tells no other switch, so take down both ends of a cable, and flush the rest.
 - An address that a full table or a port's limit keeps out of the table isn't watched for bouncing,
   so its storm may never end.
-- The networks share the table, so one of them can fill it. Limits don't always prevent that: a port
-  at its limit can use addresses that another port has learned, which then keep their places and
-  count for neither port.
+- The networks share the table, so one of them can fill it. Limits on its ports prevent that, since
+  every station counts for its home. But any port that keeps using an address stops it from ageing
+  out, and so keeps its room on its home taken.
 - The hash has no secret, so addresses that are chosen to collide may be slow.
 
 NOTES.md has the finer rules.
@@ -103,7 +120,8 @@ a frame about 8% slower with 1,024 stations. Setting the limits adds little or n
 Taking a port down, a new membership and a flush each visit every station in the table once, and no
 other port. On a slower machine, with 65,536 ports, a change took at most 0.1 ms with 1,024
 stations, 3 ms with 65,536, and 40 to 60 ms with a million. Making those switches took 6 ms, 10 ms,
-and 45 to 65 ms.
+and 45 to 65 ms. A network that's new to the switch costs more: the first trunk for all 4,094
+networks took 18 to 29 ms.
 
 ## What's proved
 These hold for any ports, settings and bytes, after any earlier frames and changes.
@@ -129,8 +147,9 @@ its network. The port mustn't be suspended in that network, already or by this f
 
 **The table** (`receive` and `advance_to` in netswitch.stet).
 - After a sound frame, its sender is known to be on that frame's port. But a new sender stays
-  unknown if the table is full, and one that wasn't on that port is unknown if the port is at or
-  over its limit.
+  unknown if the table is full. One that wasn't located or at home on that port is unknown if the
+  port is at or over its limit, or the frame is hurried.
+- A station's frame on its home never bounces, and a sound one always locates it there.
 - No frame adds or moves any other station, such as the same address in another network.
 - A station is forgotten when it has been silent for `max_age` or its port is suspended in its
   network, and otherwise only by one of the changes below. Its place is then free. But if the
@@ -138,9 +157,9 @@ its network. The port mustn't be suspended in that network, already or by this f
   forgotten.
 
 **Ports' limits** (`receive` and `set_station_limit`, `Stations` in stations.stet, and census.stet).
-- A port's count is always the number of stations that are located on it.
-- A port that's at or over its limit adds no station to the table, and no station becomes located
-  on it.
+- A port's count is always the number of stations that are located or at home on it, each once.
+- No frame or change raises the count of a port that's at or over its limit. Such a port adds no
+  station to the table, and no station becomes located on it unless it's at home there.
 - Ports start with no limit. Only `set_station_limit` changes one, and it changes nothing else.
 - `station_limit` and `station_count_on` answer truly. None of the three calls allocates, or panics
   on a port that the switch has.
@@ -158,11 +177,11 @@ its network. The port mustn't be suspended in that network, already or by this f
 - `resume` ends just the suspensions that it's asked to, and `is_suspended` answers truly. No port
   is suspended in a network that it doesn't carry.
 - Until a station is forgotten or its home gives it up, its home only changes if it's heard on
-  another port twice, at least the settle time apart, and nowhere else in between, and is then
+  another port twice, at least `max_age` apart, and nowhere else in between, and is then
   located there. Suspending another port never costs it that home.
-- Say that a station is located at its home, and then it and one intruder take turns to use its
-  address, faster than `settle_time` and `max_age`. The intruder's port is blamed within
-  `max_moves + 2` frames, and never the station's, even if either port is at its limit.
+- Say that an address in the table jumps to another port with every frame, faster than `settle_time`
+  and `max_age`. One of those ports is blamed within `max_moves + 2` frames, and never its home,
+  even if they're at their limits.
 
 **Changes** (`Switch`, `take_down`, `bring_up`, `set_membership` and the flushes in netswitch.stet).
 - No station is ever located or at home on a port that's down, or isn't now in its network.
@@ -185,9 +204,9 @@ however many suspensions there are, unless your `send` does.
 - They're about one switch. A frame stays in its network on the next one if both ends of the cable
   have the same membership. Nothing can tell if you cable `access(10)` to `access(20)`.
 - The rules about bouncing spare a station's home, which is only the switch's best guess at its real
-  port. A port that's at its limit doesn't become the home of a sender that it can't learn. So an
-  impostor or a loop of cables can get that port suspended, which cuts off all of its stations in
-  that network. REVIEWS.md has examples, and NOTES.md has the other ways that the guess goes wrong.
+  port. When the guess is wrong, an impostor or a loop of cables can get the real port suspended,
+  which cuts off all of its stations in that network. Limits, above, and NOTES.md say how it goes
+  wrong.
 - Making a switch can panic or run out of memory, if its `capacity` is huge or its ports carry a
   huge number of networks. 65,536 trunks of 4,094 networks each take 6.4 GB. `set_membership` can
   run out of memory too.
@@ -198,13 +217,17 @@ networks, addresses, limits and settings in range, and give `write_to` enough ro
 a panic.
 
 ## What's only tested
-- Whole networks: what stations receive in random networks of switches, and that a storm in a loop
-  of cables dies out without a station's port being suspended, if the tables have room and no
-  suspension ends meanwhile. Also that a backup link takes over after a flush. No port has a limit
-  in these tests.
+- Whole networks: what stations receive in random networks of switches, and that a backup link takes
+  over after a flush. No port has a limit in these tests.
+- Storms in random networks with loops, if the tables have room, no port has a limit, nothing is
+  flushed or changed, and no suspension ends meanwhile:
+  - A storm of broadcasts dies out.
+  - Requests, replies and broadcasts get no station's port suspended.
+  - Stations on one switch still reach each other, unless a frame from the receiver comes back to
+    that switch `settle_time` or more after it last sent.
+- That ports which all have limits never hold more of the table than those add up to.
 - That changing all 65,536 ports of a switch with an empty table takes less than 10 seconds.
 - That a million addresses on a port with a limit of 500,000 take less than 10 seconds.
-- That a switch that's never given a limit answers just as it did before there were limits.
 - That over many frames, each network works just as it would with the switch to itself, if the
   table has room and no port has a limit. A trunk's networks share its limit.
 - That a port only has room for suspensions in the networks that it carries.

@@ -1,4 +1,7 @@
 # Reviews
+These describe the commits that they name. The ticket "Loops and limits hurt innocent stations" has
+since answered both, apart from the cost of a trunk for all networks. README.md and NOTES.md say
+what holds today.
 
 ## 2027-01-07, a second review, of commit db97848
 Three more bugs were found, and none of them needs a limit. The code hasn't changed since the review
