@@ -115,7 +115,8 @@ bench/main.stet times 60-byte frames between random stations, including their co
 one x86-64 core, a frame took about 23 ns with 1,024 stations, 35 ns with 65,536 and 100 ns with a
 million. A flood took 7 ns for each port. Suspending a port visits every station in the table,
 which took 37 ms for a million. Those times are from before ports had counts and limits, which made
-a frame about 8% slower with 1,024 stations. Setting the limits adds little or nothing to that.
+a frame about 8% slower with 1,024 stations. Setting the limits adds little or nothing to that, and
+counting stations on their homes adds up to 6%.
 
 Taking a port down, a new membership and a flush each visit every station in the table once, and no
 other port. On a slower machine, with 65,536 ports, a change took at most 0.1 ms with 1,024

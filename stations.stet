@@ -160,6 +160,11 @@ pub inline fn Stations.learn(
   @latest = proof_only(now)
   id = station_id(vlan, address)
   if edit @entries.get(id) is some(known) {
+    // Nearly every frame is from a station that's located at home, which changes no count.
+    if known.home == port and known.port() == port {
+      return known.hear(port, now, limit, may_learn)
+    }
+
     from = known.ties()
     if not known.hear(port, now, limit, may_learn) { return false }
     @census.move(id, from, to: known.ties())
