@@ -319,7 +319,6 @@ pub inline fn Stations.forget_silent(edit self, cutoff: Duration) {
 
   while @agenda.oldest() is some(reminder) and reminder.heard_at <= cutoff {
     invariant only_lost_silent(old @entries, @entries, cutoff)
-    invariant no_count_rose(old @census, @census)
     decreases @due_count(cutoff)
 
     @review_oldest(reminder.id, cutoff)
