@@ -56,8 +56,8 @@
 - A frame with two tags is dropped, since stripping the first would put it in the second's network.
   Only 0x8100 marks a tag, so 0x88a8 is an ordinary EtherType.
 - A frame can be any size from its header up, and isn't padded.
-- A hurried move counts as a move, and can get its port suspended. The station's further frames there
-  aren't moves. Until one locates it, it's treated as on a port that's at its limit, so it's
+- A hurried move counts as a move, and can get its port suspended. The station's further frames
+  there aren't moves. Until one locates it, it's treated as on a port that's at its limit, so it's
   forgotten if its home gives it up.
 - A frame that teaches nothing, such as one that bounces, doesn't break a station's silence.
 - A bouncing address's home port is spared, and a port that takes it away is the offender. That
@@ -104,7 +104,8 @@
     its home, and doesn't age out while it's heard. A frame that it sends to itself goes nowhere.
   - Its arrival counts as a move, and can get the port suspended. Its further frames there don't,
     and nor does being learned there once there's room.
-  - The port only becomes its home once it has learned it, but the maximum age runs from its arrival.
+  - The port only becomes its home once it has learned it, but the maximum age runs from its
+    arrival.
 - A trunk's networks share its limit, so one of them can use it all up.
 - Room on a port comes free as soon as a station is neither located nor at home there, so one that
   moves away keeps it until it has a new home or is forgotten. Whoever sends next gets it.
