@@ -90,7 +90,8 @@ duplicates first, and it often cuts more cables than it had to, which splits the
 suspensions end.
 
 ## Limits
-- The home port is spared, even if an impostor has become the home.
+- The home port is spared, even if an impostor has become the home. It can do that by using the
+  address first, or by using it for `max_age` while its owner is silent.
 - A flush, a full table or a limit can make the wrong port a station's first home, and so get its
   real port suspended. That happens if the first frame that's learned is an echo or an impostor's.
 - A re-plugged station keeps its old home for `max_age`. If its address bounces meanwhile, its new
@@ -98,15 +99,19 @@ suspensions end.
 - A frame can circle one way through several switches, and nothing then bounces. After `settle_time`
   its sender is located in the loop, and frames for it are lost until it sends again. If it stays
   silent for `max_age`, the loop becomes its home.
-- Bouncing that's slower than `settle_time` isn't caught.
-- A suspension ends by itself, even if the loop is still there.
+- Bouncing that's slower than `settle_time` isn't caught. By default, an impostor who answers each
+  frame of a station that sends less than once a second is never suspended.
+- A suspension ends by itself, even if the loop is still there. A broadcast that's on its way just
+  then may go only one way round, and circle until another gets the loop cut.
 - Taking a port down tells no other switch, so take down both ends of a cable, and flush the rest.
 - An address that a full table or a port's limit keeps out of the table isn't watched for bouncing,
-  so its storm may never end.
+  so its storm may never end. If a place then comes free, it's learned from an echo.
 - The networks share the table, so one of them can fill it. Limits on its ports prevent that, since
   every station counts for its home. But any port that keeps using an address stops it from ageing
   out, and so keeps its room on its home taken.
-- The hash has no secret, so addresses that are chosen to collide may be slow.
+- A limit only protects its own switch. The next one still learns every address that's passed on.
+- The hash has no secret, so addresses that are chosen to collide can make a lookup visit every
+  station.
 
 NOTES.md has the finer rules.
 
@@ -206,8 +211,7 @@ however many suspensions there are, unless your `send` does.
   have the same membership. Nothing can tell if you cable `access(10)` to `access(20)`.
 - The rules about bouncing spare a station's home, which is only the switch's best guess at its real
   port. When the guess is wrong, an impostor or a loop of cables can get the real port suspended,
-  which cuts off all of its stations in that network. Limits, above, and NOTES.md say how it goes
-  wrong.
+  which cuts off all of its stations in that network. Limits, above, says how it goes wrong.
 - Making a switch can panic or run out of memory, if its `capacity` is huge or its ports carry a
   huge number of networks. 65,536 trunks of 4,094 networks each take 6.4 GB. `set_membership` can
   run out of memory too.
