@@ -1,20 +1,12 @@
 // Checks that a network can't tell what the others on its switch are doing. It says nothing about
 // how the switch decides, so it shares no mistake with the plain version in model.tests.
 
-import netswitch { Address, Membership, Outcome, Port, Settings, Switch, Vlan, frame }
+import netswitch { Address, Membership, Settings, Switch, Vlan, frame }
 import random
+import ./helpers { handle }
 
 const vlans: List<Vlan> = [1, 2, 4094]
 const addresses: List<Address> = [2, 4, 6]
-
-data Handled { outcome: Outcome, sent: List<(Port, List<u8>)> }
-
-fn handle(edit switch: Switch, port: Port, bytes: [u8], now: Duration) -> Handled {
-  var sent = List<(Port, List<u8>)>()
-  outcome =
-    switch.receive(port, bytes, now, (exit, outgoing) => sent.push((exit, outgoing.bytes())))
-  Handled { outcome, sent }
-}
 
 fn random_port(edit rng: random.Rng) -> Membership {
   Membership { untagged: vlans.get(rng.below(4)), tagged: vlans.filter(_ => rng.below(3) > 0) }
