@@ -24,6 +24,7 @@ pub const office: List<Membership> = [
 // For the rules in which networks and tags play no part.
 pub const one_network: List<Membership> = List.filled(4, access(10))
 
+pub const max_ports = 1 << 16
 pub const every_vlan: List<Vlan> = List.filled_by(4094, at => Vlan(at + 1))
 
 // A broadcast from Ann, with any 16 bits as its tag.
@@ -73,12 +74,9 @@ pub fn take_turns(
     hear(edit switch, station, ports[turn % 2], vlan, at: start + turn * gap)
   }
 
-  expect handle(
-    edit switch,
-    ports[last % 2],
-    frame(broadcast, station, "hi", vlan),
-    at: start + last * gap,
-  ) == Handled { outcome: :bounced }
+  bytes = frame(broadcast, station, "hi", vlan)
+  handled = handle(edit switch, ports[last % 2], bytes, at: start + last * gap)
+  expect handled == Handled { outcome: :bounced }
 }
 
 pub fn counts(switch: Switch) -> List<Int> {
