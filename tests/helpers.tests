@@ -1,6 +1,6 @@
 // What the tests of a single switch share.
 
-import netswitch { Address, Membership, Outcome, Port, Reason, Switch, Vlan }
+import netswitch { Address, Membership, Outcome, Port, Reason, Settings, Switch, Vlan }
 import netswitch { access, broadcast, frame, trunk }
 
 pub const ann: Address = 0x02_00_00_00_00_0a
@@ -77,6 +77,15 @@ pub fn take_turns(
   bytes = frame(broadcast, station, "hi", vlan)
   handled = handle(edit switch, ports[last % 2], bytes, at: start + last * gap)
   expect handled == Handled { outcome: :bounced }
+}
+
+// The office, with Ann on port 0, and Sam (10) and Gil (20) behind port 4.
+pub fn with_three_stations(settings: Settings = Settings {}) -> Switch {
+  var switch = Switch(office, settings)
+  hear(edit switch, ann, 0)
+  hear(edit switch, sam, 4, vlan: 10)
+  hear(edit switch, gil, 4, vlan: 20)
+  switch
 }
 
 pub fn counts(switch: Switch) -> List<Int> {
