@@ -1,7 +1,7 @@
 // Building frames, and calling the switch. The tests of its rules are in tests/, by subject.
 
 import codec
-import ./tests/helpers { ann, bob, office }
+import ./tests/helpers { ann, bob, office, one_network }
 
 data CableFull { port: Port }
 
@@ -28,6 +28,16 @@ test "a failure in send reaches the caller" {
   expect switch.receive(0, frame(bob, ann, "hi"), 0s, (port, _) => fail CableFull {
     port,
   }) fails CableFull { port: 1 }
+}
+
+test "a failure in send ends a flood, but the frame has still been heard" {
+  var switch = Switch(one_network), tried = List<Port>()
+  expect switch.receive(0, frame(broadcast, ann, "hi"), 1s, (port, _) => {
+    tried.push(port)
+    if port == 2 { fail CableFull { port } }
+  }) fails CableFull { port: 2 }
+
+  expect tried == [1, 2] and switch.locate(10, ann) == 0 and switch.now == 1s
 }
 
 test "the default settings are those that README.md gives" {

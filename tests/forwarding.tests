@@ -15,6 +15,15 @@ test "a flood reaches the other ports of its network, and is tagged on trunks" {
     == Handled { outcome: :flooded, sent: [(0, plain), (2, plain), (4, tagged), (5, tagged)] }
 }
 
+test "a trunk with no networks carries nothing, so a flood may leave by no port" {
+  var switch = Switch([access(10), trunk([])])
+  expect handle(edit switch, 0, frame(broadcast, ann, "hi")) == Handled { outcome: :flooded }
+  expect switch.locate(10, ann) == 0
+  for bytes in [frame(ann, bob, "hi"), frame(ann, bob, "hi", vlan: 10)] {
+    expect handle(edit switch, 1, bytes) == dropped(:wrong_vlan)
+  }
+}
+
 test "frames for bridge protocols are flooded like any other multicast" {
   var switch = Switch(office)
   bytes = frame(0x01_80_c2_00_00_00 + u64(each(0..=0x2f)), ann, "hi")

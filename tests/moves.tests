@@ -117,6 +117,20 @@ test "a re-plugged station's new port is its home after the maximum age" {
   expect switch.is_suspended(1) and not switch.is_suspended(2)
 }
 
+test "the maximum age runs from a station's arrival, even if it's only located there later" {
+  var switch = Switch(one_network)
+  switch.set_station_limit(2, 0)
+  hear(edit switch, bob, 1)
+  for now in [1s, 200s] { hear(edit switch, bob, 2, at: now) }
+  expect switch.locate(10, bob) is none
+
+  switch.set_station_limit(2, none)
+  hear(edit switch, bob, 2, at: 300s)
+  expect switch.locate(10, bob) == 2 and counts(switch) == [0, 1, 1, 0]
+  hear(edit switch, bob, 2, at: 301s)
+  expect counts(switch) == [0, 0, 1, 0]
+}
+
 // # A port gives up a station that has moved
 
 test "after max_age on a new port, a station is that port's to give up, and not the old one's" {

@@ -2,8 +2,8 @@
 
 import netswitch { Port, Settings, Switch, Vlan, access, broadcast, frame, trunk }
 import ./helpers {
-  Handled, ann, bob, cat, dropped, every_vlan, gil, handle, hear, office, sam, suspended_networks,
-  take_turns, with_tag,
+  Handled, ann, bob, cat, dropped, every_vlan, gil, handle, hear, office, one_network, sam,
+  suspended_networks, take_turns, with_tag,
 }
 
 // Ann is on port 0, in the staff's network 10, and ports 1 and 3 are in the guests' network 20. Sam
@@ -60,6 +60,20 @@ test "a station that had strayed to a suspended port is flooded to, until it's h
   port: Port = each(1, 2)
   hear(edit switch, bob, port)
   expect switch.locate(10, bob) == port
+}
+
+test "a station can't return to its home until that port's suspension ends" {
+  var switch = Switch(one_network)
+  hear(edit switch, bob, 1)
+  hear(edit switch, bob, 2, at: 1s)
+  take_turns(edit switch, ann, [0, 1], at: 2s)
+  expect switch.now == 2007ms
+  expect handle(edit switch, 0, frame(bob, ann, "hi"), at: 3s).outcome == :forwarded(2)
+  expect handle(edit switch, 1, frame(broadcast, bob, "hi"), at: 4s) == dropped(:suspended)
+  expect switch.locate(10, bob) == 2
+
+  hear(edit switch, bob, 1, at: 62_007ms)
+  expect switch.locate(10, bob) == 1 and switch.station_count_on(2) == 0
 }
 
 // # A suspension is in one network

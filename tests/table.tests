@@ -1,7 +1,7 @@
 // Which stations the table holds, and for how long.
 
 import netswitch { Settings, Switch, access, broadcast, frame }
-import ./helpers { ann, bob, cat, every_vlan, handle, hear, office }
+import ./helpers { ann, bob, cat, dropped, every_vlan, handle, hear, office, one_network }
 
 const end_of_time = (1 << 60) * 1us
 
@@ -33,6 +33,14 @@ test "a frame that's refused teaches nothing" {
   var switch = Switch(office)
   _ = handle(edit switch, 0, each(frame(bob, ann, "hi", vlan: 20), frame(bob, broadcast, "hi")))
   expect switch.station_count() == 0
+}
+
+test "a frame that's dropped because its station is on its own port still teaches" {
+  var switch = Switch(one_network)
+  hear(edit switch, bob, 1)
+  expect handle(edit switch, 1, frame(bob, cat, "hi"), at: 1s) == dropped(:same_port)
+  expect switch.locate(10, cat) == 1 and switch.station_count_on(1) == 2
+  expect handle(edit switch, 0, frame(cat, ann, "hi"), at: 2s).outcome == :forwarded(1)
 }
 
 // # A full table
@@ -73,6 +81,15 @@ test "a station that keeps talking is kept, and the silent one behind it isn't" 
   expect switch.locate(10, ann) == 0 and switch.locate(10, bob) is none
   switch.advance_to(9m)
   expect switch.station_count() == 0
+}
+
+test "a frame that bounces doesn't break its station's silence" {
+  var switch = Switch(one_network, Settings { max_moves: 0 })
+  hear(edit switch, bob, 1)
+  expect handle(edit switch, 2, frame(broadcast, bob, "hi"), at: 299s).outcome == :bounced
+  expect switch.locate(10, bob) == 1
+  switch.advance_to(300s)
+  expect switch.station_count() == 0 and switch.is_suspended(2)
 }
 
 test "ageing is exact at the end of time" {
