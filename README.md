@@ -31,7 +31,7 @@ fn main() {
 ```
 
 demo/main.stet is a longer story, with a guest and an impostor. To see it, run
-`stet build demo/main.stet -o tmp/demo && tmp/demo`. tests/network.tests shows how to cable several
+`stet build demo/main.stet -o tmp/demo && tmp/demo`. tests/cabling.tests shows how to cable several
 switches together.
 
 | Call | What it does |

@@ -267,7 +267,7 @@ fn limit_both(edit rng: random.Rng, edit switch: Switch, edit plain: Plain) {
 }
 
 // Runs a random switch on random traffic and changes, and returns the outcomes.
-fn random_run(seed: u32, has_limits: Bool) -> List<Outcome> {
+fn compare_on_random_traffic(seed: u32, has_limits: Bool) -> List<Outcome> {
   var rng = random.new(seed)
   ports = List.filled_by(2 + rng.below(5), _ => random_port(edit rng))
   settings = Settings {
@@ -304,16 +304,16 @@ fn random_run(seed: u32, has_limits: Bool) -> List<Outcome> {
 }
 
 test "the switch agrees with the plain version on random traffic" (seed: u32) {
-  expect random_run(seed, has_limits: false).size == 200
+  expect compare_on_random_traffic(seed, has_limits: false).size == 200
 }
 
 test "the switch agrees with the plain version while limits come and go" (seed: u32) {
-  expect random_run(seed, has_limits: true).size == 200
+  expect compare_on_random_traffic(seed, has_limits: true).size == 200
 }
 
 test "the random traffic reaches every outcome" {
   has_limits = each(false, true)
-  outcomes = List.filled_by(20, seed => random_run(u32(seed), has_limits)).flatten()
+  outcomes = List.filled_by(20, seed => compare_on_random_traffic(u32(seed), has_limits)).flatten()
   expect outcomes.has(:forwarded(1)) and outcomes.has(:flooded) and outcomes.has(:bounced)
   for reason in netswitch.Reason.all { expect outcomes.has(:dropped(reason)) }
 }

@@ -3,20 +3,19 @@
 
 import netswitch { Address, Membership, Port, Settings, Switch, Vlan, access, broadcast, trunk }
 import random
-
-pub data Socket { switch: Int, port: Port }
-pub data Host { socket: Socket, vlan: Vlan }
-pub data Network { switches: List<Switch>, cables: Map<Socket, Socket>, hosts: List<Host> }
-
-// What came out at a host.
-pub data Arrival { host: Int, bytes: List<u8> }
+import ./cabling { Arrival, Host, Network, Socket }
 
 pub fn address_of(host: Int) -> Address { 0x02_00_00_00_00_00 + u64(host) }
 
 // A random tree of switches with hosts in three networks. Each extra cable closes a loop.
-pub fn random_network(edit rng: random.Rng, capacity: Size, extra_cables: Int) -> Network {
+pub fn random_network(
+  edit rng: random.Rng,
+  capacity: Size,
+  extra_cables: Int,
+  delay: Duration = 0s,
+) -> Network {
   count = 1 + rng.below(4)
-  var ports = List.filled(count, List<Membership>()), cables = Map<Socket, Socket>()
+  var ports = List.filled(count, List<Membership>()), cables = List<(Socket, Socket)>()
   for cable in 1..count + extra_cables {
     ends = if cable < count {
       [cable, rng.below(cable)]
@@ -27,8 +26,7 @@ pub fn random_network(edit rng: random.Rng, capacity: Size, extra_cables: Int) -
     membership = if rng.below(2) == 0 { trunk([1, 2, 3]) } else { trunk([2, 3], native: 1) }
     a = plug(edit ports, ends[0], membership)
     b = plug(edit ports, ends[1], membership)
-    cables[a] = b
-    cables[b] = a
+    cables.push((a, b))
   }
 
   hosts = List.filled_by(9, _ => {
@@ -37,33 +35,14 @@ pub fn random_network(edit rng: random.Rng, capacity: Size, extra_cables: Int) -
     Host { socket: plug(edit ports, switch, access(vlan)), vlan }
   })
 
-  Network { switches: ports.map(each => Switch(each, Settings { capacity })), cables, hosts }
+  var network = Network { switches: ports.map(each => Switch(each, Settings { capacity })), hosts }
+  for (a, b) in cables { network.connect(a, b, delay) }
+  network
 }
 
 fn plug(edit ports: [List<Membership>], switch: Int, membership: Membership) -> Socket {
   ports[switch].push(membership)
   Socket { switch, port: ports[switch].size - 1 }
-}
-
-// Sends a frame from a host, and runs the network until it's quiet.
-fn Network.send(edit self, host: Int, bytes: [u8], now: Duration) -> List<Arrival> {
-  var in_flight = Deque<(Socket, List<u8>)>(), arrivals = List<Arrival>(), hops = 0
-  in_flight.push_back((@hosts[host].socket, copy bytes))
-  while in_flight.pop_front() is some((socket, incoming)) {
-    hops += 1
-    expect hops < 2000
-
-    _ = @switches[socket.switch].receive(socket.port, incoming, now, (port, outgoing) => {
-      expect port != socket.port
-      exit = Socket { ..socket, port }
-      if @cables.get(exit) is some(far_end) { in_flight.push_back((far_end, outgoing.bytes())) }
-      if @hosts.find_where(each => each.socket == exit) is some(receiver) {
-        arrivals.push(Arrival { host: receiver, bytes: outgoing.bytes() })
-      }
-    })
-  }
-
-  arrivals
 }
 
 test "a frame reaches its station once, unchanged, whatever the tables' size" (seed: u32) {
@@ -73,7 +52,7 @@ test "a frame reaches its station once, unchanged, whatever the tables' size" (s
     now += rng.below(60) * 1s
     (from, to) = (rng.below(9), rng.below(9))
     bytes = netswitch.frame(address_of(to), address_of(from), "hello")
-    arrivals = network.send(from, bytes, now)
+    arrivals = network.deliver(from, bytes, now)
 
     vlan = network.hosts[from].vlan
     is_reachable = to != from and network.hosts[to].vlan == vlan
@@ -88,13 +67,13 @@ test "once a station is known, nobody else sees its frames" (seed: u32) {
   var rng = random.new(seed)
   var network = random_network(edit rng, capacity: 9, extra_cables: 0)
   for host in 0..9 {
-    _ = network.send(host, netswitch.frame(broadcast, address_of(host), ""), 0s)
+    _ = network.deliver(host, netswitch.frame(broadcast, address_of(host), ""), 0s)
   }
 
   for from, sender in copy network.hosts {
     for to in 0..9 {
       if to == from or network.hosts[to].vlan != sender.vlan { continue }
-      arrivals = network.send(from, netswitch.frame(address_of(to), address_of(from), ""), 0s)
+      arrivals = network.deliver(from, netswitch.frame(address_of(to), address_of(from), ""), 0s)
       expect arrivals.map(each => each.host) == [to]
     }
   }
@@ -108,7 +87,7 @@ test "no stack of tags gets a frame into another network" (seed: u32) {
     var bytes = concat([broadcast.be_bytes()[2..], address_of(from).be_bytes()[2..]])
     for _ in 0..rng.below(4) { bytes.put_be32(u32(0x8100_0000 + rng.below(4))) }
     bytes.put_be16(0x0800)
-    for each in network.send(from, bytes, 0s) {
+    for each in network.deliver(from, bytes, 0s) {
       expect network.hosts[each.host].vlan == network.hosts[from].vlan
     }
   }
@@ -118,7 +97,7 @@ test "a storm in a loop of cables dies out, and no station's port is suspended" 
   var rng = random.new(seed)
   var network = random_network(edit rng, capacity: 9, extra_cables: each(1, 2))
   for host in 0..9 {
-    _ = network.send(host, netswitch.frame(broadcast, address_of(host), ""), 0s)
+    _ = network.deliver(host, netswitch.frame(broadcast, address_of(host), ""), 0s)
   }
 
   expect network.cables.any((end, _) => network.switches[end.switch].is_suspended(end.port))
@@ -128,29 +107,19 @@ test "a storm in a loop of cables dies out, and no station's port is suspended" 
 }
 
 test "no station's port is suspended when they all talk during a storm" (seed: u32) {
-  var rng = random.new(seed), now = 0s, in_flight = List<(Socket, List<u8>)>()
-  var network = random_network(edit rng, capacity: 9, extra_cables: each(2, 4, 6))
+  var rng = random.new(seed)
 
-  // Each cable takes 1 ms, so that the echoes of many frames are on their way at once.
-  while now < 10ms or not in_flight.is_empty() {
-    now += 1ms
-    expect now < 1s
-
-    for at, host in network.hosts {
-      if now <= 10ms and rng.below(3) == 0 {
-        in_flight.push((host.socket, netswitch.frame(broadcast, address_of(at), "")))
-      }
-    }
-
-    for (socket, incoming) in replace(edit in_flight, []) {
-      _ = network.switches[socket.switch].receive(socket.port, incoming, now, (port, outgoing) => {
-        if network.cables.get(Socket { ..socket, port }) is some(far_end) {
-          in_flight.push((far_end, outgoing.bytes()))
-        }
-      })
+  // The cables take time, so that the echoes of many frames are on their way at once.
+  var network = random_network(edit rng, capacity: 9, extra_cables: each(2, 4, 6), delay: 1ms)
+  for tick in 1..=10 {
+    for host in 0..9 {
+      if rng.below(3) > 0 { continue }
+      _ = network.send(host, netswitch.frame(broadcast, address_of(host), ""), tick * 1ms)
     }
   }
 
+  network.advance_to(999ms)
+  expect network.in_flight == []
   for host in network.hosts {
     expect not network.switches[host.socket.switch].is_suspended(host.socket.port)
   }
@@ -172,51 +141,46 @@ fn Network.suspensions(self, vlans: [Vlan]) -> List<(Int, Port, Vlan)> {
 
 test "a loop of trunks is cut in each network by that network's own storm" {
   ports = [access(10), access(20), trunk([10, 20]), trunk([10, 20])]
-  var cables = Map<Socket, Socket>()
-  for switch in 0..2 {
-    for port in 2..4 {
-      cables[Socket { switch, port }] = Socket { switch: 1 - switch, port }
-    }
-  }
-
   hosts: List<Host> = [
     Host { socket: Socket { switch: 0, port: 0 }, vlan: 10 },
     Host { socket: Socket { switch: 0, port: 1 }, vlan: 20 },
   ]
 
-  var network = Network { switches: [Switch(ports), Switch(ports)], cables, hosts }
-  _ = network.send(0, netswitch.frame(broadcast, address_of(0), ""), 0s)
+  var network = Network { switches: [Switch(ports), Switch(ports)], hosts }
+  for port in [2, 3] {
+    network.connect(Socket { switch: 0, port }, Socket { switch: 1, port })
+  }
+
+  _ = network.deliver(0, netswitch.frame(broadcast, address_of(0), ""), 0s)
   expect network.suspensions([10, 20]) == [(0, 2, 10)]
-  _ = network.send(1, netswitch.frame(broadcast, address_of(1), ""), 1s)
+  _ = network.deliver(1, netswitch.frame(broadcast, address_of(1), ""), 1s)
   expect network.suspensions([10, 20]) == [(0, 2, 10), (0, 2, 20)]
 }
 
 test "a backup link takes over once the switch that points the old way is flushed" {
   (a, b, c) = (0, 1, 2)
-  var cables = Map<Socket, Socket>()
-  for (from, to) in [(a, b), (b, c), (c, a)] {
-    cables[Socket { switch: from, port: 1 }] = Socket { switch: to, port: 2 }
-    cables[Socket { switch: to, port: 2 }] = Socket { switch: from, port: 1 }
-  }
-
   (ann, cat) = (0, 1)
   hosts = [a, c].map(switch => Host { socket: Socket { switch, port: 0 }, vlan: 10 })
   switches = List.filled(3, Switch([access(10), trunk([10]), trunk([10])]))
-  var network = Network { switches, cables, hosts }
+  var network = Network { switches, hosts }
+  for (from, to) in [(a, b), (b, c), (c, a)] {
+    network.connect(Socket { switch: from, port: 1 }, Socket { switch: to, port: 2 })
+  }
+
   backup: List<(Int, Port)> = [(c, 1), (a, 2)]
   for (switch, port) in backup { network.switches[switch].take_down(port) }
-  _ = network.send(cat, netswitch.frame(broadcast, address_of(cat), ""), 0s)
+  _ = network.deliver(cat, netswitch.frame(broadcast, address_of(cat), ""), 0s)
 
   network.switches[b].take_down(1)
   network.switches[c].take_down(2)
   for (switch, port) in backup { network.switches[switch].bring_up(port) }
   request = netswitch.frame(address_of(cat), address_of(ann), "hello")
-  expect network.send(ann, request, 1s) == []
+  expect network.deliver(ann, request, 1s) == []
   expect network.switches[b].locate(10, address_of(ann)) == 2
 
   network.switches[a].flush(10)
   reply = netswitch.frame(address_of(ann), address_of(cat), "hi")
-  expect network.send(ann, request, 2s) == [Arrival { host: cat, bytes: request }]
-  expect network.send(cat, reply, 2s) == [Arrival { host: ann, bytes: reply }]
+  expect network.deliver(ann, request, 2s) == [Arrival { host: cat, bytes: request }]
+  expect network.deliver(cat, reply, 2s) == [Arrival { host: ann, bytes: reply }]
   expect network.suspensions([10]) == []
 }

@@ -1,157 +1,116 @@
 // Runs networks that have loops, over cables that take time, so that stations can send while
 // earlier frames are still circling.
 
-import netswitch { Address, Outcome, Settings, Switch, access, broadcast, frame }
+import netswitch { Address, Outcome, Settings, Switch, access, broadcast, frame, parse }
 import random
-import ./network { Arrival, Host, Network, Socket, address_of, random_network }
+import ./cabling { Host, Network, Socket }
+import ./network { address_of, random_network }
 
-// A frame that's on a cable, and where and when it comes out.
-data InFlight { at: Duration, socket: Socket, bytes: List<u8> }
-
-data Heard { at: Duration, socket: Socket, from: Address }
-data Bounce { at: Duration, socket: Socket }
-
-data Run {
-  network: Network,
-  delays: Map<Socket, Duration> = Map(),  // Of the cable from each socket, if that isn't 1 ms.
-  in_flight: List<InFlight> = [],         // In the order of arrival, and then of sending.
-  heard: List<Heard> = [],
-  arrivals: List<Arrival> = [],
-  bounces: List<Bounce> = [],
-}
-
-fn Run.handle(edit self, socket: Socket, bytes: [u8], now: Duration) -> Outcome {
-  var sent = List<(Socket, List<u8>)>()
-  outcome = @network.switches[socket.switch].receive(socket.port, bytes, now, (port, outgoing) => {
-    sent.push((Socket { ..socket, port }, outgoing.bytes()))
-  })
-
-  from = netswitch.parse(bytes)?.source() else panic("hosts send whole frames")
-  @heard.push(Heard { at: now, socket, from })
-  if outcome == :bounced { @bounces.push(Bounce { at: now, socket }) }
-  for (exit, outgoing) in sent {
-    if @network.cables.get(exit) is some(far_end) {
-      at = now + (@delays.get(exit) else 1ms)
-      position = @in_flight.partition_point(each => each.at <= at)
-      @in_flight.insert(position, InFlight { at, socket: far_end, bytes: outgoing })
-    }
-
-    if @network.hosts.find_where(each => each.socket == exit) is some(host) {
-      @arrivals.push(Arrival { host, bytes: outgoing })
-    }
-  }
-
-  outcome
-}
-
-fn Run.advance_to(edit self, now: Duration) {
-  while @in_flight.first()?.at is some(at) and at <= now {
-    next = @in_flight.remove(0)
-    _ = @handle(next.socket, next.bytes, at)
-  }
-
-  for edit switch in @network.switches { switch.advance_to(now) }
-}
+const ann = 0
+const bob = 1
 
 // The payload is the time, which tells a host's frames apart.
 fn message(from: Int, to: Address, now: Duration) -> List<u8> {
   frame(to, address_of(from), "{now}")
 }
 
-fn Run.send(edit self, from: Int, to: Address, now: Duration) -> Outcome {
-  @advance_to(now)
-  socket = @network.hosts[from].socket
-  @handle(socket, message(from, to, now), now)
+fn Network.send_message(edit self, from: Int, to: Address, now: Duration) -> Outcome {
+  @send(from, message(from, to, now), now)
 }
 
-const ann = 0
-const bob = 1
+data Bounce { at: Duration, socket: Socket }
+
+fn Network.bounces(self) -> List<Bounce> {
+  @history
+    .filter(((_, outcome)) => outcome == :bounced)
+    .map(((entry, _)) => Bounce { at: entry.at, socket: entry.socket })
+}
 
 fn on_port(port: Int) -> Socket { Socket { switch: 0, port } }
 
-// Ann is on port 0, Bob is on port 1, and ports 2 and 3 are cabled together.
-fn the_loop(settings: Settings = Settings {}) -> Run {
-  Run {
-    network: Network {
-      switches: [Switch(List.filled(4, access(10)), settings)],
-      cables: Map.of_pairs([(on_port(2), on_port(3)), (on_port(3), on_port(2))]),
-      hosts: [Host { socket: on_port(0), vlan: 10 }, Host { socket: on_port(1), vlan: 10 }],
-    },
-  }
+// Ann is on port 0, Bob is on port 1, and ports 2 and 3 are joined by a cable that takes 1 ms.
+fn the_loop(settings: Settings = Settings {}) -> Network {
+  hosts = [0, 1].map(port => Host { socket: on_port(port), vlan: 10 })
+  var network = Network { switches: [Switch(List.filled(4, access(10)), settings)], hosts }
+  network.connect(on_port(2), on_port(3), delay: 1ms)
+  network
 }
 
 // How many copies of one frame have come out at a host.
-fn Run.copies_at(self, host: Int, bytes: [u8]) -> Int {
+fn Network.copies_at(self, host: Int, bytes: [u8]) -> Int {
   @arrivals.count(each => each.host == host and each.bytes == bytes)
 }
 
 test "replies that go into a loop get the loop cut, and not their sender's port" {
-  var run = the_loop()
-  _ = run.send(ann, address_of(bob), 0s)
-  expect run.send(bob, address_of(ann), 1500us) == :flooded
-  run.advance_to(5500us)
-  expect run.in_flight == []
+  var network = the_loop()
+  _ = network.send_message(ann, address_of(bob), 0s)
+  expect network.send_message(bob, address_of(ann), 1500us) == :flooded
+  network.advance_to(5500us)
+  expect network.in_flight == []
 
   later = [2000ms, 2100ms, 2200ms, 2300ms]
-  for now in later { expect run.send(bob, address_of(ann), now) == :flooded }
-  run.advance_to(10m)
   for now in later {
-    expect run.copies_at(ann, message(bob, address_of(ann), now)) == 1
+    expect network.send_message(bob, address_of(ann), now) == :flooded
   }
 
-  expect run.bounces == [Bounce { at: 4500us, socket: on_port(2) }]
-  expect run.in_flight == []
+  network.advance_to(10m)
+  for now in later {
+    expect network.copies_at(ann, message(bob, address_of(ann), now)) == 1
+  }
+
+  expect network.bounces() == [Bounce { at: 4500us, socket: on_port(2) }]
+  expect network.in_flight == []
 }
 
 test "a station can be reached after its broadcast's storm has been stopped" {
-  var run = the_loop()
-  _ = run.send(ann, broadcast, 0s)
-  run.advance_to(1s)
-  expect run.bounces == [Bounce { at: 3ms, socket: on_port(2) }]
-  expect run.network.switches[0].locate(10, address_of(ann)) is none
-  expect run.network.switches[0].station_count() == 1
+  var network = the_loop()
+  _ = network.send_message(ann, broadcast, 0s)
+  network.advance_to(1s)
+  expect network.bounces() == [Bounce { at: 3ms, socket: on_port(2) }]
+  expect network.switches[0].locate(10, address_of(ann)) is none
+  expect network.switches[0].station_count() == 1
 
   // It's flooded to port 3 too, whose cable comes out at port 2.
-  expect run.send(bob, address_of(ann), 2s) == :flooded
-  expect run.in_flight.map(each => each.socket) == [on_port(2)]
-  expect run.send(ann, address_of(bob), 3s) == :forwarded(1)
-  expect run.copies_at(ann, message(bob, address_of(ann), 2s)) == 1
-  expect run.network.switches[0].locate(10, address_of(ann)) == 0
+  expect network.send_message(bob, address_of(ann), 2s) == :flooded
+  expect network.in_flight.map(each => each.socket) == [on_port(2)]
+  expect network.send_message(ann, address_of(bob), 3s) == :forwarded(1)
+  expect network.copies_at(ann, message(bob, address_of(ann), 2s)) == 1
+  expect network.switches[0].locate(10, address_of(ann)) == 0
 }
 
 test "a flush during a storm can make the loop a station's home, and get its own port suspended" {
-  var run = the_loop()
-  _ = run.send(ann, broadcast, 0s)
-  run.advance_to(500us)
-  run.network.switches[0].flush()
-  expect run.send(ann, broadcast, 3500us) == :bounced
-  run.advance_to(1s)
-  expect run.bounces
+  var network = the_loop()
+  _ = network.send_message(ann, broadcast, 0s)
+  network.advance_to(500us)
+  network.switches[0].flush()
+  expect network.send_message(ann, broadcast, 3500us) == :bounced
+  network.advance_to(1s)
+  expect network.bounces()
     == [Bounce { at: 3500us, socket: on_port(0) }, Bounce { at: 6ms, socket: on_port(2) }]
 }
 
 test "a full table can make the loop a station's home" {
-  var run = the_loop(Settings { capacity: 1 })
+  var network = the_loop(Settings { capacity: 1 })
 
   // Bob has the only place, until just before Ann's first echo.
-  _ = run.send(bob, address_of(bob), 500us)
-  _ = run.send(ann, broadcast, 5m)
-  expect run.send(ann, broadcast, 5m + 3500us) == :bounced
+  _ = network.send_message(bob, address_of(bob), 500us)
+  _ = network.send_message(ann, broadcast, 5m)
+  expect network.send_message(ann, broadcast, 5m + 3500us) == :bounced
 }
 
 test "a limit can make the loop a station's home" {
-  var run = the_loop()
-  run.network.switches[0].set_station_limit(0, 0)
-  _ = run.send(ann, broadcast, 0s)
-  expect run.send(ann, broadcast, 3500us) == :bounced
+  var network = the_loop()
+  network.switches[0].set_station_limit(0, 0)
+  _ = network.send_message(ann, broadcast, 0s)
+  expect network.send_message(ann, broadcast, 3500us) == :bounced
 }
 
 // A random network with loops, whose cables take from 0.1 to 5 ms.
-fn random_run(edit rng: random.Rng) -> Run {
+fn random_loops(edit rng: random.Rng) -> Network {
   extra_cables = 1 + rng.below(3)
-  network = random_network(edit rng, capacity: 9, extra_cables)
-  delays = Map.of(network.cables.keys(), socket => (socket, (1 + rng.below(50)) * 100us))
-  Run { network, delays }
+  var network = random_network(edit rng, capacity: 9, extra_cables)
+  for _, edit cable in network.cables { cable.delay = (1 + rng.below(50)) * 100us }
+  network
 }
 
 // Who sends a frame to whom, or to everyone if `to` is none.
@@ -179,19 +138,22 @@ fn random_talk(edit rng: random.Rng, network: Network) -> List<Talk> {
 
 test "whatever stations send in a network with loops, only cables get suspended" (seed: u32) {
   var rng = random.new(seed)
-  var run = random_run(edit rng)
-  for talk in random_talk(edit rng, run.network) {
-    _ = run.send(talk.from, talk.address(), talk.at)
+  var network = random_loops(edit rng)
+  for talk in random_talk(edit rng, network) {
+    _ = network.send_message(talk.from, talk.address(), talk.at)
   }
 
-  for bounce in run.bounces { expect run.network.cables.has(bounce.socket) }
+  for bounce in network.bounces() { expect network.cables.has(bounce.socket) }
 }
 
 // Whether one of a host's frames has come round to its switch a settle time after it sent its last.
 // That's just how it would look if the host had moved.
-fn Run.has_late_echo(self, host: Int) -> Bool {
-  own = @network.hosts[host].socket
-  heard = @heard.filter(each => each.socket.switch == own.switch and each.from == address_of(host))
+fn Network.has_late_echo(self, host: Int) -> Bool {
+  own = @hosts[host].socket
+  heard = @history
+    .map(((entry, _)) => entry)
+    .filter(each => each.socket.switch == own.switch)
+    .filter(each => parse(each.bytes)?.source() == address_of(host))
   sent = heard.last_where(each => each.socket == own) else return false
   heard.any(each => each.at - sent.at >= Settings {}.settle_time)
 }
@@ -199,16 +161,16 @@ fn Run.has_late_echo(self, host: Int) -> Bool {
 // Returns how many frames were left unchecked, because their station had had a late echo.
 fn expect_neighbors_to_meet(seed: u32) -> Int {
   var rng = random.new(seed), unchecked = 0
-  var run = random_run(edit rng)
-  hosts = copy run.network.hosts
-  for talk in random_talk(edit rng, run.network) {
-    _ = run.send(talk.from, talk.address(), talk.at)
+  var network = random_loops(edit rng)
+  hosts = copy network.hosts
+  for talk in random_talk(edit rng, network) {
+    _ = network.send_message(talk.from, talk.address(), talk.at)
     to = talk.to else continue
     if hosts[talk.from].socket.switch != hosts[to].socket.switch { continue }
-    if run.has_late_echo(to) {
+    if network.has_late_echo(to) {
       unchecked += 1
     } else {
-      expect run.copies_at(to, message(talk.from, talk.address(), talk.at)) == 1
+      expect network.copies_at(to, message(talk.from, talk.address(), talk.at)) == 1
     }
   }
 
