@@ -1,5 +1,5 @@
-// Cables several switches together, and checks what the stations see, without looking at how any
-// switch decides.
+// Checks what the stations of a whole network see, without looking at how any switch decides. The
+// tests of networks with loops are in storms.tests.
 
 import netswitch { Address, Membership, Port, Settings, Switch, Vlan, access, broadcast, trunk }
 import random
@@ -43,6 +43,20 @@ pub fn random_network(
 fn plug(edit ports: [List<Membership>], switch: Int, membership: Membership) -> Socket {
   ports[switch].push(membership)
   Socket { switch, port: ports[switch].size - 1 }
+}
+
+// Lists each switch, port and network that has a suspension.
+pub fn suspensions_in(network: Network, vlans: [Vlan]) -> List<(Int, Port, Vlan)> {
+  var found = List<(Int, Port, Vlan)>()
+  for at, switch in network.switches {
+    for port in 0..switch.port_count() {
+      for vlan in vlans {
+        if switch.is_suspended(port, vlan) { found.push((at, port, vlan)) }
+      }
+    }
+  }
+
+  found
 }
 
 test "a frame reaches its station once, unchanged, whatever the tables' size" (seed: u32) {
@@ -93,70 +107,6 @@ test "no stack of tags gets a frame into another network" (seed: u32) {
   }
 }
 
-test "a storm in a loop of cables dies out, and no station's port is suspended" (seed: u32) {
-  var rng = random.new(seed)
-  var network = random_network(edit rng, capacity: 9, extra_cables: each(1, 2))
-  for host in 0..9 {
-    _ = network.deliver(host, netswitch.frame(broadcast, address_of(host), ""), 0s)
-  }
-
-  expect network.cables.any((end, _) => network.switches[end.switch].is_suspended(end.port))
-  for host in network.hosts {
-    expect not network.switches[host.socket.switch].is_suspended(host.socket.port)
-  }
-}
-
-test "no station's port is suspended when they all talk during a storm" (seed: u32) {
-  var rng = random.new(seed)
-
-  // The cables take time, so that the echoes of many frames are on their way at once.
-  var network = random_network(edit rng, capacity: 9, extra_cables: each(2, 4, 6), delay: 1ms)
-  for tick in 1..=10 {
-    for host in 0..9 {
-      if rng.below(3) > 0 { continue }
-      _ = network.send(host, netswitch.frame(broadcast, address_of(host), ""), tick * 1ms)
-    }
-  }
-
-  network.advance_to(999ms)
-  expect network.in_flight == []
-  for host in network.hosts {
-    expect not network.switches[host.socket.switch].is_suspended(host.socket.port)
-  }
-}
-
-// Lists each switch, port and network that has a suspension.
-fn Network.suspensions(self, vlans: [Vlan]) -> List<(Int, Port, Vlan)> {
-  var found = List<(Int, Port, Vlan)>()
-  for at, switch in @switches {
-    for port in 0..switch.port_count() {
-      for vlan in vlans {
-        if switch.is_suspended(port, vlan) { found.push((at, port, vlan)) }
-      }
-    }
-  }
-
-  found
-}
-
-test "a loop of trunks is cut in each network by that network's own storm" {
-  ports = [access(10), access(20), trunk([10, 20]), trunk([10, 20])]
-  hosts: List<Host> = [
-    Host { socket: Socket { switch: 0, port: 0 }, vlan: 10 },
-    Host { socket: Socket { switch: 0, port: 1 }, vlan: 20 },
-  ]
-
-  var network = Network { switches: [Switch(ports), Switch(ports)], hosts }
-  for port in [2, 3] {
-    network.connect(Socket { switch: 0, port }, Socket { switch: 1, port })
-  }
-
-  _ = network.deliver(0, netswitch.frame(broadcast, address_of(0), ""), 0s)
-  expect network.suspensions([10, 20]) == [(0, 2, 10)]
-  _ = network.deliver(1, netswitch.frame(broadcast, address_of(1), ""), 1s)
-  expect network.suspensions([10, 20]) == [(0, 2, 10), (0, 2, 20)]
-}
-
 test "a backup link takes over once the switch that points the old way is flushed" {
   (a, b, c) = (0, 1, 2)
   (ann, cat) = (0, 1)
@@ -182,5 +132,5 @@ test "a backup link takes over once the switch that points the old way is flushe
   reply = netswitch.frame(address_of(ann), address_of(cat), "hi")
   expect network.deliver(ann, request, 2s) == [Arrival { host: cat, bytes: request }]
   expect network.deliver(cat, reply, 2s) == [Arrival { host: ann, bytes: reply }]
-  expect network.suspensions([10]) == []
+  expect suspensions_in(network, [10]) == []
 }
