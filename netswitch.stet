@@ -6,7 +6,7 @@ part rules
 
 import ./frames
 import ./segments { Segments }
-import ./station { MoveLimit, Station }
+import ./station { MoveSettings, Station }
 import ./stations { Stations }
 import ./suspensions { Suspensions }
 import ./wire
@@ -194,6 +194,7 @@ pub fn Switch.set_station_limit(edit self, port: Port, limit: StationLimit?) {
   @station_limits[port] = limit
 }
 
+// Whether a port is under its limit, or has none.
 inline fn Switch.may_learn(self, port: Port) -> Bool {
   require port < @port_count()
   claim result == not @has_reached_limit(port)
@@ -417,8 +418,8 @@ pub fn Switch.flush_port(edit self, port: Port, vlan: Vlan? = none) {
   @stations.give_up(port, id => vlan is none or vlan == id)
 }
 
-fn Switch.limit(self) -> MoveLimit {
-  MoveLimit {
+fn Switch.move_settings(self) -> MoveSettings {
+  MoveSettings {
     max_moves: @settings.max_moves,
     settle_time: @settings.settle_time,
     max_age: @settings.max_age,
@@ -504,7 +505,8 @@ pub inline fn Switch.receive<E>(
       } else if bounces {
         after?.port() == before?.port() and after?.heard_at == before?.heard_at
       } else if after is some(known) {
-        is_hurried = before is some(earlier) and earlier.is_hurried(port, now, @move_limit())
+        is_hurried =
+          before is some(earlier) and earlier.is_hurried(port, now, @spec_move_settings())
         known.last_port() == port
           and known.heard_at == now
           and (known.port() == port
@@ -547,7 +549,8 @@ pub inline fn Switch.receive<E>(
           and @recall(vlan, address, now) is some(after) {
         after == match (old self).recall(vlan, address, now) {
           none => Station(port, now)
-          some(before) => before.after_hearing(port, now, @move_limit(), after.port() == port)
+          some(before) =>
+            before.after_hearing(port, now, @spec_move_settings(), after.port() == port)
         }
       }
     }
@@ -606,7 +609,7 @@ pub inline fn Switch.receive<E>(
   if @is_down(port) { return :dropped(:down) }
   if @is_suspended(port, vlan) { return :dropped(:suspended) }
 
-  if not @stations.learn(vlan, incoming.source(), port, now, @limit(), @may_learn(port)) {
+  if not @stations.learn(vlan, incoming.source(), port, now, @move_settings(), @may_learn(port)) {
     @suspend(port, vlan)
     return :bounced
   }

@@ -2,7 +2,7 @@
 
 import ./netswitch { Outcome, Port, Switch }
 import ./segments
-import ./station { MoveLimit, Station }
+import ./station { MoveSettings, Station }
 import ./wire
 
 pub data NoRoom {}
@@ -145,19 +145,19 @@ pub fn fight(
   edit station: Station,
   ports: [Port],
   gaps: [Duration],
-  limit: MoveLimit,
+  settings: MoveSettings,
   may_learn: [Bool],
 ) -> Port? {
   proved require every turn, port in ports {
     if turn == 0 { station.last_port() != port } else { ports[turn - 1] != port }
   }
 
-  require gaps.all(gap => 0s <= gap < limit.settle_time)
-  require gaps.size == ports.size, may_learn.size == ports.size, limit.max_age > 0s
+  require gaps.all(gap => 0s <= gap < settings.settle_time)
+  require gaps.size == ports.size, may_learn.size == ports.size, settings.max_age > 0s
 
   // Its home is never blamed, and another of those ports soon is.
   claim if result is some(blamed) { blamed != (old station).home and ports.has(blamed) }
-  claim if ports.size >= Int(limit.max_moves) + 2 { result is not none }
+  claim if ports.size >= Int(settings.max_moves) + 2 { result is not none }
 
   for turn, port in ports {
     invariant station.home == (old station).home
@@ -165,9 +165,11 @@ pub fn fight(
       == if turn == 0 { (old station).last_port() } else { some(ports[turn - 1]) }
     invariant turn == 0
       or station.moves >= min(turn, 0xffff) and station.arrived_at == station.heard_at
-    invariant turn <= Int(limit.max_moves) + Int(station.last_port() == Port(station.home))
+    invariant turn <= Int(settings.max_moves) + Int(station.last_port() == Port(station.home))
 
-    if not station.hear(port, station.heard_at + gaps[turn], limit, may_learn[turn]) { return port }
+    if not station.hear(port, station.heard_at + gaps[turn], settings, may_learn[turn]) {
+      return port
+    }
   }
 
   none

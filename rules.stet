@@ -99,11 +99,12 @@ pub spec fn Switch.bounces(self, port: Port, bytes: [u8], now: Duration) -> Bool
   @refusal(port, bytes, now) is none
     and @network_of(port, bytes) is some(vlan)
     and @recall(vlan, wire.source(bytes), now) is some(known)
-    and known.blames(port, now, @move_limit())
+    and known.blames(port, now, @spec_move_settings())
 }
 
-internal spec fn Switch.move_limit(self) -> MoveLimit {
-  MoveLimit {
+// What `move_settings` has to return. The claims don't call that, or they'd share its mistakes.
+internal spec fn Switch.spec_move_settings(self) -> MoveSettings {
+  MoveSettings {
     max_moves: @settings.max_moves,
     settle_time: @settings.settle_time,
     max_age: @settings.max_age,

@@ -3,7 +3,8 @@
 import ./census { Ties }
 import ./segments { Port }
 
-pub data MoveLimit { max_moves: u16, settle_time: Duration, max_age: Duration }
+// The switch's settings that bear on moves and homes.
+pub data MoveSettings { max_moves: u16, settle_time: Duration, max_age: Duration }
 
 // Where a station was last heard.
 type Whereabouts =
@@ -30,20 +31,20 @@ pub spec fn Station.home_and_location(self) -> Ties {
 pub spec fn Station.is_tied_to(self, port: Port) -> Bool { @port() == port or @home == port }
 
 // The moves that count against it at this time.
-pub spec fn Station.recent_moves(self, now: Duration, limit: MoveLimit) -> Int {
-  if now - @arrived_at >= limit.settle_time { 0 } else { @moves }
+pub spec fn Station.recent_moves(self, now: Duration, settings: MoveSettings) -> Int {
+  if now - @arrived_at >= settings.settle_time { 0 } else { @moves }
 }
 
 // Whether a frame with this station's address would make an offender of the port that it entered.
-pub spec fn Station.blames(self, port: Port, now: Duration, limit: MoveLimit) -> Bool {
-  @last_port() != port and port != @home and @recent_moves(now, limit) >= limit.max_moves
+pub spec fn Station.blames(self, port: Port, now: Duration, settings: MoveSettings) -> Bool {
+  @last_port() != port and port != @home and @recent_moves(now, settings) >= settings.max_moves
 }
 
 // Whether a frame comes too soon to show that the station is on a port away from its home. It may
 // only be an echo from a loop of cables.
-pub spec fn Station.is_hurried(self, port: Port, now: Duration, limit: MoveLimit) -> Bool {
-  comes_after_silence = @last_port() != port and now - @heard_at >= limit.settle_time
-  has_stayed = @last_port() == port and now - @arrived_at >= limit.settle_time
+pub spec fn Station.is_hurried(self, port: Port, now: Duration, settings: MoveSettings) -> Bool {
+  comes_after_silence = @last_port() != port and now - @heard_at >= settings.settle_time
+  has_stayed = @last_port() == port and now - @arrived_at >= settings.settle_time
   port != @home and not comes_after_silence and not has_stayed
 }
 
@@ -89,11 +90,11 @@ pub inline fn Station.hear(
   edit self,
   port: Port,
   now: Duration,
-  limit: MoveLimit,
+  settings: MoveSettings,
   may_learn: Bool,
 ) -> Bool {
   claim never panics
-  claim result == not (old self).blames(port, now, limit)
+  claim result == not (old self).blames(port, now, settings)
 
   // A station is where it was last heard, unless that frame was refused.
   claim if result {
@@ -105,18 +106,18 @@ pub inline fn Station.hear(
   // It's located there if it already was, if that's its home, or if the port may learn and the
   // frame isn't hurried. Otherwise it's located nowhere.
   claim if result {
-    is_learned = may_learn and not (old self).is_hurried(port, now, limit)
+    is_learned = may_learn and not (old self).is_hurried(port, now, settings)
     @port() == if is_learned or (old self).is_tied_to(port) { some(port) } else { none }
   }
 
   // A port is never blamed for a station that's on it, or that's at home there.
   claim if not result {
-    @port() != port and port != @home and old @moves >= limit.max_moves
+    @port() != port and port != @home and old @moves >= settings.max_moves
   }
 
   // Its home only changes when a port that has learned it hears it the maximum age after it came.
   claim @home
-    == if result and @port() == port and now - @arrived_at >= limit.max_age {
+    == if result and @port() == port and now - @arrived_at >= settings.max_age {
       port
     } else {
       Port(old @home)
@@ -124,7 +125,7 @@ pub inline fn Station.hear(
 
   // Each move is counted, and starts the settle time again.
   claim if result and (old self).last_port() != port {
-    @moves == min((old self).recent_moves(now, limit) + 1, 0xffff) and @arrived_at == now
+    @moves == min((old self).recent_moves(now, settings) + 1, 0xffff) and @arrived_at == now
   }
 
   claim if (old self).last_port() == port {
@@ -135,16 +136,16 @@ pub inline fn Station.hear(
 
   if @port() != port {
     is_move = @last_port() != port
-    if is_move and not @count_move_to(port, now, limit) { return false }
+    if is_move and not @count_move_to(port, now, settings) { return false }
     waited = now - if is_move { @heard_at } else { @arrived_at }
-    is_learned = port == @home or may_learn and waited >= limit.settle_time
+    is_learned = port == @home or may_learn and waited >= settings.settle_time
     @current = if is_learned { :located(u16(port)) } else { :unlearned(u16(port)) }
   }
 
   // Time alone doesn't make a port its home. If it did, a cable that echoed a quiet station's last
   // frame would become its home, and its real port would get the blame. Nor is the settle time
   // enough, since a frame can circle in a loop for as long as its destination is remembered.
-  if @port() == port and now - @arrived_at >= limit.max_age { @home = u16(port) }
+  if @port() == port and now - @arrived_at >= settings.max_age { @home = u16(port) }
 
   @heard_at = now
   true
@@ -155,11 +156,11 @@ pub spec fn Station.after_hearing(
   self,
   port: Port,
   now: Duration,
-  limit: MoveLimit,
+  settings: MoveSettings,
   may_learn: Bool,
 ) -> Station {
   var station = self
-  _ = station.hear(port, now, limit, may_learn)
+  _ = station.hear(port, now, settings, may_learn)
   station
 }
 
@@ -210,16 +211,16 @@ pub fn Station.given_up_by(self, port: Port) -> Station? {
 // A quick test, which is true of every station that the port would have to give up.
 pub fn Station.mentions(self, port: Port) -> Bool { @home == port or @last_port() == port }
 
-fn Station.count_move_to(edit self, port: Port, now: Duration, limit: MoveLimit) -> Bool {
+fn Station.count_move_to(edit self, port: Port, now: Duration, settings: MoveSettings) -> Bool {
   require @last_port() != port
 
-  if now - @arrived_at >= limit.settle_time { @moves = 0 }
-  if port != @home and @moves >= limit.max_moves {
+  if now - @arrived_at >= settings.settle_time { @moves = 0 }
+  if port != @home and @moves >= settings.max_moves {
     @moves = 0  // The other ports start afresh once the offender is cut off.
     return false
   }
 
-  @moves = @moves.saturating_add(1)  // No limit is higher, so counting on would change nothing.
+  @moves = @moves.saturating_add(1)  // `max_moves` is never higher, so no more are needed.
   @arrived_at = now
   true
 }

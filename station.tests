@@ -1,9 +1,9 @@
-const limit = MoveLimit { max_moves: 3, settle_time: 1s, max_age: 5m }
+const settings = MoveSettings { max_moves: 3, settle_time: 1s, max_age: 5m }
 
 // Hears the station on each port in turn, `gap` apart, and returns the first port that's blamed.
 fn Station.offender(edit self, ports: [Port], gap: Duration, may_learn: Bool = true) -> Port? {
   for port in ports {
-    if not @hear(port, @heard_at + gap, limit, may_learn) { return port }
+    if not @hear(port, @heard_at + gap, settings, may_learn) { return port }
   }
 
   none
@@ -17,7 +17,7 @@ test "a station may move max_moves times in a row, and no more" {
 
 test "a station stays located where it was when another port is blamed" {
   var station = Station(0, 0s)
-  strict = MoveLimit { ..limit, max_moves: 1 }
+  strict = MoveSettings { ..settings, max_moves: 1 }
   expect station.hear(1, 1s, strict, may_learn: true)
   expect not station.hear(2, 1001ms, strict, may_learn: true) and station.port() == 1
 }
@@ -49,8 +49,8 @@ test "after one port is blamed, the next move isn't" {
   expect station.offender([3], 1ms) is none
 }
 
-test "the highest limit is exact, even if the move that passes it is a move home" {
-  highest = MoveLimit { ..limit, max_moves: 0xffff }
+test "the highest max_moves is exact, even if the move that passes it is a move home" {
+  highest = MoveSettings { ..settings, max_moves: 0xffff }
   var station = Station(0, 0s)
   for move in 1..=0x1_0000 { expect station.hear(move % 2, 0s, highest, may_learn: true) }
   expect not station.hear(1, 0s, highest, may_learn: true)

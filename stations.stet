@@ -5,7 +5,7 @@ import ./census { Census, is_tied }
 import ./fixed_map { FixedMap, Id }
 import ./frames { Address, Vlan }
 import ./segments { Port }
-import ./station { MoveLimit, Station }
+import ./station { MoveSettings, Station }
 
 // The agenda has one reminder for each station. A frame only writes the time in its station's
 // entry, and the reminder catches up when it falls due. So a busy station costs the agenda little,
@@ -127,7 +127,7 @@ pub inline fn Stations.learn(
   address: Address,
   port: Port,
   now: Duration,
-  limit: MoveLimit,
+  settings: MoveSettings,
   may_learn: Bool,
 ) -> Bool {
   spec before = (old self).find(vlan, address)
@@ -144,9 +144,9 @@ pub inline fn Stations.learn(
         + Int(@find(vlan, address)?.is_tied_to(other) == true)
   }
 
-  claim result == not (before is some(station) and station.blames(port, now, limit))
+  claim result == not (before is some(station) and station.blames(port, now, settings))
   claim @find(vlan, address) == match before {
-    some(station) => some(station.after_hearing(port, now, limit, may_learn))
+    some(station) => some(station.after_hearing(port, now, settings, may_learn))
     none => if has_room { some(Station(port, now)) } else { none }
   }
 
@@ -162,11 +162,11 @@ pub inline fn Stations.learn(
   if edit @entries.get(id) is some(known) {
     // Nearly every frame is from a station that's located at home, which changes no count.
     if known.home == port and known.port() == port {
-      return known.hear(port, now, limit, may_learn)
+      return known.hear(port, now, settings, may_learn)
     }
 
     from = known.ties()
-    if not known.hear(port, now, limit, may_learn) { return false }
+    if not known.hear(port, now, settings, may_learn) { return false }
     @census.move(id, from, to: known.ties())
     return true
   }

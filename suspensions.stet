@@ -37,7 +37,7 @@ pub spec fn Suspensions.is_latest(self, latest: Duration?) -> Bool {
 }
 
 spec fn is_no_later(start: Duration?, other: Duration?) -> Bool {
-  if start is some(time) { other is some(limit) and time <= limit } else { true }
+  if start is some(time) { other is some(latest) and time <= latest } else { true }
 }
 
 pub fn Suspensions.new(membership: Membership) -> Suspensions {
