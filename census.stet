@@ -48,7 +48,7 @@ pub spec fn Census.ties_of(self, id: Id) -> Ties? {
 }
 
 // The number of stations whose `ties_of` has this port.
-pub spec fn Census.tied_to(self, port: Port) -> Int { number_on(@stations, port) }
+pub spec fn Census.count_tied_to(self, port: Port) -> Int { number_on(@stations, port) }
 
 pub fn Census.new(port_count: Size) -> Census {
   claim result.port_count() == port_count
@@ -60,7 +60,7 @@ pub fn Census.new(port_count: Size) -> Census {
 pub inline fn Census.count_on(self, port: Port) -> Int {
   require port < @counts.size
   claim never panics
-  claim result == @tied_to(port)
+  claim result == @count_tied_to(port)
 
   @counts[port]
 }
@@ -75,7 +75,8 @@ pub inline fn Census.move(edit self, id: Id, from: Ties?, to: Ties?) {
   claim never panics
   claim @port_count() == (old self).port_count()
   claim every port: Port {
-    @tied_to(port) == (old self).tied_to(port) - Int(is_tied(from, port)) + Int(is_tied(to, port))
+    @count_tied_to(port)
+      == (old self).count_tied_to(port) - Int(is_tied(from, port)) + Int(is_tied(to, port))
   }
 
   claim every other: Id {
@@ -92,7 +93,7 @@ fn Census.add(edit self, id: Id, ties: Ties) {
   claim never panics
   claim @port_count() == (old self).port_count()
   claim every port: Port {
-    @tied_to(port) == (old self).tied_to(port) + Int(is_tied(ties, port))
+    @count_tied_to(port) == (old self).count_tied_to(port) + Int(is_tied(ties, port))
   }
 
   claim every other: Id {
@@ -110,7 +111,7 @@ fn Census.remove(edit self, id: Id, ties: Ties) {
   claim never panics
   claim @port_count() == (old self).port_count()
   claim every port: Port {
-    @tied_to(port) == (old self).tied_to(port) - Int(is_tied(ties, port))
+    @count_tied_to(port) == (old self).count_tied_to(port) - Int(is_tied(ties, port))
   }
 
   claim every other: Id {

@@ -99,7 +99,7 @@ pub type Switch {
   claim every vlan: Vlan {
     every address: Address {
       if @stations.find(vlan, address) is some(known) {
-        (if known.port() is some(port) {
+        (if known.location() is some(port) {
           @is_up_in(port, vlan) and not @is_suspended_in(port, vlan, @now)
         })
           and @now - known.heard_at < @settings.max_age
@@ -111,7 +111,7 @@ pub type Switch {
   // This holds of a new switch, and so of every one. As a claim on the type, it would make the
   // proof of `relay` too long for an importer.
   claim every pub method {
-    if (old self).has_sound_homes() { @has_sound_homes() }
+    if (old self).are_homes_up() { @are_homes_up() }
   }
   claim every pub method {
     @settings == old @settings and @ports().size == (old self).ports().size
@@ -119,7 +119,9 @@ pub type Switch {
   // A port's count never rises while it's at or over its limit.
   claim every pub method {
     every port: Port {
-      if (old self).has_reached_limit(port) { @tied_to(port) <= (old self).tied_to(port) }
+      if (old self).has_reached_limit(port) {
+        @count_tied_to(port) <= (old self).count_tied_to(port)
+      }
     }
   }
   claim every pub method except [set_membership] { @ports() == (old self).ports() }
@@ -130,7 +132,7 @@ pub type Switch {
 pub fn Switch.new(ports: [Membership], settings: Settings = Settings {}) -> Switch {
   require ports.size <= segments.max_ports
   claim result.ports() == ports and result.settings == settings and result.now == 0s
-  claim result.has_sound_homes()
+  claim result.are_homes_up()
   claim every port in 0..ports.size { result.is_up(port) and not result.is_suspended(port) }
   claim every port: Port { result.limit_of(port) is none }
   claim every vlan: Vlan {
@@ -166,7 +168,7 @@ pub inline fn Switch.station_count_on(self, port: Port) -> Int {
   require port < @port_count()
   claim never allocates
   claim never panics
-  claim result == @tied_to(port) and result >= 0
+  claim result == @count_tied_to(port) and result >= 0
 
   @stations.count_on(port)
 }
@@ -207,7 +209,7 @@ inline fn Switch.may_learn(self, port: Port) -> Bool {
 // it up or been suspended in its network.
 pub fn Switch.locate(self, vlan: Vlan, address: Address) -> Port? {
   claim never panics
-  claim result == @recall(vlan, address, @now)?.port()
+  claim result == @recall(vlan, address, @now)?.location()
 
   @stations.locate(vlan, address)
 }
@@ -219,7 +221,7 @@ pub inline fn Switch.is_suspended(self, port: Port, vlan: Vlan? = none) -> Bool 
   claim never panics
   claim result == match vlan {
     some(id) => @is_suspended_in(port, id, @now)
-    none => @is_suspended_at(port, @now)
+    none => @is_suspended_in_any(port, @now)
   }
 
   claim if vlan is some(id) and not @is_member(port, id) { not result }
@@ -278,15 +280,16 @@ fn Switch.suspend(edit self, port: Port, vlan: Vlan) {
   claim every id: Vlan {
     every address: Address {
       before = (old @stations).find(id, address)
-      @stations.find(id, address) == if id == vlan { before?.after_losing(port) } else { before }
+      @stations.find(id, address)
+        == if id == vlan { before?.after_cutting_off(port) } else { before }
     }
   }
 
-  claim every other: Port { @tied_to(other) <= (old self).tied_to(other) }
+  claim every other: Port { @count_tied_to(other) <= (old self).count_tied_to(other) }
 
   @suspensions[port].set(vlan, @now)
   @latest_starts[port] = @suspensions[port].latest_start()
-  @stations.forget_port(vlan, port)
+  @stations.cut_off(vlan, port)
 }
 
 pub inline fn Switch.is_down(self, port: Port) -> Bool {
@@ -362,7 +365,7 @@ pub fn Switch.set_membership(edit self, port: Port, membership: Membership) {
     }
   }
 
-  claim if (old self).has_sound_homes() {
+  claim if (old self).are_homes_up() {
     every vlan: Vlan {
       every address: Address {
         before = (old @stations).find(vlan, address)
@@ -401,7 +404,7 @@ pub fn Switch.flush_port(edit self, port: Port, vlan: Vlan? = none) {
   claim never allocates
   claim never panics
   claim identical(self, Switch { ..old self, stations: @stations })
-  claim if (old self).has_sound_homes() {
+  claim if (old self).are_homes_up() {
     every id: Vlan {
       every address: Address {
         before = (old @stations).find(id, address)
@@ -438,7 +441,7 @@ pub inline fn Switch.advance_to(edit self, now: Duration) {
     }
   }
 
-  claim every port: Port { @tied_to(port) <= (old self).tied_to(port) }
+  claim every port: Port { @count_tied_to(port) <= (old self).count_tied_to(port) }
 
   @now = now
   @stations.forget_silent(now - @settings.max_age)
@@ -501,16 +504,16 @@ pub inline fn Switch.receive<E>(
       before = (old self).recall(vlan, address, now)
       after = @recall(vlan, address, now)
       if not (old self).is_from(port, bytes, now, vlan, address) {
-        after == if bounces and vlan == network { before?.after_losing(port) } else { before }
+        after == if bounces and vlan == network { before?.after_cutting_off(port) } else { before }
       } else if bounces {
-        after?.port() == before?.port() and after?.heard_at == before?.heard_at
+        after?.location() == before?.location() and after?.heard_at == before?.heard_at
       } else if after is some(known) {
         is_hurried =
           before is some(earlier) and earlier.is_hurried(port, now, @spec_move_settings())
         known.last_port() == port
           and known.heard_at == now
-          and (known.port() == port
-            or known.port() is none
+          and (known.location() == port
+            or known.location() is none
               and before?.is_tied_to(port) == false
               and (@has_reached_limit(port) or is_hurried))
       } else {
@@ -526,7 +529,8 @@ pub inline fn Switch.receive<E>(
       before = (old self).recall(vlan, address, now)
       if @recall(vlan, address, now) is some(after)
           and (before is none or before?.is_tied_to(port) == false and after.is_tied_to(port)) {
-        after.port() == port and if @limit_of(port) is some(most) { @tied_to(port) <= most }
+        after.location() == port
+          and if @limit_of(port) is some(most) { @count_tied_to(port) <= most }
       }
     }
   }
@@ -537,7 +541,7 @@ pub inline fn Switch.receive<E>(
       if (old self).is_from(port, bytes, now, vlan, address)
           and (old self).recall(vlan, address, now) is some(before)
           and before.home == port {
-        not bounces and @recall(vlan, address, now)?.port() == port
+        not bounces and @recall(vlan, address, now)?.location() == port
       }
     }
   }
@@ -550,7 +554,7 @@ pub inline fn Switch.receive<E>(
         after == match (old self).recall(vlan, address, now) {
           none => Station(port, now)
           some(before) =>
-            before.after_hearing(port, now, @spec_move_settings(), after.port() == port)
+            before.after_hearing(port, now, @spec_move_settings(), after.location() == port)
         }
       }
     }
@@ -565,7 +569,7 @@ pub inline fn Switch.receive<E>(
           and (after.home == before.home
             or after.home == port
               and before.last_port() == port
-              and after.port() == port
+              and after.location() == port
               and now - before.arrived_at >= @settings.max_age)
       }
     }

@@ -75,7 +75,7 @@ pub fn relay(edit switch: Switch, port: Port, bytes: [u8], now: Duration) -> Out
   claim before Cables.carry(exit, _) {
     if wire.is_whole(bytes)
         and vlan is some(id)
-        and (old switch).recall(id, wire.destination(bytes), now)?.port() is some(known) {
+        and (old switch).recall(id, wire.destination(bytes), now)?.location() is some(known) {
       exit == known
     }
   }
@@ -86,7 +86,7 @@ pub fn relay(edit switch: Switch, port: Port, bytes: [u8], now: Duration) -> Out
       and is_sound
       and vlan is some(id)
       and wire.destination(bytes) != wire.source(bytes) {
-    known = (old switch).recall(id, wire.destination(bytes), now)?.port()
+    known = (old switch).recall(id, wire.destination(bytes), now)?.location()
     every exit in 0..switch.port_count() {
       is_wanted = if known is not none {
         known == exit

@@ -35,7 +35,7 @@ pub spec fn Switch.is_suspended_in(self, port: Port, vlan: Vlan, now: Duration) 
 }
 
 // Whether a port is suspended in any network.
-pub spec fn Switch.is_suspended_at(self, port: Port, now: Duration) -> Bool {
+pub spec fn Switch.is_suspended_in_any(self, port: Port, now: Duration) -> Bool {
   any vlan: Vlan { @is_suspended_in(port, vlan, now) }
 }
 
@@ -47,7 +47,7 @@ internal spec fn Switch.recall(self, vlan: Vlan, address: Address, now: Duration
 
 // Whether each station's home is up and in its network, though it may be suspended there. So is the
 // port where it was last heard, which may yet become its home.
-pub spec fn Switch.has_sound_homes(self) -> Bool {
+pub spec fn Switch.are_homes_up(self) -> Bool {
   every vlan: Vlan {
     every address: Address {
       if @stations.find(vlan, address) is some(known) {
@@ -64,10 +64,10 @@ pub spec fn Switch.limit_of(self, port: Port) -> StationLimit? {
 }
 
 // The number of stations that are located or at home on a port.
-pub spec fn Switch.tied_to(self, port: Port) -> Int { @stations.tied_to(port) }
+pub spec fn Switch.count_tied_to(self, port: Port) -> Int { @stations.count_tied_to(port) }
 
 pub spec fn Switch.has_reached_limit(self, port: Port) -> Bool {
-  @limit_of(port) is some(limit) and @tied_to(port) >= limit
+  @limit_of(port) is some(limit) and @count_tied_to(port) >= limit
 }
 
 // Why a frame is turned away before the switch learns from it.
@@ -110,3 +110,13 @@ internal spec fn Switch.spec_move_settings(self) -> MoveSettings {
     max_age: @settings.max_age,
   }
 }
+
+// These three are older names, which stay because an importer's claims may use them.
+
+pub spec fn Switch.tied_to(self, port: Port) -> Int { @count_tied_to(port) }
+
+pub spec fn Switch.is_suspended_at(self, port: Port, now: Duration) -> Bool {
+  @is_suspended_in_any(port, now)
+}
+
+pub spec fn Switch.has_sound_homes(self) -> Bool { @are_homes_up() }

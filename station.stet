@@ -10,7 +10,7 @@ pub data MoveSettings { max_moves: u16, settle_time: Duration, max_age: Duration
 type Whereabouts =
   | located(u16)
   | unlearned(u16)  // It was hurried, or the port was at its limit. More frames there aren't moves.
-  | lost            // That port was since suspended, or gave it up.
+  | cut_off         // That port was since suspended, or gave it up.
 
 // The fields are narrow so that a station and its key take 32 bytes, which is half a cache line.
 pub type Station {
@@ -23,12 +23,12 @@ pub type Station {
 
 // `ties` for a `proved require`. An importer can't take it that ordinary code returns, so a call of
 // that there would stop one that has `must not panic` from releasing.
-pub spec fn Station.home_and_location(self) -> Ties {
+pub spec fn Station.spec_ties(self) -> Ties {
   Ties { home: Port(@home), location: if @current is :located(port) { Port(port) } else { none } }
 }
 
 // Whether it's located or at home on a port.
-pub spec fn Station.is_tied_to(self, port: Port) -> Bool { @port() == port or @home == port }
+pub spec fn Station.is_tied_to(self, port: Port) -> Bool { @location() == port or @home == port }
 
 // The moves that count against it at this time.
 pub spec fn Station.recent_moves(self, now: Duration, settings: MoveSettings) -> Int {
@@ -49,7 +49,7 @@ pub spec fn Station.is_hurried(self, port: Port, now: Duration, settings: MoveSe
 }
 
 pub fn Station.new(port: Port, now: Duration) -> Station {
-  claim result.port() == port
+  claim result.location() == port
     and result.heard_at == now
     and result.home == port
     and result.moves == 0
@@ -64,22 +64,22 @@ pub fn Station.new(port: Port, now: Duration) -> Station {
 }
 
 // Where it's located, which is where frames for it go.
-pub fn Station.port(self) -> Port? {
+pub fn Station.location(self) -> Port? {
   if @current is :located(port) { Port(port) } else { none }
 }
 
-// The ports that count it.
+// The ports that it's tied to, and that count it.
 pub fn Station.ties(self) -> Ties {
-  claim result == @home_and_location()
+  claim result == @spec_ties()
 
-  Ties { home: Port(@home), location: @port() }
+  Ties { home: Port(@home), location: @location() }
 }
 
 // Where it was last heard, whether or not it was learned there.
 pub fn Station.last_port(self) -> Port? {
   match @current {
     :located(port) | :unlearned(port) => Port(port)
-    :lost => none
+    :cut_off => none
   }
 }
 
@@ -107,17 +107,17 @@ pub inline fn Station.hear(
   // frame isn't hurried. Otherwise it's located nowhere.
   claim if result {
     is_learned = may_learn and not (old self).is_hurried(port, now, settings)
-    @port() == if is_learned or (old self).is_tied_to(port) { some(port) } else { none }
+    @location() == if is_learned or (old self).is_tied_to(port) { some(port) } else { none }
   }
 
   // A port is never blamed for a station that's on it, or that's at home there.
   claim if not result {
-    @port() != port and port != @home and old @moves >= settings.max_moves
+    @location() != port and port != @home and old @moves >= settings.max_moves
   }
 
   // Its home only changes when a port that has learned it hears it the maximum age after it came.
   claim @home
-    == if result and @port() == port and now - @arrived_at >= settings.max_age {
+    == if result and @location() == port and now - @arrived_at >= settings.max_age {
       port
     } else {
       Port(old @home)
@@ -134,7 +134,7 @@ pub inline fn Station.hear(
 
   claim if not result { @moves == 0 and @arrived_at == old @arrived_at }
 
-  if @port() != port {
+  if @location() != port {
     is_move = @last_port() != port
     if is_move and not @count_move_to(port, now, settings) { return false }
     waited = now - if is_move { @heard_at } else { @arrived_at }
@@ -145,7 +145,7 @@ pub inline fn Station.hear(
   // Time alone doesn't make a port its home. If it did, a cable that echoed a quiet station's last
   // frame would become its home, and its real port would get the blame. Nor is the settle time
   // enough, since a frame can circle in a loop for as long as its destination is remembered.
-  if @port() == port and now - @arrived_at >= settings.max_age { @home = u16(port) }
+  if @location() == port and now - @arrived_at >= settings.max_age { @home = u16(port) }
 
   @heard_at = now
   true
@@ -164,31 +164,33 @@ pub spec fn Station.after_hearing(
   station
 }
 
-// What's left of it once a port has been suspended. If its address had only strayed there, its home
-// has to be remembered, or the next port to echo the address would take that over.
-pub spec fn Station.after_losing(self, port: Port) -> Station? {
+// What's left of it once the stations that were last heard on a port are cut off, as they are when
+// that's suspended or gives them up. If its address had only strayed there, its home has to be
+// remembered, or the next port to echo the address would take that over.
+pub spec fn Station.after_cutting_off(self, port: Port) -> Station? {
   claim if result is some(kept) { kept.home == @home }
 
   if @last_port() != port { return self }
-  if @home == port { none } else { Station { ..self, current: :lost } }
+  if @home == port { none } else { Station { ..self, current: :cut_off } }
 }
 
-// What's left of it once a port has given up its stations.
+// What's left of it once a port has given up its stations. That cuts them off, and the port also
+// stops being the home of any that were last heard elsewhere.
 pub spec fn Station.after_giving_up(self, port: Port) -> Station? {
-  if @home != port { return @after_losing(port) }
+  if @home != port { return @after_cutting_off(port) }
   if @current is :located(other) and other != port { Station { ..self, home: other } } else { none }
 }
 
-// Returns none if the station is to be forgotten.
-pub fn Station.on_suspension(self, port: Port) -> Station? {
+// The code for `after_cutting_off`. It returns none if the station is to be forgotten.
+pub fn Station.cut_off_from(self, port: Port) -> Station? {
   claim never panics
-  claim result == @after_losing(port)
+  claim result == @after_cutting_off(port)
 
   if @last_port() != port { return self }
-  if @home == port { none } else { Station { ..self, current: :lost } }
+  if @home == port { none } else { Station { ..self, current: :cut_off } }
 }
 
-// Returns none if the station is to be forgotten.
+// The code for `after_giving_up`. It returns none if the station is to be forgotten.
 pub fn Station.given_up_by(self, port: Port) -> Station? {
   claim never panics
   claim result == @after_giving_up(port)
@@ -201,11 +203,11 @@ pub fn Station.given_up_by(self, port: Port) -> Station? {
   }
 
   // No other port loses a station, or a station's home.
-  claim if @port() is some(other) and other != port { result?.port() == other }
+  claim if @location() is some(other) and other != port { result?.location() == other }
   claim if @home != port { result?.home == @home }
 
-  if @last_port() == port { return @on_suspension(port) }
-  if @home == port { Station { ..self, home: u16(try @port()) } } else { self }
+  if @last_port() == port { return @cut_off_from(port) }
+  if @home == port { Station { ..self, home: u16(try @location()) } } else { self }
 }
 
 // A quick test, which is true of every station that the port would have to give up.

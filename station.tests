@@ -19,7 +19,7 @@ test "a station stays located where it was when another port is blamed" {
   var station = Station(0, 0s)
   strict = MoveSettings { ..settings, max_moves: 1 }
   expect station.hear(1, 1s, strict, may_learn: true)
-  expect not station.hear(2, 1001ms, strict, may_learn: true) and station.port() == 1
+  expect not station.hear(2, 1001ms, strict, may_learn: true) and station.location() == 1
 }
 
 test "staying put for the settle time starts the count again" {
@@ -59,9 +59,9 @@ test "the highest max_moves is exact, even if the move that passes it is a move 
 test "arriving on a port that may not learn is one move, however long it waits to be learned" {
   var station = Station(0, 0s)
   expect station.offender([1; 10], 1ms, may_learn: false) is none
-  expect station.port() is none and station.moves == 1
+  expect station.location() is none and station.moves == 1
   expect station.offender([1], 1s) is none
-  expect station.port() == 1 and station.moves == 1
+  expect station.location() == 1 and station.moves == 1
 }
 
 test "bouncing is caught even if neither port may learn" {

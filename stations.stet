@@ -29,13 +29,11 @@ pub type Stations {
 spec fn is_census_of(census: Census, entries: FixedMap<Station>) -> Bool {
   opaque
 
-  every id: Id {
-    census.ties_of(id) == entries.value_of(id)?.home_and_location()
-  }
+  every id: Id { census.ties_of(id) == entries.value_of(id)?.spec_ties() }
 }
 
 spec fn no_count_rose(before: Census, after: Census) -> Bool {
-  every port: Port { after.tied_to(port) <= before.tied_to(port) }
+  every port: Port { after.count_tied_to(port) <= before.count_tied_to(port) }
 }
 
 // Whether each station has one reminder, which isn't later than when it was last heard.
@@ -59,7 +57,7 @@ pub spec fn Stations.capacity(self) -> Int { @entries.capacity }
 pub spec fn Stations.port_count(self) -> Int { @census.port_count() }
 
 // The number of stations in the table that are located or at home on a port. See `is_census_of`.
-pub spec fn Stations.tied_to(self, port: Port) -> Int { @census.tied_to(port) }
+pub spec fn Stations.count_tied_to(self, port: Port) -> Int { @census.count_tied_to(port) }
 
 fn station_id(vlan: Vlan, address: Address) -> Id {
   // Both can be read back from it, so no two stations share an entry.
@@ -95,26 +93,27 @@ pub fn Stations.count(self) -> Size { @entries.size }
 pub inline fn Stations.count_on(self, port: Port) -> Int {
   proved require port < @port_count()
   claim never panics
-  claim result == @tied_to(port)
+  claim result == @count_tied_to(port)
 
   @census.count_on(port)
 }
 
 pub inline fn Stations.locate(self, vlan: Vlan, address: Address) -> Port? {
   claim never panics
-  claim result == @find(vlan, address)?.port()
+  claim result == @find(vlan, address)?.location()
 
-  (try @entries.get(station_id(vlan, address))).port()
+  (try @entries.get(station_id(vlan, address))).location()
 }
 
 // The port that a frame is for, or none if it's to be flooded. A station that sends to itself has
 // just shown where it is, even if it wasn't learned there.
 pub inline fn Stations.route(self, vlan: Vlan, to: Address, from: Address) -> Port? {
   claim never panics
-  claim result == if to == from { @find(vlan, to)?.last_port() } else { @find(vlan, to)?.port() }
+  claim result
+    == if to == from { @find(vlan, to)?.last_port() } else { @find(vlan, to)?.location() }
 
   known = try @entries.get(station_id(vlan, to))
-  if to == from { known.last_port() } else { known.port() }
+  if to == from { known.last_port() } else { known.location() }
 }
 
 // Records that a station was heard on a port. A full table takes no new stations, so that a stream
@@ -138,8 +137,8 @@ pub inline fn Stations.learn(
   claim @latest == now and @capacity() == (old self).capacity()
   claim @count() == (old self).count() + Int(before is none and has_room)
   claim every other: Port {
-    @tied_to(other)
-      == (old self).tied_to(other)
+    @count_tied_to(other)
+      == (old self).count_tied_to(other)
         - Int(before?.is_tied_to(other) == true)
         + Int(@find(vlan, address)?.is_tied_to(other) == true)
   }
@@ -161,7 +160,7 @@ pub inline fn Stations.learn(
   id = station_id(vlan, address)
   if edit @entries.get(id) is some(known) {
     // Nearly every frame is from a station that's located at home, which changes no count.
-    if known.home == port and known.port() == port {
+    if known.home == port and known.location() == port {
       return known.hear(port, now, settings, may_learn)
     }
 
@@ -181,23 +180,23 @@ pub inline fn Stations.learn(
   true
 }
 
-// Forgets that any station of one network is on this port. One that's at home elsewhere keeps its
-// entry. It looks at each reminder in the agenda.
-pub fn Stations.forget_port(edit self, network: Vlan, port: Port) {
+// Cuts off the stations of one network that were last heard on this port. One that's at home
+// elsewhere keeps its entry, and the others are forgotten. It looks at each reminder in the agenda.
+pub fn Stations.cut_off(edit self, network: Vlan, port: Port) {
   claim never panics
   claim @latest == old @latest and @capacity() == (old self).capacity()
   claim no_count_rose(old @census, @census)
   claim every vlan: Vlan {
     every address: Address {
       before = (old self).find(vlan, address)
-      @find(vlan, address) == if vlan == network { before?.after_losing(port) } else { before }
+      @find(vlan, address) == if vlan == network { before?.after_cutting_off(port) } else { before }
     }
   }
 
   @revise(
     vlan => vlan == network,
     known => known.last_port() == port,
-    known => known.on_suspension(port),
+    known => known.cut_off_from(port),
   )
 }
 
@@ -373,9 +372,9 @@ fn update(
   kept: Station?,
 ) {
   proved require is_census_of(census, entries) and entries.value_of(id) == known
-  proved require if kept?.home_and_location() is some(ties) {
-    is_tied(known.home_and_location(), ties.home)
-      and if ties.location is some(port) { is_tied(known.home_and_location(), port) }
+  proved require if kept?.spec_ties() is some(ties) {
+    is_tied(known.spec_ties(), ties.home)
+      and if ties.location is some(port) { is_tied(known.spec_ties(), port) }
   }
 
   claim never panics

@@ -1,6 +1,7 @@
 #!/bin/sh
 # A program that must not panic can only flush the table if it may rely on our claims, and a
 # `proved require` that calls ordinary code takes that away. slow/importers.sh tries more calls.
+# Its claims use the older names that rules.stet keeps for importers.
 set -eu
 
 package=$PWD
@@ -15,9 +16,18 @@ must not panic
 
 import local/netswitch { Switch, access }
 
+fn empty(edit switch: Switch) {
+  require switch.port_count() > 0
+  claim if (old switch).has_sound_homes() { switch.has_sound_homes() }
+  claim switch.station_count_on(0) == switch.tied_to(0)
+  claim switch.is_suspended(0) == switch.is_suspended_at(0, switch.now)
+
+  switch.flush()
+}
+
 fn main() {
   var switch = Switch([access(10)])
-  switch.flush()
+  empty(edit switch)
 }
 END
 
