@@ -81,19 +81,15 @@ pub type Switch {
   stations: Stations,
   station_limits: List<StationLimit?>,  // For each port.
   down: List<Bool>,                     // For each port.
-  suspensions: List<Suspensions>,       // For each port.
-  // When each port's latest suspension began, so that a port with no trouble needs no search. It's
-  // a list of its own, since a flood reads it for every port.
-  latest_starts: List<Duration?>,
+  suspensions: Suspensions,
   pub readonly now: Duration = 0s,
 }
   claim 0s <= @stations.latest <= @now and @stations.capacity() == @settings.capacity
   claim @stations.port_count() == @ports().size
   claim @down.size == @ports().size and @station_limits.size == @ports().size
-  claim @suspensions.size == @ports().size and @latest_starts.size == @ports().size
-  claim every port, each in @suspensions { each.is_latest(@latest_starts[port]) }
-  claim every port, each in @suspensions {
-    every vlan: Vlan { each.covers(vlan) == @is_member(port, vlan) }
+  claim @suspensions.port_count() == @ports().size
+  claim every port: Port {
+    every vlan: Vlan { @suspensions.covers(port, vlan) == @is_member(port, vlan) }
   }
   // Each station in the table was heard lately, and can only be on a working port of its network.
   claim every vlan: Vlan {
@@ -145,8 +141,7 @@ pub fn Switch.new(ports: [Membership], settings: Settings = Settings {}) -> Swit
     stations: Stations(settings.capacity, ports.size),
     station_limits: List<StationLimit?>.filled(ports.size, none),
     down: List.filled(ports.size, false),
-    suspensions: ports.map(membership => Suspensions(membership)),
-    latest_starts: List<Duration?>.filled(ports.size, none),
+    suspensions: Suspensions(ports),
   }
 }
 
@@ -226,13 +221,7 @@ pub inline fn Switch.is_suspended(self, port: Port, vlan: Vlan? = none) -> Bool 
 
   claim if vlan is some(id) and not @is_member(port, id) { not result }
 
-  if not @still_lasts(@latest_starts[port]) { return false }
-  id = vlan else return true
-  @still_lasts(@suspensions[port].get(id))
-}
-
-fn Switch.still_lasts(self, start: Duration?) -> Bool {
-  start is some(since) and @now - since < @settings.suspension_time
+  @suspensions.is_in_force(port, vlan, @now, @settings.suspension_time)
 }
 
 // Ends a port's suspension in `vlan` early, if it has one. Without a `vlan`, it ends them all.
@@ -252,12 +241,7 @@ pub fn Switch.resume(edit self, port: Port, vlan: Vlan? = none) {
 
   claim identical(@stations, old @stations) and @now == old @now
 
-  match vlan {
-    some(id) => @suspensions[port].set(id, none)
-    none => @suspensions[port].clear()
-  }
-
-  @latest_starts[port] = @suspensions[port].latest_start()
+  @suspensions.end(port, vlan)
 }
 
 // Frames for the network's stations on this port are flooded from now on, in case there's another
@@ -287,8 +271,7 @@ fn Switch.suspend(edit self, port: Port, vlan: Vlan) {
 
   claim every other: Port { @count_tied_to(other) <= (old self).count_tied_to(other) }
 
-  @suspensions[port].set(vlan, @now)
-  @latest_starts[port] = @suspensions[port].latest_start()
+  @suspensions.start(port, vlan, @now)
   @stations.cut_off(vlan, port)
 }
 
@@ -377,8 +360,7 @@ pub fn Switch.set_membership(edit self, port: Port, membership: Membership) {
   }
 
   @segments.set_membership(port, membership)
-  @suspensions[port].set_membership(membership)
-  @latest_starts[port] = @suspensions[port].latest_start()
+  @suspensions.set_membership(port, membership)
   @stations.give_up(port, id => Vlan.of(id) is some(vlan) and not @segments.has(vlan, port))
 }
 

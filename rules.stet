@@ -27,7 +27,7 @@ pub spec fn Switch.network_of(self, port: Port, bytes: [u8]) -> Vlan? {
 
 // When a port was last suspended in a network, unless it has been resumed since.
 pub spec fn Switch.suspended_since(self, port: Port, vlan: Vlan) -> Duration? {
-  (try @suspensions.get(port)).start_in(vlan)
+  @suspensions.start_of(port, vlan)
 }
 
 pub spec fn Switch.is_suspended_in(self, port: Port, vlan: Vlan, now: Duration) -> Bool {

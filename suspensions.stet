@@ -1,125 +1,119 @@
-// When one port was last suspended in each of its networks. Each of those has its place in
-// advance, so a suspension never allocates, and the port pays for no network that it doesn't carry.
+// When each port was last suspended in each of its networks.
 
 import ./frames { Vlan }
-import ./segments { Membership }
+import ./port_suspensions { PortSuspensions }
+import ./segments { Membership, Port }
 
-pub type Suspensions { vlans: List<Vlan>, starts: List<Duration?> } where starts.size == vlans.size
-  claim is_rising(@vlans)
+// `latest_starts` has when each port's latest suspension began, so that a port with no trouble
+// needs no search. It's a list of its own, and not a field of each port, since a flood reads it
+// for every port. Only `change` writes either list.
+pub type Suspensions { ports: List<PortSuspensions>, latest_starts: List<Duration?> }
+  claim @latest_starts.size == @ports.size
+  claim every port, each in @ports { each.is_latest(@latest_starts[port]) }
+  claim every method { @port_count() == (old self).port_count() }
 
-pub spec fn Suspensions.covers(self, vlan: Vlan) -> Bool {
-  opaque
+pub spec fn Suspensions.port_count(self) -> Int { @ports.size }
 
-  @vlans.has(vlan)
+// Whether a port has a place for a suspension in this network.
+pub spec fn Suspensions.covers(self, port: Port, vlan: Vlan) -> Bool {
+  port < @ports.size and @ports[port].covers(vlan)
 }
 
 // It's none if the port has never been suspended in this network, or has been resumed since.
-pub spec fn Suspensions.start_in(self, vlan: Vlan) -> Duration? {
-  opaque
-
-  claim @covers(vlan) or result is none
-
-  @starts[try @vlans.find(vlan)]
+pub spec fn Suspensions.start_of(self, port: Port, vlan: Vlan) -> Duration? {
+  (try @ports.get(port)).start_in(vlan)
 }
 
-spec fn is_rising(vlans: [Vlan]) -> Bool {
-  every later in 0..vlans.size {
-    every earlier in 0..later { vlans[earlier] < vlans[later] }
+pub fn Suspensions.new(ports: [Membership]) -> Suspensions {
+  claim result.port_count() == ports.size
+  claim every port: Port {
+    every vlan: Vlan {
+      result.covers(port, vlan) == (port < ports.size and ports[port].carries(vlan))
+        and result.start_of(port, vlan) is none
+    }
+  }
+
+  Suspensions {
+    ports: ports.map(membership => PortSuspensions(membership)),
+    latest_starts: List<Duration?>.filled(ports.size, none),
   }
 }
 
-// Whether this is the latest start in any network, or none if there's no start.
-pub spec fn Suspensions.is_latest(self, latest: Duration?) -> Bool {
-  opaque
-
-  (latest is none or any vlan: Vlan { @start_in(vlan) == latest })
-    and every vlan: Vlan { is_no_later(@start_in(vlan), latest) }
-}
-
-spec fn is_no_later(start: Duration?, other: Duration?) -> Bool {
-  if start is some(time) { other is some(latest) and time <= latest } else { true }
-}
-
-pub fn Suspensions.new(membership: Membership) -> Suspensions {
-  claim every vlan: Vlan {
-    result.covers(vlan) == membership.carries(vlan) and result.start_in(vlan) is none
+// Whether a port has a suspension in `vlan` that began less than `length` before `now`. Without a
+// `vlan`, it says whether the port has one in any network.
+pub inline fn Suspensions.is_in_force(
+  self,
+  port: Port,
+  vlan: Vlan?,
+  now: Duration,
+  length: Duration,
+) -> Bool {
+  proved require port < @port_count()
+  claim never panics
+  claim result == match vlan {
+    some(id) => @start_of(port, id) is some(start) and now - start < length
+    none => any id: Vlan { @start_of(port, id) is some(start) and now - start < length }
   }
 
-  vlans = networks_of(membership)
-  Suspensions { starts: List<Duration?>.filled(vlans.size, none), vlans }
+  if not still_lasts(@latest_starts[port], now, length) { return false }
+  id = vlan else return true
+  still_lasts(@ports[port].get(id), now, length)
 }
 
-// The starts in the networks that the port keeps are carried over.
-pub fn Suspensions.set_membership(edit self, membership: Membership) {
+fn still_lasts(start: Duration?, now: Duration, length: Duration) -> Bool {
+  start is some(since) and now - since < length
+}
+
+pub fn Suspensions.start(edit self, port: Port, vlan: Vlan, now: Duration) {
+  proved require @covers(port, vlan)
   claim never panics
-  claim every vlan: Vlan {
-    @covers(vlan) == membership.carries(vlan)
-      and @start_in(vlan) == if membership.carries(vlan) { (old self).start_in(vlan) } else { none }
+  claim every other: Port {
+    every id: Vlan {
+      @covers(other, id) == (old self).covers(other, id)
+        and @start_of(other, id)
+          == if other == port and id == vlan { some(now) } else { (old self).start_of(other, id) }
+    }
   }
 
-  vlans = networks_of(membership)
-  self = Suspensions { starts: vlans.map(vlan => @get(vlan)), vlans }
+  @change(port, each => each.set(vlan, now))
 }
 
-fn networks_of(membership: Membership) -> List<Vlan> {
-  claim is_rising(result) and every vlan: Vlan { result.has(vlan) == membership.carries(vlan) }
-
-  var vlans = copy membership.tagged
-  if membership.untagged is some(vlan) { vlans.push(vlan) }
-  vlans.sort()
-  vlans.dedup()
-  vlans
-}
-
-pub fn Suspensions.get(self, vlan: Vlan) -> Duration? {
+// Ends a port's suspension in `vlan`, if it has one. Without a `vlan`, it ends them all.
+pub fn Suspensions.end(edit self, port: Port, vlan: Vlan?) {
+  proved require port < @port_count()
   claim never panics
-  claim result == @start_in(vlan)
-
-  @starts[try @position(vlan)]
-}
-
-pub fn Suspensions.latest_start(self) -> Duration? {
-  claim never panics
-  claim @is_latest(result)
-
-  var latest: Duration? = none
-  for done, start in @starts {
-    invariant latest is none or @starts.has(latest)
-    invariant every earlier in @starts[..done] { is_no_later(earlier, latest) }
-
-    if start is some(time) { latest = max(time, latest else time) }
+  claim every other: Port {
+    every id: Vlan {
+      is_ended = other == port and (vlan is none or vlan == id)
+      @covers(other, id) == (old self).covers(other, id)
+        and @start_of(other, id) == if is_ended { none } else { (old self).start_of(other, id) }
+    }
   }
 
-  // The network that it belongs to.
-  prove if @starts.find(latest) is some(at) { @start_in(@vlans[at]) == latest }
-  latest
+  @change(port, each => {
+    if vlan is some(id) { each.set(id, none) } else { each.clear() }
+  })
 }
 
-// It does nothing for a network that the port doesn't carry.
-pub fn Suspensions.set(edit self, vlan: Vlan, start: Duration?) {
+// The port keeps its suspensions in the networks that it keeps.
+pub fn Suspensions.set_membership(edit self, port: Port, membership: Membership) {
+  proved require port < @port_count()
   claim never panics
-  claim every id: Vlan {
-    @covers(id) == (old self).covers(id)
-      and @start_in(id) == if id == vlan and @covers(id) { start } else { (old self).start_in(id) }
+  claim every other: Port {
+    every id: Vlan {
+      @covers(other, id)
+          == (if other == port { membership.carries(id) } else { (old self).covers(other, id) })
+        and @start_of(other, id)
+          == if @covers(other, id) { (old self).start_of(other, id) } else { none }
+    }
   }
 
-  at = @position(vlan) else return
-  @starts[at] = start
+  @change(port, each => each.set_membership(membership))
 }
 
-pub fn Suspensions.clear(edit self) {
-  claim never panics
-  claim every vlan: Vlan {
-    @covers(vlan) == (old self).covers(vlan) and @start_in(vlan) is none
-  }
+inline fn Suspensions.change(edit self, port: Port, apply: fn(edit PortSuspensions)) {
+  proved require port < @port_count()
 
-  @starts.fill(none)
-}
-
-fn Suspensions.position(self, vlan: Vlan) -> Int? {
-  claim never panics
-  claim result == @vlans.find(vlan)
-
-  at = @vlans.partition_point(each => each < vlan)
-  if @vlans.get(at) == vlan { at } else { none }
+  apply(edit @ports[port])
+  @latest_starts[port] = @ports[port].latest_start()
 }

@@ -12,7 +12,7 @@ test "each network that a port carries keeps its own start" (
     tagged: tagged.map(id => Vlan(id)),
   }
 
-  var suspensions = Suspensions(membership), plain = Map<Int, Duration>()
+  var suspensions = PortSuspensions(membership), plain = Map<Int, Duration>()
   for step in steps {
     match step {
       :suspend(vlan, time) => {
@@ -35,7 +35,7 @@ test "each network that a port carries keeps its own start" (
 }
 
 test "a port has one place for each network that it carries" {
-  expect Suspensions(Membership {}).starts.size == 0
-  expect Suspensions(Membership { untagged: 4094 }).starts.size == 1
-  expect Suspensions(Membership { untagged: 7, tagged: [4094, 7, 1, 4094] }).starts.size == 3
+  expect PortSuspensions(Membership {}).starts.size == 0
+  expect PortSuspensions(Membership { untagged: 4094 }).starts.size == 1
+  expect PortSuspensions(Membership { untagged: 7, tagged: [4094, 7, 1, 4094] }).starts.size == 3
 }
