@@ -439,37 +439,37 @@ pub inline fn Switch.receive<E>(
   now: Duration,
   send: fn(Port, Frame) fails E,
 ) -> Outcome fails E {
-  spec bounces = (old self).bounces(port, bytes, now)
   spec network = (old self).network_of(port, bytes)
+  spec refusal = (old self).refusal(port, bytes, now)
+  spec bounces = (old self).bounces(port, bytes, now)
+  spec sender = (old self).sender_of(port, bytes, now)
 
   require port < @port_count(), now >= @now
   claim @now == now
 
-  // A frame never leaves by the port that it entered.
-  claim before Switch.transmit(_, exit) { exit != port }
+  // # What leaves
 
-  // It only leaves as part of the network that it entered.
-  claim before Switch.transmit(_, _, vlan) { (old self).network_of(port, bytes) == vlan }
+  // A frame never leaves by the port that it entered, or as part of another network. `relay` in
+  // proved.stet claims that of the bytes that one `send` gets, and this holds with any.
+  claim before Switch.transmit(_, exit, vlan) { exit != port and vlan == network }
 
   // The outcome tells the truth about what left.
+  claim if succeeds and result is :dropped(_) | :bounced { Switch.transmit never called }
   claim if succeeds and result is :forwarded(exit) {
     Switch.transmit.calls.size == 1 and Switch.transmit(exit: exit) called
   }
 
-  claim if succeeds and result is :dropped(_) | :bounced { Switch.transmit never called }
-
   // A frame is only dropped for the reason that's given.
   claim if succeeds {
-    if (old self).refusal(port, bytes, now) is some(reason) {
+    if refusal is some(reason) {
       result == :dropped(reason)
     } else if bounces {
       result == :bounced
     } else if wire.destination(bytes) == wire.source(bytes)
-        and network is some(vlan)
-        and @recall(vlan, wire.source(bytes), now) is not none {
+        and @sender_of(port, bytes, now) is not none {
       result == :dropped(:same_port)
     } else {
-      @network_of(port, bytes) is some(vlan)
+      network is some(vlan)
         and result == match @locate(vlan, wire.destination(bytes)) {
           none => :flooded
           some(exit) => if exit == port { :dropped(:same_port) } else { :forwarded(exit) }
@@ -477,69 +477,73 @@ pub inline fn Switch.receive<E>(
     }
   }
 
-  // Its sender is now known to be on this port, unless it's new and the table is full, or it
-  // wasn't located or at home here and either the port has reached its limit or the frame is
-  // hurried. Then it's located nowhere. Nothing else is learned, and a station is only forgotten if
-  // it's silent or its port has been suspended in its own network.
-  claim every vlan: Vlan {
-    every address: Address {
-      before = (old self).recall(vlan, address, now)
-      after = @recall(vlan, address, now)
-      if not (old self).is_from(port, bytes, now, vlan, address) {
-        after == if bounces and vlan == network { before?.after_cutting_off(port) } else { before }
-      } else if bounces {
-        after?.location() == before?.location() and after?.heard_at == before?.heard_at
-      } else if after is some(known) {
-        is_hurried =
-          before is some(earlier) and earlier.is_hurried(port, now, @spec_move_settings())
-        known.last_port() == port
-          and known.heard_at == now
-          and (known.location() == port
-            or known.location() is none
-              and before?.is_tied_to(port) == false
-              and (@has_reached_limit(port) or is_hurried))
-      } else {
-        before is none and (@is_full() or @has_reached_limit(port))
-      }
+  // # Its sender
+
+  // It's now located on this port, unless it's new and the table is full, or it wasn't located or
+  // at home here and either the port has reached its limit or the frame is hurried.
+  claim if refusal is none and not bounces {
+    if @sender_of(port, bytes, now) is some(after) {
+      is_hurried = sender?.is_hurried(port, now, @spec_move_settings()) == true
+      after.last_port() == port
+        and after.heard_at == now
+        and (after.location() == port
+          or after.location() is none
+            and sender?.is_tied_to(port) == false
+            and (@has_reached_limit(port) or is_hurried))
+    } else {
+      sender is none and (@is_full() or @has_reached_limit(port))
     }
   }
 
-  // A port that's at or over its limit adds no station to the table, and gains none. Any that it
-  // does add or gain is part of its count, which is then still within the limit.
+  // If the frame bounces, it stays where it was, and is no less silent.
+  claim if bounces {
+    after = @sender_of(port, bytes, now)
+    after?.location() == sender?.location() and after?.heard_at == sender?.heard_at
+  }
+
+  // Either way, `Station.hear` decides its home and its count of moves, by the switch's settings.
+  claim if refusal is none and @sender_of(port, bytes, now) is some(after) {
+    after == match sender {
+      none => Station(port, now)
+      some(known) => known.after_hearing(port, now, @spec_move_settings(), after.location() == port)
+    }
+  }
+
+  // If the frame adds it to the table or to this port's count, that count is within the limit.
+  claim if @sender_of(port, bytes, now) is some(after)
+      and (sender is none or sender?.is_tied_to(port) == false and after.is_tied_to(port)) {
+    after.location() == port and if @limit_of(port) is some(most) { @count_tied_to(port) <= most }
+  }
+
+  // # Everything else
+  // By these two, trouble in one network never reaches another.
+
+  // No other station is added or changed, unless this port is now suspended in its network.
   claim every vlan: Vlan {
     every address: Address {
       before = (old self).recall(vlan, address, now)
-      if @recall(vlan, address, now) is some(after)
-          and (before is none or before?.is_tied_to(port) == false and after.is_tied_to(port)) {
-        after.location() == port
-          and if @limit_of(port) is some(most) { @count_tied_to(port) <= most }
-      }
+      (old self).is_from(port, bytes, now, vlan, address)
+        or @recall(vlan, address, now)
+          == if bounces and vlan == network { before?.after_cutting_off(port) } else { before }
     }
   }
+
+  // Only an offending port is suspended, in the frame's network, and that time starts now.
+  claim every other: Port {
+    every vlan: Vlan {
+      is_offender = bounces and other == port and vlan == network
+      @suspended_since(other, vlan)
+        == if is_offender { some(now) } else { (old self).suspended_since(other, vlan) }
+    }
+  }
+
+  // # Harm that must never happen
+  // These follow from the rules above, as station.stet defines their terms. They stay because a
+  // mistake in those terms would leave the rules true, and make these false.
 
   // Nothing that other ports have sent, and no limit, can keep a station from being found at home.
-  claim every vlan: Vlan {
-    every address: Address {
-      if (old self).is_from(port, bytes, now, vlan, address)
-          and (old self).recall(vlan, address, now) is some(before)
-          and before.home == port {
-        not bounces and @recall(vlan, address, now)?.location() == port
-      }
-    }
-  }
-
-  // The bounce rule sees each of a station's frames, with the switch's settings.
-  claim every vlan: Vlan {
-    every address: Address {
-      if (old self).is_from(port, bytes, now, vlan, address)
-          and @recall(vlan, address, now) is some(after) {
-        after == match (old self).recall(vlan, address, now) {
-          none => Station(port, now)
-          some(before) =>
-            before.after_hearing(port, now, @spec_move_settings(), after.location() == port)
-        }
-      }
-    }
+  claim if refusal is none and sender?.home == port {
+    not bounces and @sender_of(port, bytes, now)?.location() == port
   }
 
   // Whatever happens on this port, a station that's at home on another one keeps that home, unless
@@ -554,36 +558,6 @@ pub inline fn Switch.receive<E>(
               and after.location() == port
               and now - before.arrived_at >= @settings.max_age)
       }
-    }
-  }
-
-  // Trouble in one network never reaches another. In any network but the frame's own, the same
-  // ports are suspended, and all that's known of each station is kept until it ages out.
-  claim every vlan: Vlan {
-    if vlan != network {
-      every other: Port {
-        @is_suspended_in(other, vlan, now) == (old self).is_suspended_in(other, vlan, now)
-      }
-    }
-  }
-
-  claim every vlan: Vlan {
-    if vlan != network {
-      every address: Address {
-        @recall(vlan, address, now) == (old self).recall(vlan, address, now)
-      }
-    }
-  }
-
-  // Only an offending port is suspended, in the frame's network, and that time starts now.
-  claim every other: Port {
-    every vlan: Vlan {
-      @suspended_since(other, vlan)
-        == if bounces and other == port and vlan == network {
-          some(now)
-        } else {
-          (old self).suspended_since(other, vlan)
-        }
     }
   }
 
@@ -603,6 +577,7 @@ pub inline fn Switch.receive<E>(
   @forward(port, vlan, incoming, send)
 }
 
+// The prover doesn't look inside this for `receive`, so these claims repeat what that needs.
 inline fn Switch.forward<E>(
   self,
   port: Port,

@@ -80,6 +80,12 @@ pub spec fn Switch.refusal(self, port: Port, bytes: [u8], now: Duration) -> Reas
   if @is_suspended_in(port, vlan, now) { :suspended } else { none }
 }
 
+// What the switch knows about the station whose address a frame gives as its source.
+internal spec fn Switch.sender_of(self, port: Port, bytes: [u8], now: Duration) -> Station? {
+  vlan = try @network_of(port, bytes)
+  @recall(vlan, wire.source(bytes), now)
+}
+
 // Whether a frame isn't turned away, and has this network and source address.
 pub spec fn Switch.is_from(
   self,
@@ -97,8 +103,7 @@ pub spec fn Switch.is_from(
 // Whether a frame gets its port suspended.
 pub spec fn Switch.bounces(self, port: Port, bytes: [u8], now: Duration) -> Bool {
   @refusal(port, bytes, now) is none
-    and @network_of(port, bytes) is some(vlan)
-    and @recall(vlan, wire.source(bytes), now) is some(known)
+    and @sender_of(port, bytes, now) is some(known)
     and known.blames(port, now, @spec_move_settings())
 }
 
