@@ -64,6 +64,6 @@ SPEC.md and README.md give the rest.
   port can be given a limit while it's down.
 
 ### Speed
-- Changing one port mustn't cost as much as making a switch with many ports again, unless it brings
-  in thousands of new networks. It may visit every station.
+- Changing one port may visit every station. Apart from that, it mustn't cost as much as making a
+  switch with many ports again, unless it brings in thousands of new networks.
 - Limits and counts mustn't make frames much slower, however large the table is.

@@ -1,12 +1,17 @@
 # netswitch
-A learning Ethernet switch for simulated networks. It learns where stations are from their source
-addresses, floods frames for unknown ones, and forgets those that fall silent. It keeps virtual
-networks (802.1Q VLANs) apart, adds and strips tags on trunks, and suspends a port that keeps
-taking an address away from where it lives, in that network alone. While it runs, you can take ports
-down, move them to other networks, limit how many stations they learn and flush its table. You give
-it the frames and the time, and it reaches nothing by itself.
+This package is a learning Ethernet switch, for programs that simulate a network. You give it each
+frame and the time, and it tells you which ports the frame leaves by. It reads no clock, file or
+socket by itself.
 
-Add it to your project with `stet add PATH local/netswitch`, where PATH is this folder.
+The switch learns where stations are from their source addresses, floods frames for unknown ones,
+and forgets those that fall silent. It keeps virtual networks (802.1Q VLANs) apart, and adds and
+strips tags on the trunk cables that they share. If an address keeps jumping between ports, it
+suspends the offending port, in that network alone. While it runs, you can take ports down, move
+them to other networks, limit how many stations they learn and flush its table.
+
+## Passing frames through a switch
+Add the package to your project with `stet add PATH local/netswitch`, where PATH is this folder.
+Then put this program in src/main.stet, and run it with `stet run`.
 
 ```stet
 import local/netswitch { Switch, access, frame, trunk }
@@ -30,17 +35,65 @@ fn main() {
 }
 ```
 
-demo/main.stet is a longer story, with a guest and an impostor. To see it, run
-`stet build demo/main.stet -o tmp/demo && tmp/demo`. tests/cabling.tests shows how to cable several
-switches together.
+It prints these lines. The frame on port 3 is longer because of its tag.
 
+```text
+port 1: 19 bytes
+port 3: 23 bytes
+port 0: 16 bytes
+```
+
+demo/main.stet is a longer story, with a guest and an impostor. To see it, run
+`stet build demo/main.stet -o tmp/demo && tmp/demo` in this folder. tests/cabling.tests shows how to
+cable several switches together.
+
+## Settings
+To change a setting, pass a `Settings` when you make the switch, as in
+`Switch(ports, Settings { capacity: 4096 })`.
+
+| Setting | Default | What it means |
+|-|-|-|
+| `capacity` | 1,024 | The table holds this many stations, at 144 to 272 bytes each, all taken at the start. |
+| `max_age` | 5m | A station that's silent for this long is forgotten. It's also how long the switch remembers which port a station moved from. |
+| `max_moves` | 5 | A station may move from port to port this many times in a row before a port is suspended. |
+| `settle_time` | 1s | Staying on a port for this long starts a station's count of moves again. It's also how long the switch waits before it trusts a move. |
+| `suspension_time` | 1m | A port that's suspended in a network carries nothing in or out there for this long. |
+
+## How it decides
+**Locations and homes.** A station is one address in one network. Its *location* is the port where
+frames for it go, and if that's unknown, they're flooded to every other port of the network. Its
+*home* is the switch's best guess at its real port, and starts as the first port to learn the
+address. Another port becomes the home once it has learned the station, and still hears it `max_age`
+after it arrived. So a re-plugged station keeps its old home for `max_age`.
+
+**Moves.** A frame that's accepted on a station's home locates it there at once. On another port it
+might be an echo from a loop, so it only locates the station if it brings it there after
+`settle_time` of silence, or comes at least `settle_time` after it arrived. Any other frame there is
+*hurried*, and leaves the station's location unknown.
+
+**Bouncing.** Once a station has moved `max_moves` times in a row, a frame that would move it to any
+port but its home *bounces*. That frame is dropped, and its port is suspended in that network.
+
+**Changes.** A change takes effect at once, as of the switch's latest time. When a port *gives up*
+its stations, those with no other port are forgotten. One that's at home elsewhere only loses its
+location, and one that's located elsewhere gets that port as its home.
+
+**Ports' limits.** A port's *count* is the number of stations that are located or at home on it. A
+port whose count is at or over its limit learns no more stations, but still passes their frames on.
+If a station in the table moves to such a port, its location becomes unknown. It keeps its place and
+its home, and is still watched for bouncing. A station that moves away keeps its room on its home
+until it has a new one or is forgotten.
+
+NOTES.md has the finer rules.
+
+## Calls
 | Call | What it does |
 |-|-|
 | `Switch(ports, settings)` | Makes a switch of up to 65,536 ports, each an `access(vlan)` or a `trunk(vlans, native)`. |
 | `receive(port, bytes, now, send)` | Calls `send` for each port that the frame leaves by. Returns `:forwarded(port)`, `:flooded`, `:dropped(reason)`, or `:bounced` if the frame got its port suspended in its network. |
 | `advance_to(now)` | Lets time pass without a frame. |
 | `locate(vlan, address)`, `station_count()` | Read the table. |
-| `station_count_on(port)` | How many stations are located or at home on a port, each once, in all of its networks together. |
+| `station_count_on(port)` | Says how many stations are located or at home on a port, each once, in all of its networks together. |
 | `set_station_limit(port, limit)`, `station_limit(port)` | Set or read a port's limit, which is 0 or more stations, or `none`. Ports start with `none`. |
 | `is_suspended(port, vlan)`, `resume(port, vlan)` | Read or end a port's suspension in one network. |
 | `is_suspended(port)`, `resume(port)` | Ask whether a port is suspended in any network, or end all of its suspensions. |
@@ -55,50 +108,21 @@ switches together.
 own buffer with `write_to`. Frames have no preamble or checksum. `now` is the time since the
 simulation began. A time that goes backward, or a port that the switch doesn't have, is a panic.
 
-A station's *home* is the port that's spared if its address bounces. It starts as the first port to
-learn the address. Another port becomes the home once it has learned the station, and still hears it
-`max_age` after it arrived. So a re-plugged station keeps its old home for `max_age`.
-
-A frame that's accepted on a station's home locates it there at once. On another port it might be an
-echo from a loop, so it only locates the station if it brings it there after `settle_time` of
-silence, or comes at least `settle_time` after it arrived. Any other is *hurried*. It leaves the
-station's location unknown, so frames for it are flooded.
-
-A change takes effect at once, as of the switch's latest time. When a port *gives up* its stations,
-those with no other port are forgotten. One that's at home elsewhere only loses its location, and
-one that's located elsewhere gets that port as its home.
-
-A port whose count is at or over its limit learns no more stations, but still passes their frames
-on. If a station in the table moves to such a port, its location becomes unknown, so frames for it
-are flooded. It keeps its place and its home, and is still watched for bouncing. A station that
-moves away keeps its room on its home until it has a new one or is forgotten.
-
-| Setting | Default | What it means |
-|-|-|-|
-| `capacity` | 1,024 | The stations that the table holds, at 144 to 272 bytes each, all taken at the start. |
-| `max_age` | 5m | A station that's silent for this long is forgotten. One that moves keeps its old home for this long. |
-| `max_moves` | 5 | A station may move this often in a row. Then a port that takes it from its home is suspended. |
-| `settle_time` | 1s | Staying put for this long starts the count again. It's also the wait that tells a move from a hurried one. |
-| `suspension_time` | 1m | How long a port carries nothing in or out in a network, from when it's suspended there. |
-
-Room for suspensions is taken when a port is given its membership: about 64 bytes for each port, and
-24 for each network that it carries.
-
+## What can go wrong
 Suspension stops a storm in a loop of cables, if its sender is in the table and the frame goes both
 ways round, in less than `settle_time` and `max_age`. But it isn't a spanning tree: stations get
 duplicates first, and it often cuts more cables than it had to, which splits the network until the
 suspensions end.
 
-## Limits
 - The home port is spared, even if an impostor has become the home. It can do that by using the
   address first, or by using it for `max_age` while its owner is silent.
 - A flush, a full table or a limit can make the wrong port a station's first home, and so get its
   real port suspended. That happens if the first frame that's learned is an echo or an impostor's.
 - A re-plugged station keeps its old home for `max_age`. If its address bounces meanwhile, its new
   port is the one that's suspended.
-- A frame can circle one way through several switches, and nothing then bounces. After `settle_time`
-  its sender is located in the loop, and frames for it are lost until it sends again. If it stays
-  silent for `max_age`, the loop becomes its home.
+- A frame can circle one way through several switches. Nothing then bounces, so it isn't stopped.
+  After `settle_time` its sender is located in the loop, and frames for it are lost until it sends
+  again. If it stays silent for `max_age`, the loop becomes its home.
 - Bouncing that's slower than `settle_time` isn't caught. By default, an impostor who answers each
   frame of a station that sends less than once a second is never suspended.
 - A suspension ends by itself, even if the loop is still there. A broadcast that's on its way just
@@ -113,21 +137,28 @@ suspensions end.
 - The hash has no secret, so addresses that are chosen to collide can make a lookup visit every
   station.
 
-NOTES.md has the finer rules.
+## Speed and memory
+These times are medians, measured on one core of an x86-64 virtual machine. bench/main.stet times
+60-byte frames between random stations, including their copy to a buffer. bench/changes.stet times
+the rest, on a switch of 65,536 ports whose table is full. A row with several calls gives the
+slowest.
 
-## Speed
-bench/main.stet times 60-byte frames between random stations, including their copy to a buffer. On
-one x86-64 core, a frame took about 23 ns with 1,024 stations, 35 ns with 65,536 and 100 ns with a
-million. A flood took 7 ns for each port. Suspending a port visits every station in the table,
-which took 37 ms for a million. Those times are from before ports had counts and limits, which made
-a frame about 8% slower with 1,024 stations. Setting the limits adds little or nothing to that, and
-counting stations on their homes adds up to 6%.
+| Stations in the table | 1,024 | 65,536 | 1,048,576 |
+|-|-|-|-|
+| A frame for a known station, with or without limits | 27 ns | 41 ns | 110 ns |
+| A frame that gets a port suspended | 0.01 ms | 1.3 ms | 34 ms |
+| Taking a port down, flushing it or giving it a new membership | 0.02 ms | 1.3 ms | 41 ms |
+| Flushing the table | 0.02 ms | 2.1 ms | 65 ms |
+| Making the switch | 4.5 ms | 7.8 ms | 8.8 ms |
 
-Taking a port down, a new membership and a flush each visit every station in the table once, and no
-other port. On a slower machine, with 65,536 ports, a change took at most 0.1 ms with 1,024
-stations, 3 ms with 65,536, and 40 to 60 ms with a million. Making those switches took 6 ms, 10 ms,
-and 45 to 65 ms. A network that's new to the switch costs more: the first trunk for all 4,094
-networks took 18 to 29 ms.
+A flood takes 7.5 ns for each port that it leaves by. A suspension, a flush, a new membership and
+taking a port down each visit every station in the table once, and no other port.
+
+A membership that brings in thousands of new networks may cost more than making the switch. On
+65,536 ports, the first trunk for all 4,094 networks takes 9 to 12 ms.
+
+Room for suspensions is taken when a port is given its membership. That's about 64 bytes for each
+port, and 24 for each network that it carries.
 
 ## What's proved
 These hold for any ports, settings and bytes, after any earlier frames and changes.
@@ -211,7 +242,7 @@ however many suspensions there are, unless your `send` does.
   have the same membership. Nothing can tell if you cable `access(10)` to `access(20)`.
 - The rules about bouncing spare a station's home, which is only the switch's best guess at its real
   port. When the guess is wrong, an impostor or a loop of cables can get the real port suspended,
-  which cuts off all of its stations in that network. Limits, above, says how it goes wrong.
+  which cuts off all of its stations in that network. "What can go wrong", above, says how.
 - Making a switch can panic or run out of memory, if its `capacity` is huge or its ports carry a
   huge number of networks. 65,536 trunks of 4,094 networks each take 6.4 GB. `set_membership` can
   run out of memory too.
@@ -242,4 +273,4 @@ a panic.
 
 The tests also compare the switch with a plain version on random traffic and changes, run a table of
 a million stations, suspend all but one of 65,536 ports, release the example above in a project of
-its own, and prove a small importer that must not panic.
+its own and compare what it prints, and prove a small importer that must not panic.

@@ -1,6 +1,7 @@
 #!/bin/sh
 # Does what README.md tells a user to, in a new project, and releases the result. That project has
-# to prove our claims again, without the searches that proofs/found/ has saved.
+# to prove our claims again, without the searches that proofs/found/ has saved, and has to print
+# what README.md shows.
 set -eu
 
 package=$PWD
@@ -14,9 +15,8 @@ stet add "$package" local/netswitch
 sed -n '/^```stet$/,/^```$/p' "$package/README.md" | grep -v '^```' > src/main.stet
 stet release
 
+sed -n '/^```text$/,/^```$/p' "$package/README.md" | grep -v '^```' > shown
+stet run > printed
+diff shown printed
 out/main > printed
-diff - printed <<END
-port 1: 19 bytes
-port 3: 23 bytes
-port 0: 16 bytes
-END
+diff shown printed
