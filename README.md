@@ -145,17 +145,17 @@ slowest.
 
 | Stations in the table | 1,024 | 65,536 | 1,048,576 |
 |-|-|-|-|
-| A frame for a known station, with or without limits | 27 ns | 41 ns | 110 ns |
-| A frame that gets a port suspended | 0.01 ms | 1.3 ms | 34 ms |
-| Taking a port down, flushing it or giving it a new membership | 0.02 ms | 1.3 ms | 41 ms |
-| Flushing the table | 0.02 ms | 2.1 ms | 65 ms |
-| Making the switch | 4.5 ms | 7.8 ms | 8.8 ms |
+| A frame for a known station, with or without limits | 27 ns | 43 ns | 115 ns |
+| A frame that gets a port suspended | 0.01 ms | 1.2 ms | 34 ms |
+| Taking a port down, flushing it or giving it a new membership | 0.02 ms | 1.2 ms | 41 ms |
+| Flushing the table | 0.02 ms | 2.0 ms | 65 ms |
+| Making the switch | 4.0 ms | 7.6 ms | 8.4 ms |
 
-A flood takes 7.5 ns for each port that it leaves by. A suspension, a flush, a new membership and
+A flood takes 8 ns for each port that it leaves by. A suspension, a flush, a new membership and
 taking a port down each visit every station in the table once, and no other port.
 
 A membership that brings in thousands of new networks may cost more than making the switch. On
-65,536 ports, the first trunk for all 4,094 networks takes 9 to 12 ms.
+65,536 ports, the first trunk for all 4,094 networks takes 9 to 13 ms.
 
 Room for suspensions is taken when a port is given its membership. That's about 64 bytes for each
 port, and 24 for each network that it carries.

@@ -221,7 +221,14 @@ pub inline fn Switch.is_suspended(self, port: Port, vlan: Vlan? = none) -> Bool 
 
   claim if vlan is some(id) and not @is_member(port, id) { not result }
 
-  @suspensions.is_in_force(port, vlan, @now, @settings.suspension_time)
+  if not @still_lasts(@suspensions.latest_start(port)) { return false }
+  id = vlan else return true
+  @still_lasts(@suspensions.get(port, id))
+}
+
+// Passing the time and the setting down to `Suspensions` for this makes a flood about 5% slower.
+fn Switch.still_lasts(self, start: Duration?) -> Bool {
+  start is some(since) and @now - since < @settings.suspension_time
 }
 
 // Ends a port's suspension in `vlan` early, if it has one. Without a `vlan`, it ends them all.

@@ -1,7 +1,6 @@
 // When one port was last suspended in each of its networks. Each of those has its place in
 // advance, so a suspension never allocates, and the port pays for no network that it doesn't carry.
 
-import hint
 import ./frames { Vlan }
 import ./segments { Membership }
 
@@ -77,8 +76,6 @@ pub fn PortSuspensions.get(self, vlan: Vlan) -> Duration? {
   claim never panics
   claim result == @start_in(vlan)
 
-  // A flood seldom needs this search, and is about 8% slower if it's inlined there.
-  hint.no_inline()
   @starts[try @position(vlan)]
 }
 

@@ -39,29 +39,22 @@ pub fn Suspensions.new(ports: [Membership]) -> Suspensions {
   }
 }
 
-// Whether a port has a suspension in `vlan` that began less than `length` before `now`. Without a
-// `vlan`, it says whether the port has one in any network.
-pub inline fn Suspensions.is_in_force(
-  self,
-  port: Port,
-  vlan: Vlan?,
-  now: Duration,
-  length: Duration,
-) -> Bool {
+// This searches the port's networks, so ask `latest_start` first.
+pub inline fn Suspensions.get(self, port: Port, vlan: Vlan) -> Duration? {
   proved require port < @port_count()
   claim never panics
-  claim result == match vlan {
-    some(id) => @start_of(port, id) is some(start) and now - start < length
-    none => any id: Vlan { @start_of(port, id) is some(start) and now - start < length }
-  }
+  claim result == @start_of(port, vlan)
 
-  if not still_lasts(@latest_starts[port], now, length) { return false }
-  id = vlan else return true
-  still_lasts(@ports[port].get(id), now, length)
+  @ports[port].get(vlan)
 }
 
-fn still_lasts(start: Duration?, now: Duration, length: Duration) -> Bool {
-  start is some(since) and now - since < length
+// When a port's latest suspension began, in any network.
+pub inline fn Suspensions.latest_start(self, port: Port) -> Duration? {
+  proved require port < @port_count()
+  claim never panics
+  claim @ports[port].is_latest(result)
+
+  @latest_starts[port]
 }
 
 pub fn Suspensions.start(edit self, port: Port, vlan: Vlan, now: Duration) {
